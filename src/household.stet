@@ -1,0 +1,25 @@
+// A household, as the register keeps it.
+import unicode
+
+// These are far more than any real household needs.
+pub const max_members = 100
+pub const max_name_size = 200
+pub const max_address_size = 600
+
+// A name is never normalized, since that would turn some families' characters into others.
+pub type Name = Text where it.size <= max_name_size and is_printable(it)
+pub type Address = Text where it.size <= max_address_size and is_printable(it)
+
+pub data Member { name: Name }
+
+// The members are in the order that the family chose.
+pub data Household { address: Address, members: List<Member> = [] }
+  where members.size <= max_members
+
+// Private-use characters are allowed, because that's how Taiwan's registry writes rare names.
+// U+FFFD isn't, because it's what is left of a character that a terminal has lost.
+fn is_printable(text: Str) -> Bool {
+  characters = text.char_list()
+  characters.all(c => not c.is_unsafe_to_print() and c != '\u{fffd}')
+    and characters.any(c => not c.is_space() and not unicode.is_default_ignorable(c))
+}

@@ -1,0 +1,93 @@
+// These tests run the real main on a simulated network, disk and clock.
+import tasks
+import server/scenarios { checkpoint, power_loss, send_sigterm, start, wait, write_bytes }
+
+with scenarios
+
+fn with_server(scenario: fn()) {
+  scenarios.run(main, settings: ["--listen", "127.0.0.1:8090"], scenario)
+}
+
+// Types each answer at the named counter, which stays connected, and returns all that comes back.
+fn say(counter: Str, answers: [Str]) -> Text {
+  write_bytes(counter, answers.map(answer => "{answer}\n").join(""), 10s).bytes().utf8_lossy()
+}
+
+// The word for what a reply's last line asks.
+fn asked(reply: Str) -> Text {
+  last = reply.lines().last() else panic("no reply")
+  (last.strip_prefix("? ") else panic("not a question: {last}")).cut(':').0
+}
+
+// Enters a household of one, as far as its read-back.
+fn enter(counter: Str, name: Str) -> Text { say(counter, ["new", "府前路1號", name, ""]) }
+
+test "a household is read back, and registered once it's confirmed" {
+  with_server(() => {
+    read_back = say("a", ["new", "府前路1號", "陳金水", "林秀英", ""])
+    expect read_back.contains("地址 府前路1號\n1. 陳金水\n2. 林秀英\n")
+    expect asked(read_back) == "confirm"
+    expect say("a", ["ｙｅｓ"]).contains("household 1.")
+
+    power_loss()
+    start([])
+    _ = enter("b", "王阿美")
+    expect say("b", ["yes"]).contains("household 2.")
+  })
+}
+
+test "a canceled entry isn't registered" {
+  with_server(() => {
+    _ = enter("a", "陳金水")
+    expect asked(say("a", ["/cancel"])) == "counter"
+    expect say("a", ["yes"]).starts_with("! not_a_choice")
+    _ = enter("a", "王阿美")
+    expect say("a", ["yes"]).contains("household 1.")
+  })
+}
+
+test "a name that can't be printed is refused, and asked for again" {
+  with_server(() => {
+    _ = say("a", ["new", "府前路1號"])
+    for name in ["陳\u{1b}[2J", "陳\u{8}林", "陳\r林", "\u{200b}", "陳\u{fffd}", "\u{202e}陳"] {
+      expect say("a", [name]).starts_with("! bad_name")
+    }
+
+    big5: List<u8> = [0xb3, 0xaf, '\n']
+    expect write_bytes("a", big5, 1s).bytes().starts_with("! not_utf8")
+    expect say("a", ["陳".repeat(67)]).starts_with("! bad_name")
+    expect say("a", ["陳".repeat(5_000)]).starts_with("! line_too_long")
+    reply = say("a", [""])
+    expect reply.starts_with("! nobody") and asked(reply) == "name"
+  })
+}
+
+test "counters that confirm at once get different numbers" {
+  with_server(() => {
+    for i in 0..3 { _ = enter("counter-{i}", "陳{i}") }
+    replies = simulate(only: [], () => tasks.map_index(3, i => say("counter-{i}", ["yes"])))
+    for number in 1..=3 {
+      expect replies.count(it => it.contains("household {number}.")) == 1
+    }
+  })
+}
+
+test "a web page can't post answers to the counter" {
+  with_server(() => {
+    reply = write_bytes("page", "POST / HTTP/1.1\r\n\r\nnew\n府前路1號\n陳\n\nyes\n", 5s)
+    expect reply.is_closed() and not reply.bytes().contains("? address")
+  })
+}
+
+test "a counter can wait half an hour, and a shutdown doesn't wait for it" {
+  with_server(() => {
+    _ = say("a", ["new"])
+    wait(30m, jumps: 5)
+    expect asked(say("a", ["府前路1號"])) == "name"
+
+    since = checkpoint()
+    send_sigterm()
+    expect since.exit_codes() == [0] and checkpoint().at - since.at < 1000
+    expect say("a", []).starts_with("! closing")
+  })
+}

@@ -1,0 +1,14 @@
+// The reasons that a line is refused. After any of them, the same question is asked again.
+
+pub table Mistake | chinese: Str                       | english: Str {
+  not_utf8        | "請將終端機設為 UTF-8。"           | "Set the terminal to UTF-8."
+  line_too_long   | "這一行太長。"                     | "That line is too long."
+  not_a_choice    | "沒有這個選項。"                   | "That isn't one of the choices."
+  bad_address     | "地址空白、太長或無法列印。"       | "The address is blank, too long or unprintable."
+  bad_name        | "姓名太長或無法列印。"             | "The name is too long or unprintable."
+  nobody          | "一戶至少要有一人。"               | "A household needs at least one person."
+  household_full  | "這一戶人數已滿。"                 | "This household has no room for more."
+  register_full   | "登記簿已滿。"                     | "The register is full."
+  not_saved       | "未能存檔，請再確認一次。"         | "It wasn't saved. Confirm again."
+  maybe_saved     | "不確定是否已存檔，請再確認一次。" | "It may not have been saved. Confirm again."
+}

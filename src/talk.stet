@@ -1,0 +1,77 @@
+// Handles one counter's connection: it reads each answer, and does what the dialogue calls for.
+import error
+import net
+import server/listener
+import server/rules
+import ./dialogue { Stage }
+import ./household { Household }
+import ./mistake { Mistake }
+import ./register { database, HouseholdNumber }
+import ./screen
+
+const max_line_size = 1_024
+
+// A family may take a while to phone a relative about a date.
+pub const options: listener.Options = listener.Options {
+  idle_timeout: 1h,
+  shutdown_timeout: 4s,
+  files_per_connection: 0,
+  memory_per_connection: 256 << 10,
+}
+
+type Reply = next(text: Text, stage: Stage) | goodbye
+
+pub fn handle_connection(edit connection: listener.Connection) {
+  var stage = Stage.counter
+  connection.send(screen.greeting)
+  loop {
+    connection.send(screen.question(stage))
+    connection.mark_idle()  // A shutdown doesn't wait for a volunteer's answer.
+    reply = respond(stage, read_answer(edit connection)) catch Mistake(mistake) {
+      connection.send(screen.refusal(mistake))
+      continue
+    }
+
+    :next(text, next_stage) = reply else return connection.send("平安 Goodbye.\n")
+    connection.send(text)
+    stage = next_stage
+  }
+}
+
+fn read_answer(edit connection: listener.Connection) -> Text {
+  line = connection.read_line(max_line_size) catch :too_long {
+    connection.skip_line()
+    fail Mistake.line_too_long
+  }
+
+  line.into_text() else fail Mistake.not_utf8
+}
+
+fn respond(stage: Stage, line: Str) -> Reply {
+  match dialogue.hear(stage, line) {
+    :ask(next) => :next(screen.introduction(next), next)
+    :confirm(draft) => :next("已登記 Registered as household {save(draft)}.\n", :counter)
+    :quit => :goodbye
+  }
+}
+
+// Returns once the household is on disk.
+fn save(draft: Household) -> HouseholdNumber {
+  database.change(rules.no_caller(), (state, _) => state.add(draft)) catch error.Error(failure) {
+    Log.line("can't save a household: {failure}")
+    fail if failure.had_no_effect() { Mistake.not_saved } else { Mistake.maybe_saved }
+  }
+}
+
+pub fn send_goodbye(socket: net.Conn, reason: listener.EndReason) {
+  message = match reason {
+    :full => "! full: 櫃檯已滿。 Too many counters are open.\n"
+    :idle =>
+      "! idle: 閒置太久，未確認的資料不保留。 Idle too long. Anything unconfirmed is dropped.\n"
+    :draining =>
+      "! closing: 系統關閉，未確認的資料不保留。 Closing. Anything unconfirmed is dropped.\n"
+    :too_long | :stopped(_) | :closed | :aborted => return
+  }
+
+  _ = Net.write(socket, message)
+}
