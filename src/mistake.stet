@@ -6,6 +6,9 @@ pub table Mistake | chinese: Str                       | english: Str {
   not_a_choice    | "沒有這個選項。"                   | "That isn't one of the choices."
   bad_address     | "地址空白、太長或無法列印。"       | "The address is blank, too long or unprintable."
   bad_name        | "姓名太長或無法列印。"             | "The name is too long or unprintable."
+  no_such_date    | "該曆沒有這一天。"                 | "That calendar has no such day."
+  outside_table   | "本廟的月表沒有這一天。"           | "That date is outside the temple's table."
+  bad_hour        | "請輸入時辰、24 小時制時間或 ?。"  | "Give a period, a 24-hour time, or ?."
   nobody          | "一戶至少要有一人。"               | "A household needs at least one person."
   household_full  | "這一戶人數已滿。"                 | "This household has no room for more."
   register_full   | "登記簿已滿。"                     | "The register is full."
