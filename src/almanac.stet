@@ -2,10 +2,11 @@
 import time { Date }
 import ./calendar { Calendar, LunarMonth, MonthLength }
 
-pub data Almanac {
-  calendar: Calendar,
-  springs: Map<Int, Date>,  // The day of 立春 in each year.
+pub type Almanac {
+  pub readonly calendar: Calendar,
+  pub readonly springs: Map<Int, Date>,  // The day of 立春 in each year.
 }
+  claim every year, spring in @springs { spring.year == year }
 
 pub table Flaw | explanation: Str {
   bad_date     | "it has to begin with two dates, written as 2027-02-06"

@@ -18,7 +18,7 @@ pub data Household { address: Address, members: List<Member> = [] }
 
 // Private-use characters are allowed, because that's how Taiwan's registry writes rare names.
 // U+FFFD isn't, because it's what is left of a character that a terminal has lost.
-fn is_printable(text: Str) -> Bool {
+pub fn is_printable(text: Str) -> Bool {
   characters = text.char_list()
   characters.all(c => not c.is_unsafe_to_print() and c != '\u{fffd}')
     and characters.any(c => not c.is_space() and not unicode.is_default_ignorable(c))

@@ -1,9 +1,16 @@
 // What the tests share: the sample temple, and short ways to write dates.
+import json
 import time { Date }
 import ./almanac { Almanac }
 import ./calendar { LunarDate, LunarMonth }
+import ./customs { Customs }
 
 pub const months_file: [u8] = embed "../temple/months.txt"
+pub const customs_file: [u8] = embed "../temple/customs.json"
+
+pub fn sample_customs() -> Customs {
+  json.decode_strict<Customs>(customs_file) catch e { panic("{e}") }
+}
 
 pub fn sample_almanac() -> Almanac {
   almanac.parse(months_file.utf8_lossy()) catch e { panic("{e}") }

@@ -1,0 +1,45 @@
+// One temple's own customs, as its customs.json states them.
+import json { Json }
+import time
+import ./calendar { LunarDate }
+import ./household
+import ./zodiac { Boundary }
+
+type Wording = Text where household.is_printable(it), "can't be blank or unprintable"
+type SignCount = Int where 0 <= it < 12
+type Age = Int where it >= 1
+pub type NamesPerSlip = Int where 1 <= it <= household.max_members
+
+// Who an observance is for. With `signs_after_year`, 0 is the year's own sign and 6 its opposite.
+pub type Due = everyone | signs_after_year(List<SignCount>) | ages(List<Age>)
+
+pub data Observance { name: Wording, due: Due }
+
+pub data Customs is Json {
+  name: Wording,
+  zodiac_year_begins: Boundary,
+  next_year_opens_in_month: time.Month,
+  names_per_slip: NamesPerSlip,
+  blessing: Wording,  // The last line of each slip.
+  observances: List<Observance>,
+}
+
+// The year that slips are for, unless a volunteer says otherwise. Families come before it begins.
+pub fn Customs.usual_year(self, today: LunarDate) -> Int {
+  month = today.month
+  if month.number >= @next_year_opens_in_month { month.year + 1 } else { month.year }
+}
+
+// The observances for one person in `year`, in the temple's order.
+pub fn Customs.observances_for(self, year: Int, zodiac_year: Int, age: Int) -> List<Text> {
+  signs_after = (zodiac_year - year).floor_mod(12)
+  @observances.filter(observance => observance.due.includes(signs_after, age)).map(it => it.name)
+}
+
+fn Due.includes(self, signs_after: SignCount, age: Int) -> Bool {
+  match self {
+    :everyone => true
+    :signs_after_year(counts) => counts.any(count => count == signs_after)
+    :ages(ages) => ages.any(listed => listed == age)
+  }
+}

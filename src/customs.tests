@@ -1,0 +1,28 @@
+import ./samples { customs_file, lunar, sample_customs }
+
+test "in the year of the Goat, each sign has its own observances" {
+  due = List.filled_by(12, i => sample_customs().observances_for(2027, 1984 + i, 40).join(" "))
+  expect due == [
+    "光明燈", "光明燈 安太歲", "光明燈", "光明燈 制白虎", "光明燈", "光明燈 制天狗", "光明燈",
+    "光明燈 安太歲", "光明燈", "光明燈", "光明燈", "光明燈 制五鬼",
+  ]
+}
+
+expect sample_customs().observances_for(2027, 2012, 16) == ["光明燈", "做十六歲"]
+expect sample_customs().observances_for(2027, 1979, 49) == ["光明燈", "安太歲", "逢九祈安"]
+
+test "slips are for the coming year from the month that the temple states" {
+  expect sample_customs().usual_year(lunar(2026, 9, 30)) == 2026
+  expect sample_customs().usual_year(each(lunar(2026, 10, 1), lunar(2027, 1, 1))) == 2027
+}
+
+test "customs that make no sense are refused" {
+  (right, wrong) = each(
+    (`"spring"`, `"autumn"`),
+    ("[0, 6]", "[0, 12]"),
+    (": 6,", ": 0,"),
+    ("光明燈", `光明\n燈`),
+    ("zodiac_year_begins", "zodiac_begins"),
+  )
+  expect json.decode_strict<Customs>(customs_file.replace(right, wrong)) fails json.Error { .. }
+}
