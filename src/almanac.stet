@@ -19,10 +19,6 @@ pub table Flaw | explanation: Str {
 
 pub data BadTable { line_number: Int, flaw: Flaw }
 
-pub BadTable is Shown {
-  fn text(self) -> Text { "line {@line_number}: {@flaw.explanation}" }
-}
-
 pub fn parse(text: Str) -> Almanac {
   var almanac = Almanac { calendar: Calendar(), springs: Map() }
   for index, line in text.trim_prefix("\u{feff}").lines() {

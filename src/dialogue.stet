@@ -1,50 +1,151 @@
 // The counter's dialogue: where each answer leads. Nothing here waits or saves.
+import time { Date }
 import unicode
+import ./births { BirthDate, Birthday }
+import ./calendar { LunarDate }
+import ./dates { CalendarKind, TypedDate }
+import ./hours
 import ./household { Address, Household, Member, Name }
 import ./mistake { Mistake }
+import ./sheet { Sheet, UnusableDate }
+import ./temple { Temple }
 
-pub type Stage = counter | new_address | new_name(Household) | read_back(Household)
+// What answers are judged by.
+pub data Desk { temple: read Temple, today: Date }
+
+// A household that's being entered, and the year that its slips will be for.
+pub data Draft { family: Household, year: Int }
+
+// Who is being asked about. A newcomer's index is just past the last member's.
+pub data Person { index: Size, name: Name }
+
+pub type Question =
+  | next_name
+  | birth_date(Person)
+  | which_calendar(Person, TypedDate)
+  | which_month(Person, ordinary: LunarDate, leap: LunarDate)
+  | birth_hour(Person, given: BirthDate, day: Birthday)
+  | read_back(Sheet)
+
+pub type Stage = counter | new_address(year: Int) | entering(Draft, Question)
 
 // What an answer calls for.
-pub type Step = ask(Stage) | confirm(Household) | quit
+pub type Step = ask(Stage) | confirm(Draft, Sheet) | quit
 
-pub fn hear(stage: Stage, line: Str) -> Step {
-  answer = unicode.trim(line)
-  folded = fold(answer)
-  words = folded.words().list()
-  if words == ["/cancel"] { return :ask(:counter) }
-  if answer.starts_with("/") { fail Mistake.not_a_choice }
+// An answer in two forms. Chinese keyboards often type full-width letters and digits, which are
+// plain in `folded`. Names and addresses come from `exact`.
+data Answer { exact: Text, folded: Text }
+
+pub fn hear(desk: Desk, stage: Stage, line: Str) -> Step {
+  exact = unicode.trim(line)
+  answer = Answer { exact, folded: unicode.nfkc(exact).lower_ascii() }
+  if answer.folded == "/cancel" { return :ask(:counter) }
+  if answer.folded == "/back" { return :ask(go_back(stage)) }
+  if answer.folded.starts_with("/") { fail Mistake.not_a_choice }
 
   match stage {
-    :counter => hear_at_counter(words)
-    :new_address => :ask(:new_name(Household { address: read_address(answer) }))
-    :new_name(draft) => :ask(hear_new_name(draft, answer))
-    :read_back(draft) => if words == ["yes"] { :confirm(draft) } else { fail Mistake.not_a_choice }
+    :counter => hear_at_counter(desk, answer)
+    :new_address(year) => {
+      family = Household { address: read_address(answer) }
+      :ask(:entering(Draft { family, year }, :next_name))
+    }
+    :entering(draft, :read_back(sheet)) if answer.folded == "yes" => :confirm(draft, sheet)
+    :entering(draft, question) => :ask(hear_about_household(desk, draft, question, answer))
   }
 }
 
-// Chinese keyboards often type full-width letters and digits. Names never go through this.
-fn fold(answer: Str) -> Text { unicode.nfkc(answer).lower_ascii() }
-
-fn hear_at_counter(words: [Str]) -> Step {
-  match words {
-    ["new"] => :ask(:new_address)
+fn hear_at_counter(desk: Desk, answer: Answer) -> Step {
+  match answer.folded.words().list() {
+    ["new"] => :ask(:new_address(desk.usual_year()))
     ["quit"] => :quit
     else => fail Mistake.not_a_choice
   }
 }
 
-// A blank line ends the list of names.
-fn hear_new_name(draft: Household, answer: Str) -> Stage {
-  if answer.is_empty() {
-    if draft.members.is_empty() { fail Mistake.nobody }
-    return :read_back(draft)
-  }
+fn hear_about_household(desk: Desk, draft: Draft, question: Question, answer: Answer) -> Stage {
+  match question {
+    :next_name => hear_next_name(desk, draft, answer)
+    :birth_date(person) => {
+      typed = dates.read(answer.folded) else fail Mistake.bad_date
+      kind = typed.kind else return :entering(draft, :which_calendar(person, typed))
+      :entering(draft, after_date(desk, person, kind, typed))
+    }
+    :which_calendar(person, typed) => {
+      kind = CalendarKind.all.first_where(it => it.words.has(answer.folded))
+        else fail Mistake.not_a_choice
+      :entering(draft, after_date(desk, person, kind, typed))
+    }
+    :which_month(person, ordinary, leap) => {
+      chosen = match answer.folded {
+        "ordinary" | "平" | "平月" => ordinary
+        "leap" | "閏" | "閏月" => leap
+        else => fail Mistake.not_a_choice
+      }
 
-  if draft.members.size >= household.max_members { fail Mistake.household_full }
-  :new_name(Household { ..draft, members: draft.members + [Member { name: read_name(answer) }] })
+      :entering(draft, ask_hour(desk, person, :lunar(chosen)))
+    }
+    :birth_hour(person, born, _) => {
+      member = Member { name: person.name, born, hour: hours.read(answer.folded) }
+      var next = draft
+      next.family.members.push(member)
+      :entering(next, :next_name)
+    }
+    :read_back(_) => fail Mistake.not_a_choice
+  }
 }
 
-fn read_name(answer: Str) -> Name { Name.of(answer) else fail Mistake.bad_name }
+// Goes back to the person's birth date, or from there to their name.
+fn go_back(stage: Stage) -> Stage {
+  :entering(draft, question) = stage else return :counter
+  match question {
+    :which_calendar(person, _) | :which_month(person, _, _) | :birth_hour(person, _, _) =>
+      :entering(draft, :birth_date(person))
+    :birth_date(_) => :entering(draft, :next_name)
+    :next_name | :read_back(_) => fail Mistake.not_a_choice
+  }
+}
 
-fn read_address(answer: Str) -> Address { Address.of(answer) else fail Mistake.bad_address }
+// A blank line ends the list of names.
+fn hear_next_name(desk: Desk, draft: Draft, answer: Answer) -> Stage {
+  count = draft.family.members.size
+  if answer.exact.is_empty() {
+    if count == 0 { fail Mistake.nobody }
+    return read_back(desk, draft)
+  }
+
+  if count >= household.max_members { fail Mistake.household_full }
+  :entering(draft, :birth_date(Person { index: count, name: read_name(answer) }))
+}
+
+fn after_date(desk: Desk, person: Person, kind: CalendarKind, typed: TypedDate) -> Question {
+  match births.interpret(desk.temple.almanac.calendar, kind, typed) {
+    :settled(given) => ask_hour(desk, person, given)
+    :either(ordinary, leap) => :which_month(person, ordinary, leap)
+  }
+}
+
+fn ask_hour(desk: Desk, person: Person, given: BirthDate) -> Question {
+  day = births.birthday(desk.temple.almanac.calendar, given) else fail Mistake.outside_table
+  if day.solar > desk.today { fail Mistake.future_date }
+  :birth_hour(person, given, day)
+}
+
+fn read_back(desk: Desk, draft: Draft) -> Stage {
+  prepared = sheet.prepare(desk.temple, draft.family, draft.year) catch UnusableDate { .. } {
+    fail Mistake.outside_table
+  }
+
+  :entering(draft, :read_back(prepared))
+}
+
+fn Desk.usual_year(self) -> Int { @temple.customs.usual_year(@lunar_today()) }
+
+fn Desk.lunar_today(self) -> LunarDate {
+  @temple.almanac.calendar.to_lunar(@today) else fail Mistake.table_ended
+}
+
+fn read_name(answer: Answer) -> Name { Name.of(answer.exact) else fail Mistake.bad_name }
+
+fn read_address(answer: Answer) -> Address {
+  Address.of(answer.exact) else fail Mistake.bad_address
+}

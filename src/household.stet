@@ -1,5 +1,7 @@
 // A household, as the register keeps it.
 import unicode
+import ./births { BirthDate }
+import ./hours { Hour }
 
 // These are far more than any real household needs.
 pub const max_members = 100
@@ -10,7 +12,7 @@ pub const max_address_size = 600
 pub type Name = Text where it.size <= max_name_size and is_printable(it)
 pub type Address = Text where it.size <= max_address_size and is_printable(it)
 
-pub data Member { name: Name }
+pub data Member { name: Name, born: BirthDate, hour: Hour? }
 
 // The members are in the order that the family chose.
 pub data Household { address: Address, members: List<Member> = [] }

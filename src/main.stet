@@ -1,4 +1,4 @@
-// register --listen HOST:PORT [--data DIR]
+// register --listen HOST:PORT [--temple DIR] [--data DIR]
 //
 // A temple's blessing register, which volunteers talk to over TCP. README.md describes the
 // dialogue.
@@ -11,19 +11,21 @@ import server/listener
 import server/saved_state
 import ./register { database }
 import ./talk
+import ./temple { Temple }
 
 data Options is cli.Cli {
   listen: net.Address,  // where the counters connect
+  temple: cli.File?,    // the folder with months.txt and customs.json (temple by default)
   data: cli.File?,      // the folder that holds the register (data by default)
 }
 
-fn serve(address: net.Address) {
+fn serve(address: net.Address, site: Temple) {
   has_listened = listener.serve(
     address.host,
     address.port,
     talk.options,
     port => Console.line("listening on {address.line_with_port(port)}"),
-    connection => talk.handle_connection(edit connection),
+    connection => talk.handle_connection(edit connection, site),
     talk.send_goodbye,
   )
   if not has_listened { tasks.quit(1) }
@@ -34,8 +36,9 @@ fn serve(address: net.Address) {
 fn main() {
   system.private_file_modes()  // so that this machine's other users can't read the register
   options = cli.read<Options>("register")
+  site = temple.load(options.temple?.path() else "temple")
   data: Path = options.data?.path() else "data"
   with saved_state.Store = database.open_in(data) {
-    database.upkeep().run(() => serve(options.listen))
+    database.upkeep().run(() => serve(options.listen, site))
   }
 }

@@ -1,12 +1,24 @@
 // These tests run the real main on a simulated network, disk and clock.
 import tasks
-import server/scenarios { checkpoint, power_loss, send_sigterm, start, wait, write_bytes }
+import server/scenarios {
+  checkpoint, power_loss, send_sigterm, start, wait, write_bytes, move_clock,
+}
+import ./samples { customs_file, months_file, solar }
 
 with scenarios
 
+const listen: [Str; 2] = ["--listen", "127.0.0.1:8090"]
+
+// Runs the sample temple's server, on a day shortly before the New Year of 2027.
 fn with_server(scenario: fn()) {
-  scenarios.run(main, settings: ["--listen", "127.0.0.1:8090"], scenario)
+  files = [("temple/months.txt", months_file), ("temple/customs.json", customs_file)]
+  scenarios.run(main, settings: listen, files: files, () => {
+    set_clock(solar(2027, 1, 9).start_of_day())
+    scenario()
+  })
 }
+
+fn set_clock(to: Moment) { move_clock(to - Moment.from_ms(checkpoint().at)) }
 
 // Types each answer at the named counter, which stays connected, and returns all that comes back.
 fn say(counter: Str, answers: [Str]) -> Text {
@@ -20,12 +32,14 @@ fn asked(reply: Str) -> Text {
 }
 
 // Enters a household of one, as far as its read-back.
-fn enter(counter: Str, name: Str) -> Text { say(counter, ["new", "府前路1號", name, ""]) }
+fn enter(counter: Str, name: Str) -> Text {
+  say(counter, ["new", "府前路1號", name, "solar 1952-3-8", "辰", ""])
+}
 
 test "a household is read back, and registered once it's confirmed" {
   with_server(() => {
-    read_back = say("a", ["new", "府前路1號", "陳金水", "林秀英", ""])
-    expect read_back.contains("地址 府前路1號\n1. 陳金水\n2. 林秀英\n")
+    read_back = enter("a", "陳金水")
+    expect read_back.contains("年度 民國116年 歲次丁未\n地址 府前路1號\n1. 陳金水\n")
     expect asked(read_back) == "confirm"
     expect say("a", ["ｙｅｓ"]).contains("household 1.")
 
@@ -89,5 +103,26 @@ test "a counter can wait half an hour, and a shutdown doesn't wait for it" {
     send_sigterm()
     expect since.exit_codes() == [0] and checkpoint().at - since.at < 1000
     expect say("a", []).starts_with("! closing")
+  })
+}
+
+test "today is the day in Tainan" {
+  with_server(() => {
+    set_clock(solar(2027, 1, 9).start_of_day() + 15h + 59m)
+    expect say("a", ["new", "府前路1號", "陳小寶", "solar 2027-1-10"]).contains("! future_date")
+    move_clock(2m)
+    expect asked(say("a", ["solar 2027-1-10"])) == "hour"
+  })
+}
+
+test "the server doesn't start if the temple's files have a slip" {
+  (months, customs, complaint) = each(
+    (months_file.replace("2027-02-06", "2027-02-07"), copy customs_file, "months.txt, line 124"),
+    (copy months_file, customs_file.replace("spring", "autumn"), "zodiac_year_begins"),
+  )
+  files = [("temple/months.txt", months[..]), ("temple/customs.json", customs[..])]
+  scenarios.run(main, autostart: false, files: files, () => {
+    ended = scenarios.run_command(listen.join(" "))
+    expect ended.exit_code == 2 and ended.stderr.contains(complaint)
   })
 }

@@ -6,6 +6,9 @@ pub table Mistake | chinese: Str                       | english: Str {
   not_a_choice    | "沒有這個選項。"                   | "That isn't one of the choices."
   bad_address     | "地址空白、太長或無法列印。"       | "The address is blank, too long or unprintable."
   bad_name        | "姓名太長或無法列印。"             | "The name is too long or unprintable."
+  bad_date        | "請依序輸入年、月、日。"           | "Give the year, the month and the day."
+  future_date     | "這一天還沒到。"                   | "That day hasn't come yet."
+  table_ended     | "本廟的月表沒有今天。"             | "The temple's table doesn't have today."
   no_such_date    | "該曆沒有這一天。"                 | "That calendar has no such day."
   outside_table   | "本廟的月表沒有這一天。"           | "That date is outside the temple's table."
   bad_hour        | "請輸入時辰、24 小時制時間或 ?。"  | "Give a period, a 24-hour time, or ?."

@@ -4,6 +4,7 @@ import time { Date }
 import ./almanac { Almanac }
 import ./calendar { LunarDate, LunarMonth }
 import ./customs { Customs }
+import ./temple { Temple }
 
 pub const months_file: [u8] = embed "../temple/months.txt"
 pub const customs_file: [u8] = embed "../temple/customs.json"
@@ -14,6 +15,10 @@ pub fn sample_customs() -> Customs {
 
 pub fn sample_almanac() -> Almanac {
   almanac.parse(months_file.utf8_lossy()) catch e { panic("{e}") }
+}
+
+pub fn sample_temple() -> Temple {
+  Temple { almanac: sample_almanac(), customs: sample_customs() }
 }
 
 pub fn solar(year: Int, month: Int, day: Int) -> Date {

@@ -1,38 +1,61 @@
 // What the volunteer sees. Every reply ends with a question, which is a line that begins with "? "
 // and a word for what's being asked. What a client typed never begins a line.
-import ./dialogue { Stage }
-import ./household { Household }
+import ./dates
+import ./dialogue { Draft, Question, Stage }
 import ./mistake { Mistake }
+import ./sheet { Sheet }
 
-pub const greeting =
-  "點燈登記 Blessing register. 隨時可輸入 /cancel 放棄。Type /cancel to drop an entry.\n"
+pub fn greeting(temple_name: Str) -> Text {
+  "{temple_name} 點燈登記 Blessing register\n/back 上一步 go back | /cancel 放棄 drop the entry\n"
+}
 
 // What's shown once, on reaching a stage.
 pub fn introduction(stage: Stage) -> Text {
   match stage {
-    :read_back(draft) => read_back(draft)
-    :counter | :new_address | :new_name(_) => ""
+    :entering(_, :read_back(sheet)) => read_back(sheet)
+    :entering(_, :birth_hour(_, _, day)) =>
+      "{dates.solar_text(day.solar)} = {dates.lunar_text(day.lunar)}\n"
+    else => ""
   }
 }
 
 pub fn question(stage: Stage) -> Text {
   wording: Text = match stage {
     :counter => "counter: new 新戶 | quit 離開"
-    :new_address => "address: 地址 The household's address"
-    :new_name(draft) =>
-      "name: 第 {draft.members.size + 1} 位姓名，空行結束 Next name, or a blank line to finish"
-    :read_back(_) => "confirm: yes 確認"
+    :new_address(_) => "address: 地址 The household's address"
+    :entering(draft, asked) => about_household(draft, asked)
   }
 
   "? {wording}\n"
+}
+
+fn about_household(draft: Draft, asked: Question) -> Text {
+  match asked {
+    :next_name =>
+      "name: 第{draft.family.members.size + 1}位姓名，空行結束 Next name, or a blank line to finish"
+    :birth_date(person) =>
+      "birth: {person.name} 的生日 Birth date, as 國曆 1952-3-8 or 農曆 41-2-13"
+    :which_calendar(_, _) => "calendar: solar 國曆 | lunar 農曆"
+    :which_month(_, ordinary, leap) =>
+      "leap: 該年有閏月 That month came twice. ordinary 平月 ({dates.month_text(ordinary.month)})"
+        + " | leap 閏月 ({dates.month_text(leap.month)})"
+    :birth_hour(_, _, _) => "hour: 時辰 Birth hour, as 辰 or 07:30, or ? 不詳 if unknown"
+    :read_back(_) => "confirm: yes 確認"
+  }
 }
 
 pub fn refusal(mistake: Mistake) -> Text {
   "! {mistake.name}: {mistake.chinese} {mistake.english}\n"
 }
 
-fn read_back(draft: Household) -> Text {
-  var text = "請向家屬覆誦 Read this back to the family:\n地址 {draft.address}\n"
-  for index, member in draft.members { text.add("{index + 1}. {member.name}\n") }
+fn read_back(sheet: Sheet) -> Text {
+  var text = "請向家屬覆誦 Read this back to the family:\n"
+  text.add("年度 {sheet.year_text()}\n地址 {sheet.address}\n")
+  for index, entry in sheet.entries {
+    text.add("{index + 1}. {entry.name}\n")
+    text.add("   {entry.birth_text()} ({dates.solar_text(entry.born.solar)})\n")
+    text.add("   {entry.standing_text()}\n")
+  }
+
   text
 }

@@ -3,11 +3,12 @@ import error
 import net
 import server/listener
 import server/rules
-import ./dialogue { Stage }
+import ./dialogue { Desk, Stage }
 import ./household { Household }
 import ./mistake { Mistake }
 import ./register { database, HouseholdNumber }
 import ./screen
+import ./temple { Temple }
 
 const max_line_size = 1_024
 
@@ -21,13 +22,13 @@ pub const options: listener.Options = listener.Options {
 
 type Reply = next(text: Text, stage: Stage) | goodbye
 
-pub fn handle_connection(edit connection: listener.Connection) {
+pub fn handle_connection(edit connection: listener.Connection, site: Temple) {
   var stage = Stage.counter
-  connection.send(screen.greeting)
+  connection.send(screen.greeting(site.customs.name))
   loop {
     connection.send(screen.question(stage))
     connection.mark_idle()  // A shutdown doesn't wait for a volunteer's answer.
-    reply = respond(stage, read_answer(edit connection)) catch Mistake(mistake) {
+    reply = respond(site, stage, read_answer(edit connection)) catch Mistake(mistake) {
       connection.send(screen.refusal(mistake))
       continue
     }
@@ -47,17 +48,18 @@ fn read_answer(edit connection: listener.Connection) -> Text {
   line.into_text() else fail Mistake.not_utf8
 }
 
-fn respond(stage: Stage, line: Str) -> Reply {
-  match dialogue.hear(stage, line) {
+fn respond(site: Temple, stage: Stage, line: Str) -> Reply {
+  desk = Desk { temple: site, today: temple.date_at(Clock.now()) }
+  match dialogue.hear(desk, stage, line) {
     :ask(next) => :next(screen.introduction(next), next)
-    :confirm(draft) => :next("已登記 Registered as household {save(draft)}.\n", :counter)
+    :confirm(draft, _) => :next("已登記 Registered as household {save(draft.family)}.\n", :counter)
     :quit => :goodbye
   }
 }
 
 // Returns once the household is on disk.
-fn save(draft: Household) -> HouseholdNumber {
-  database.change(rules.no_caller(), (state, _) => state.add(draft)) catch error.Error(failure) {
+fn save(family: Household) -> HouseholdNumber {
+  database.change(rules.no_caller(), (state, _) => state.add(family)) catch error.Error(failure) {
     Log.line("can't save a household: {failure}")
     fail if failure.had_no_effect() { Mistake.not_saved } else { Mistake.maybe_saved }
   }
