@@ -37,8 +37,13 @@ pub type Step = ask(Stage) | confirm(Draft, Sheet) | quit
 data Answer { exact: Text, folded: Text }
 
 pub fn hear(desk: Desk, stage: Stage, line: Str) -> Step {
+  // Only a "yes" confirms, and only what was read back.
+  claim if succeeds and result is :confirm(draft, sheet) {
+    stage == :entering(draft, :read_back(sheet)) and fold(unicode.trim(line)) == "yes"
+  }
+
   exact = unicode.trim(line)
-  answer = Answer { exact, folded: unicode.nfkc(exact).lower_ascii() }
+  answer = Answer { exact, folded: fold(exact) }
   if answer.folded == "/cancel" { return :ask(:counter) }
   if answer.folded == "/back" { return :ask(go_back(stage)) }
   if answer.folded.starts_with("/") { fail Mistake.not_a_choice }
@@ -53,6 +58,8 @@ pub fn hear(desk: Desk, stage: Stage, line: Str) -> Step {
     :entering(draft, question) => :ask(hear_about_household(desk, draft, question, answer))
   }
 }
+
+fn fold(text: Str) -> Text { unicode.nfkc(text).lower_ascii() }
 
 fn hear_at_counter(desk: Desk, answer: Answer) -> Step {
   match answer.folded.words().list() {

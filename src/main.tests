@@ -126,3 +126,35 @@ test "the server doesn't start if the temple's files have a slip" {
     expect ended.exit_code == 2 and ended.stderr.contains(complaint)
   })
 }
+
+test "a name reaches the slip byte for byte" {
+  // A compatibility ideograph, a variation selector, a private-use character, a rare character, a
+  // combining mark, full-width letters, an inner space and words of the dialogue.
+  name = each(
+    "\u{f9f4}美",
+    "葛\u{e0100}明",
+    "王\u{e000}",
+    "陳𪜶",
+    "Ta\u{302}n  Bí-lē",
+    "Ａｍｙ",
+    "王\u{3000}明",
+    "yes",
+    "? counter",
+  )
+  with_server(() => {
+    expect enter("a", " {name}\u{3000}\r").contains("\n1. {name}\n")
+    expect say("a", ["yes"]).contains("\n信眾 {name}\n")
+  })
+}
+
+test "no slip is printed while the disk is full, and the entry is kept for another try" {
+  with_server(() => {
+    _ = enter("a", "陳金水")
+    scenarios.set_disk_fault(:full)
+    reply = say("a", ["yes"])
+    expect reply.starts_with("! not_saved") and not reply.contains("信眾")
+
+    scenarios.set_disk_fault(:ok)
+    expect say("a", ["yes"]).contains("第1戶")
+  })
+}

@@ -44,6 +44,8 @@ fn about_household(draft: Draft, asked: Question) -> Text {
   }
 }
 
+pub fn registered(number: Int) -> Text { "已登記 Registered as household {number}.\n" }
+
 pub fn refusal(mistake: Mistake) -> Text {
   "! {mistake.name}: {mistake.chinese} {mistake.english}\n"
 }

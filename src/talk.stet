@@ -8,6 +8,7 @@ import ./household { Household }
 import ./mistake { Mistake }
 import ./register { database, HouseholdNumber }
 import ./screen
+import ./slips
 import ./temple { Temple }
 
 const max_line_size = 1_024
@@ -49,10 +50,20 @@ fn read_answer(edit connection: listener.Connection) -> Text {
 }
 
 fn respond(site: Temple, stage: Stage, line: Str) -> Reply {
+  // A slip is only printed for the sheet that was just confirmed, and once it's been saved.
+  claim before slips.print(_, number, sheet) {
+    stage is :entering(draft, :read_back(confirmed))
+      and sheet == confirmed
+      and save(draft.family) returned number
+  }
+
   desk = Desk { temple: site, today: temple.date_at(Clock.now()) }
   match dialogue.hear(desk, stage, line) {
     :ask(next) => :next(screen.introduction(next), next)
-    :confirm(draft, _) => :next("已登記 Registered as household {save(draft.family)}.\n", :counter)
+    :confirm(draft, sheet) => {
+      number = save(draft.family)
+      :next(screen.registered(number) + slips.print(site.customs, number, sheet), :counter)
+    }
     :quit => :goodbye
   }
 }
