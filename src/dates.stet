@@ -8,11 +8,11 @@ pub table CalendarKind | words: List<Text> {
 }
 
 // Elders who were born under Japanese rule often remember a Taishō or Shōwa year.
-table Era  | words: List<Text>  | offset: Int | last_year: Int {
-  western  | ["西元", "公元"]   | 0           | 9999
-  republic | ["roc", "民國"]    | 1911        | 8088
-  taisho   | ["taisho", "大正"] | 1911        | 15
-  showa    | ["showa", "昭和"]  | 1925        | 64
+pub table Era | words: List<Text>  | offset: Int | last_year: Int {
+  western     | ["西元", "公元"]   | 0           | 9999
+  republic    | ["roc", "民國"]    | 1911        | 8088
+  taisho      | ["taisho", "大正"] | 1911        | 15
+  showa       | ["showa", "昭和"]  | 1925        | 64
 }
 
 // A date as it was typed, which may not exist in either calendar.
@@ -62,7 +62,7 @@ fn take_label<T: Copy>(edit text: Text, labels: [T], words_of: fn(T) -> List<Tex
 }
 
 // A short year with no era is a year of the Republic, as it is on an ID card.
-fn read_year(word: Str, stated_era: Era?) -> time.Year? {
+pub fn read_year(word: Str, stated_era: Era? = none) -> time.Year? {
   number = if word == "元" { 1 } else { try read_number(word) }
   era = stated_era else (if number < 1000 { Era.republic } else { Era.western })
   if not (1 <= number <= era.last_year) { return none }

@@ -26,6 +26,9 @@ pub type Question =
   | which_month(Person, ordinary: LunarDate, leap: LunarDate)
   | birth_hour(Person, given: BirthDate, day: Birthday)
   | read_back(Sheet)
+  | replacement_date(Person)  // The table can't place the date that's on record.
+  | corrected_name(index: Size)
+  | corrected_address
 
 pub type Stage = counter | new_address(year: Int) | entering(Draft, Question)
 
@@ -42,10 +45,15 @@ pub fn hear(desk: Desk, stage: Stage, line: Str) -> Step {
     stage == :entering(draft, :read_back(sheet)) and fold(unicode.trim(line)) == "yes"
   }
 
+  // A read-back is always of the household as it now stands.
+  claim if succeeds and result is :ask(:entering(draft, :read_back(read))) {
+    sheet.shows(read, draft.family)
+  }
+
   exact = unicode.trim(line)
   answer = Answer { exact, folded: fold(exact) }
   if answer.folded == "/cancel" { return :ask(:counter) }
-  if answer.folded == "/back" { return :ask(go_back(stage)) }
+  if answer.folded == "/back" { return :ask(go_back(desk, stage)) }
   if answer.folded.starts_with("/") { fail Mistake.not_a_choice }
 
   match stage {
@@ -72,7 +80,7 @@ fn hear_at_counter(desk: Desk, answer: Answer) -> Step {
 fn hear_about_household(desk: Desk, draft: Draft, question: Question, answer: Answer) -> Stage {
   match question {
     :next_name => hear_next_name(desk, draft, answer)
-    :birth_date(person) => {
+    :birth_date(person) | :replacement_date(person) => {
       typed = dates.read(answer.folded) else fail Mistake.bad_date
       kind = typed.kind else return :entering(draft, :which_calendar(person, typed))
       :entering(draft, after_date(desk, person, kind, typed))
@@ -93,22 +101,82 @@ fn hear_about_household(desk: Desk, draft: Draft, question: Question, answer: An
     }
     :birth_hour(person, born, _) => {
       member = Member { name: person.name, born, hour: hours.read(answer.folded) }
+      if draft.has_member(person) {
+        return correct(desk, draft, family => family.members[person.index] = member)
+      }
+
       var next = draft
       next.family.members.push(member)
       :entering(next, :next_name)
     }
-    :read_back(_) => fail Mistake.not_a_choice
+    :read_back(sheet) => hear_correction(desk, draft, sheet, answer)
+    :corrected_name(index) => {
+      name = read_name(answer)
+      correct(desk, draft, family => family.members[index].name = name)
+    }
+    :corrected_address => {
+      address = read_address(answer)
+      correct(desk, draft, family => family.address = address)
+    }
   }
 }
 
-// Goes back to the person's birth date, or from there to their name.
-fn go_back(stage: Stage) -> Stage {
+fn hear_correction(desk: Desk, draft: Draft, shown: Sheet, answer: Answer) -> Stage {
+  words = answer.folded.words().list()
+  match words {
+    [] => read_back(desk, draft)
+    ["add"] => :entering(draft, :next_name)
+    ["address"] => :entering(draft, :corrected_address)
+    ["name", number] => :entering(draft, :corrected_name(draft.index_of(number)))
+    ["birth", number] => :entering(draft, :birth_date(draft.person(draft.index_of(number))))
+    ["hour", number] => {
+      index = draft.index_of(number)
+      given = draft.family.members[index].born
+      :entering(draft, :birth_hour(draft.person(index), given, shown.entries[index].born))
+    }
+    ["remove", number] => {
+      index = draft.index_of(number)
+      if draft.family.members.size == 1 { fail Mistake.nobody }
+      correct(desk, draft, family => { _ = family.members.remove(index) })
+    }
+    ["order", ..] => {
+      order = words[1..].map(number => draft.index_of(number))
+      read_back(desk, Draft { ..draft, family: draft.family.reordered(order) })
+    }
+    ["year", word] => {
+      year = dates.read_year(word) else fail Mistake.bad_year
+      if not (0 <= year - desk.lunar_today().month.year <= 1) { fail Mistake.bad_year }
+      read_back(desk, Draft { ..draft, year })
+    }
+    else => fail Mistake.not_a_choice
+  }
+}
+
+// Every correction is followed by a new read-back.
+fn correct(desk: Desk, draft: Draft, change: fn(edit Household)) -> Stage {
+  var next = draft
+  change(edit next.family)
+  read_back(desk, next)
+}
+
+// Goes back to the person's birth date, or from there to where they were named.
+fn go_back(desk: Desk, stage: Stage) -> Stage {
   :entering(draft, question) = stage else return :counter
   match question {
     :which_calendar(person, _) | :which_month(person, _, _) | :birth_hour(person, _, _) =>
       :entering(draft, :birth_date(person))
-    :birth_date(_) => :entering(draft, :next_name)
-    :next_name | :read_back(_) => fail Mistake.not_a_choice
+    :birth_date(person) => if draft.has_member(person) {
+      read_back(desk, draft)
+    } else {
+      :entering(draft, :next_name)
+    }
+    :corrected_name(_) | :corrected_address => read_back(desk, draft)
+    :next_name => if draft.family.members.is_empty() {
+      :new_address(draft.year)
+    } else {
+      read_back(desk, draft)
+    }
+    :read_back(_) | :replacement_date(_) => fail Mistake.not_a_choice
   }
 }
 
@@ -138,12 +206,23 @@ fn ask_hour(desk: Desk, person: Person, given: BirthDate) -> Question {
 }
 
 fn read_back(desk: Desk, draft: Draft) -> Stage {
-  prepared = sheet.prepare(desk.temple, draft.family, draft.year) catch UnusableDate { .. } {
-    fail Mistake.outside_table
+  prepared = sheet.prepare(desk.temple, draft.family, draft.year) catch UnusableDate { index } {
+    return :entering(draft, :replacement_date(draft.person(index)))
   }
 
   :entering(draft, :read_back(prepared))
 }
+
+// The read-back numbers people from 1.
+fn Draft.index_of(self, word: Str) -> Size {
+  number = word.parse_digits(10) else fail Mistake.bad_number
+  if not (1 <= number <= @family.members.size) { fail Mistake.bad_number }
+  number - 1
+}
+
+fn Draft.person(self, index: Size) -> Person { Person { index, name: @family.members[index].name } }
+
+fn Draft.has_member(self, person: Person) -> Bool { person.index < @family.members.size }
 
 fn Desk.usual_year(self) -> Int { @temple.customs.usual_year(@lunar_today()) }
 

@@ -59,3 +59,83 @@ test "no household is started once the table has run out" {
   site = sample_temple()
   expect hear(Desk { temple: site, today: solar(2052, 1, 1) }, :counter, "new") fails :table_ended
 }
+
+// ## Corrections
+
+const three_people: List<Str> = [
+  "new", "府前路1號",
+  "甲", "solar 1952-3-8", "辰",
+  "乙", "lunar 1955-7-15", "?",
+  "丙", "solar 1985-2-4", "午",
+  "",
+]
+
+// The sheet that's read back after these answers to the read-back of three people.
+fn corrected(answers: [Str]) -> Sheet {
+  :entering(_, :read_back(read)) = after(three_people + answers) else panic("no read-back")
+  read
+}
+
+fn summary(answers: [Str]) -> Text {
+  people = corrected(answers).entries
+  people.map(it => "{it.name}{it.born.solar.year}{hours.text(it.hour)}").join(" ")
+}
+
+expect summary([""]) == "甲1952辰時 乙1955時辰不詳 丙1985午時"
+expect summary(["order 3 1 2"]) == "丙1985午時 甲1952辰時 乙1955時辰不詳"
+expect summary(["name 2", "丁"]) == "甲1952辰時 丁1955時辰不詳 丙1985午時"
+
+expect corrected(["birth 2", "lunar 1955-3-1", "leap", "?"]).entries[1].born.solar
+  == solar(1955, 4, 22)
+
+expect summary(["birth 1", "solar 1950-1-1", "卯"]) == "甲1950卯時 乙1955時辰不詳 丙1985午時"
+expect summary(["hour 1", "?", "hour 2", "亥"]) == "甲1952時辰不詳 乙1955亥時 丙1985午時"
+
+expect summary(["remove 1", "add", "丙", "solar 2000-1-1", "?", ""])
+  == "乙1955時辰不詳 丙1985午時 丙2000時辰不詳"
+
+expect corrected(["address", "民生路2號"]).address == "民生路2號"
+expect corrected(["year {each(115, 2026)}"]).entries.map(it => it.age) == [75, 72, 43]
+
+expect summary([each("order", "order 1 2", "order 1 1 2", "order 1 2 3 3")]) fails :bad_order
+expect summary([each("order 1 2 4", "name 0", "hour 4", "remove -1", "birth x")]) fails :bad_number
+expect summary([each("year 114", "year 2028", "year next")]) fails :bad_year
+expect summary(["remove 1", "remove 1", "remove 1"]) fails :nobody
+
+test "a correction that's abandoned changes nothing" {
+  expect corrected([each("name 1", "birth 1", "address", "add"), "/back"]) == corrected([])
+  expect corrected(["birth 1", "solar 1950-1-1", "/back", "/back"]) == corrected([])
+}
+
+test "a date that the table can't place is asked for again, and nothing is read back" {
+  site = sample_temple()
+  member = Member {
+    name: "甲",
+    born: :solar(each(solar(1900, 1, 1), solar(2030, 1, 1))),
+    hour: none,
+  }
+
+  draft = Draft { family: Household { address: "府前路1號", members: [member] }, year: 2027 }
+  stage = read_back(Desk { temple: site, today: solar(2027, 1, 9) }, draft)
+  expect stage is :entering(_, :replacement_date(Person { index: 0, .. }))
+}
+
+const likely_answers: List<Str> = [
+  "", "new", "yes", "add", "address", "/back", "丁", "41-5-13", "lunar", "solar", "leap",
+  "ordinary", "solar 2000-1-1", "?", "辰", "name 3", "birth 1", "birth 4", "hour 2", "remove 1",
+  "remove 3", "order 2 1", "order 3 2 1", "year 115",
+]
+
+test "whatever is typed, a read-back shows the household that would be saved" (picks: List<u8>) {
+  site = sample_temple()
+  desk = Desk { temple: site, today: solar(2027, 1, 9) }
+  var stage = after(three_people)
+  for pick in picks {
+    step = hear(desk, stage, likely_answers[pick % likely_answers.size]) catch _ { continue }
+    if step is :ask(next) { stage = next }
+    expect shown(stage).lines().count(line => line.starts_with("? ")) == 1
+    if stage is :entering(draft, :read_back(read)) {
+      expect not read.entries.is_empty() and read == sheet.prepare(site, draft.family, draft.year)
+    }
+  }
+}

@@ -12,6 +12,9 @@ pub table Mistake | chinese: Str                       | english: Str {
   no_such_date    | "該曆沒有這一天。"                 | "That calendar has no such day."
   outside_table   | "本廟的月表沒有這一天。"           | "That date is outside the temple's table."
   bad_hour        | "請輸入時辰、24 小時制時間或 ?。"  | "Give a period, a 24-hour time, or ?."
+  bad_number      | "沒有這個編號的人。"               | "Nobody in the read-back has that number."
+  bad_order       | "每個編號須各列一次。"             | "List each person's number exactly once."
+  bad_year        | "只能登記今年或明年。"             | "Slips are for this lunar year or the next."
   nobody          | "一戶至少要有一人。"               | "A household needs at least one person."
   household_full  | "這一戶人數已滿。"                 | "This household has no room for more."
   register_full   | "登記簿已滿。"                     | "The register is full."

@@ -15,6 +15,8 @@ pub fn introduction(stage: Stage) -> Text {
     :entering(_, :read_back(sheet)) => read_back(sheet)
     :entering(_, :birth_hour(_, _, day)) =>
       "{dates.solar_text(day.solar)} = {dates.lunar_text(day.lunar)}\n"
+    :entering(_, :replacement_date(_)) =>
+      "本廟的月表無法推算原有的生日。 The temple's table can't place the date on record.\n"
     else => ""
   }
 }
@@ -33,14 +35,17 @@ fn about_household(draft: Draft, asked: Question) -> Text {
   match asked {
     :next_name =>
       "name: 第{draft.family.members.size + 1}位姓名，空行結束 Next name, or a blank line to finish"
-    :birth_date(person) =>
+    :birth_date(person) | :replacement_date(person) =>
       "birth: {person.name} 的生日 Birth date, as 國曆 1952-3-8 or 農曆 41-2-13"
     :which_calendar(_, _) => "calendar: solar 國曆 | lunar 農曆"
     :which_month(_, ordinary, leap) =>
       "leap: 該年有閏月 That month came twice. ordinary 平月 ({dates.month_text(ordinary.month)})"
         + " | leap 閏月 ({dates.month_text(leap.month)})"
     :birth_hour(_, _, _) => "hour: 時辰 Birth hour, as 辰 or 07:30, or ? 不詳 if unknown"
-    :read_back(_) => "confirm: yes 確認"
+    :read_back(_) => "confirm: yes 確認，或輸入更正 or type a correction"
+    :corrected_name(index) =>
+      "name: 第{index + 1}位的正確姓名 The right name for number {index + 1}"
+    :corrected_address => "address: 正確地址 The right address"
   }
 }
 
@@ -59,5 +64,11 @@ fn read_back(sheet: Sheet) -> Text {
     text.add("   {entry.standing_text()}\n")
   }
 
-  text
+  text + corrections
 }
+
+const corrections = """
+  更正 Corrections: name N 姓名 | birth N 生日 | hour N 時辰 | remove N 刪除 | add 加人
+    order 2 1 3 排序 | address 地址 | year 116 年度 | 空行 a blank line reads it again
+
+  """
