@@ -7,6 +7,7 @@ import ./dates { CalendarKind, TypedDate }
 import ./hours
 import ./household { Address, Household, Member, Name }
 import ./mistake { Mistake }
+import ./register { HouseholdNumber, Opened }
 import ./sheet { Sheet, UnusableDate }
 import ./temple { Temple }
 
@@ -14,7 +15,11 @@ import ./temple { Temple }
 pub data Desk { temple: read Temple, today: Date }
 
 // A household that's being entered, and the year that its slips will be for.
-pub data Draft { family: Household, year: Int }
+pub data Draft {
+  family: Household,
+  year: Int,
+  opened: Opened? = none,  // This is none for a new household.
+}
 
 // Who is being asked about. A newcomer's index is just past the last member's.
 pub data Person { index: Size, name: Name }
@@ -33,11 +38,16 @@ pub type Question =
 pub type Stage = counter | new_address(year: Int) | entering(Draft, Question)
 
 // What an answer calls for.
-pub type Step = ask(Stage) | confirm(Draft, Sheet) | quit
+pub type Step = ask(Stage) | open(HouseholdNumber) | confirm(Draft, Sheet) | quit
 
 // An answer in two forms. Chinese keyboards often type full-width letters and digits, which are
 // plain in `folded`. Names and addresses come from `exact`.
 data Answer { exact: Text, folded: Text }
+
+// A read-back is always of the household as it now stands.
+spec fn reads_back_its_draft(stage: Stage) -> Bool {
+  if stage is :entering(draft, :read_back(read)) { sheet.shows(read, draft.family) }
+}
 
 pub fn hear(desk: Desk, stage: Stage, line: Str) -> Step {
   // Only a "yes" confirms, and only what was read back.
@@ -45,10 +55,7 @@ pub fn hear(desk: Desk, stage: Stage, line: Str) -> Step {
     stage == :entering(draft, :read_back(sheet)) and fold(unicode.trim(line)) == "yes"
   }
 
-  // A read-back is always of the household as it now stands.
-  claim if succeeds and result is :ask(:entering(draft, :read_back(read))) {
-    sheet.shows(read, draft.family)
-  }
+  claim if succeeds and result is :ask(next) { reads_back_its_draft(next) }
 
   exact = unicode.trim(line)
   answer = Answer { exact, folded: fold(exact) }
@@ -72,9 +79,17 @@ fn fold(text: Str) -> Text { unicode.nfkc(text).lower_ascii() }
 fn hear_at_counter(desk: Desk, answer: Answer) -> Step {
   match answer.folded.words().list() {
     ["new"] => :ask(:new_address(desk.usual_year()))
+    ["open", number] => :open(number.parse_digits(10) else fail Mistake.no_such_household)
     ["quit"] => :quit
     else => fail Mistake.not_a_choice
   }
+}
+
+// A family that comes back starts at the read-back, for the year that slips are now for.
+pub fn reopen(desk: Desk, opened: Opened) -> Stage {
+  claim if succeeds { reads_back_its_draft(result) }
+
+  read_back(desk, Draft { family: opened.family, year: desk.usual_year(), opened })
 }
 
 fn hear_about_household(desk: Desk, draft: Draft, question: Question, answer: Answer) -> Stage {

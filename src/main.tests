@@ -158,3 +158,73 @@ test "no slip is printed while the disk is full, and the entry is kept for anoth
     expect say("a", ["yes"]).contains("第1戶")
   })
 }
+
+// ## Coming back
+
+fn register_one(name: Str) {
+  _ = enter("first", name)
+  expect say("first", ["yes"]).contains("Registered")
+}
+
+test "a family that comes back next year keeps its names, order and unknown hours" {
+  with_server(() => {
+    _ = enter("a", "陳金水")
+    _ = say("a", ["add", "林秀英", "lunar 44-3-1", "leap", "?", "", "order 2 1", "yes"])
+
+    power_loss()
+    start([])
+    set_clock(solar(2028, 1, 9).start_of_day())
+    expect asked(say("b", ["open 1"])) == "confirm"
+    expect say("b", ["yes"]).contains("""
+      民國117年 歲次戊申 第1戶 第1張 共1張
+      地址 府前路1號
+
+      信眾 林秀英
+           農曆民國44年閏三月初一 時辰不詳
+           乙未 肖羊 74歲 光明燈
+      信眾 陳金水
+           農曆民國41年二月十三 辰時
+           壬辰 肖龍 77歲 光明燈 制白虎
+      """)
+    expect say("b", [each("open 2", "open 0", "open x")]).starts_with("! no_such_household")
+  })
+}
+
+test "when two counters change one household at once, just one gets slips, and it's what's kept" {
+  with_server(() => {
+    register_one("陳金水")
+    for name in ["甲", "乙"] { _ = say(name, ["open 1", "name 1", name]) }
+    replies = simulate(only: [], () => tasks.map(["甲", "乙"], name => say(name, ["yes"])))
+
+    expect replies.count(it => it.starts_with("! changed_elsewhere") and not it.contains("信眾"))
+      == 1
+    winner = if replies[0].contains("信眾 甲\n") { "甲" } else { "乙" }
+    expect replies.any(it => it.contains("信眾 {winner}\n"))
+    expect say("reader", ["open 1"]).contains("1. {winner}\n")
+  })
+}
+
+test "a counter can't print a household as it was before another counter corrected it" {
+  with_server(() => {
+    register_one("陳金水")
+    _ = say("slow", ["open 1"])
+    _ = say("quick", ["open 1", "name 1", "陳金木", "yes"])
+    expect say("slow", ["yes"]).starts_with("! changed_elsewhere")
+    expect say("slow", ["/cancel", "open 1", "yes"]).contains("信眾 陳金木\n")
+  })
+}
+
+test "whatever fails, a household with slips is in the register, and entering it again is safe" {
+  with_server(() => {
+    _ = enter("a", "陳金水")
+    reply = simulate(() => say("a", ["yes"]))
+    if reply.contains("信眾") { expect say("reader", ["open 1"]).contains("1. 陳金水\n") }
+
+    _ = enter("b", "陳金水")
+    expect say("b", ["yes"]).contains("household 1.")
+    power_loss()
+    start([])
+    expect say("c", ["open 2"]).contains("! no_such_household")
+    expect say("c", ["open 1"]).contains("1. 陳金水\n")
+  })
+}

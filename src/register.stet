@@ -9,8 +9,23 @@ const max_households = 200_000
 // Families quote this number at the counter, so it's short. It counts from 1.
 pub type HouseholdNumber = Int
 
+// A household as it was last confirmed, and the year that those slips were for.
+pub data Record { family: Household, year: Int }
+
+// What a counter saw when it opened a household.
+pub data Opened { number: HouseholdNumber, family: Household }
+
+data RecordIndexes { address: store.Index<Text> }
+
+RecordIndexes is store.Indexes<HouseholdNumber, Record> {
+  fn add_keys(edit self, _number: HouseholdNumber, record: Record) {
+    @address.add(record.family.address)
+  }
+}
+
 pub type Register {
-  households: store.Table<HouseholdNumber, Household> = store.Table(max_rows: max_households),
+  households: store.Table<HouseholdNumber, Record, store.InMemory, RecordIndexes> =
+    store.Table(max_rows: max_households),
 }
 
 pub Register is store.Tables
@@ -21,9 +36,48 @@ pub Register is saved_state.Stored {
 
 pub const database = saved_state.Database<Register>.new()
 
-pub fn Register.add(edit self, household: Household) -> HouseholdNumber {
+pub fn Register.open(self, number: HouseholdNumber) -> Opened {
+  record = @households.get(number) else fail Mistake.no_such_household
+  Opened { number, family: record.family }
+}
+
+// Saves a household. Doing it twice is harmless, so a volunteer who got no answer can try again.
+pub fn Register.confirm(edit self, opened: Opened?, record: Record) -> HouseholdNumber {
+  claim if succeeds { @households.row(result) == record }
+
+  // A saved household only changes for a counter that opened it, and saw it as it now stands.
+  claim every number: HouseholdNumber {
+    if (old @households).row(number) is some(before) {
+      @households.row(number) is some(after)
+        and (after.family == before.family or opened == Opened { number, family: before.family })
+    }
+  }
+
+  number = match opened {
+    some(seen) => {
+      current = @open(seen.number).family
+      if current != seen.family and current != record.family { fail Mistake.changed_elsewhere }
+      seen.number
+    }
+    none => @number_of(record.family) else return @add(record)
+  }
+
+  @households.put(number, record)
+  number
+}
+
+// Finds a household that's the same in every detail.
+fn Register.number_of(self, family: Household) -> HouseholdNumber? {
+  for row in @households.all_with_key(it => it.address, family.address) {
+    if row.value().family == family { return row.key() }
+  }
+
+  none
+}
+
+fn Register.add(edit self, record: Record) -> HouseholdNumber {
   if @households.size() >= max_households { fail Mistake.register_full }
   number = @households.size() + 1
-  @households.insert(number, household)
+  @households.insert(number, record)
   number
 }

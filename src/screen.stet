@@ -23,7 +23,7 @@ pub fn introduction(stage: Stage) -> Text {
 
 pub fn question(stage: Stage) -> Text {
   wording: Text = match stage {
-    :counter => "counter: new 新戶 | quit 離開"
+    :counter => "counter: new 新戶 | open N 依戶號開啟 | quit 離開"
     :new_address(_) => "address: 地址 The household's address"
     :entering(draft, asked) => about_household(draft, asked)
   }

@@ -3,10 +3,9 @@ import error
 import net
 import server/listener
 import server/rules
-import ./dialogue { Desk, Stage }
-import ./household { Household }
+import ./dialogue { Desk, Draft, Stage }
 import ./mistake { Mistake }
-import ./register { database, HouseholdNumber }
+import ./register { database, HouseholdNumber, Record }
 import ./screen
 import ./slips
 import ./temple { Temple }
@@ -54,23 +53,30 @@ fn respond(site: Temple, stage: Stage, line: Str) -> Reply {
   claim before slips.print(_, number, sheet) {
     stage is :entering(draft, :read_back(confirmed))
       and sheet == confirmed
-      and save(draft.family) returned number
+      and save(draft) returned number
   }
 
   desk = Desk { temple: site, today: temple.date_at(Clock.now()) }
   match dialogue.hear(desk, stage, line) {
-    :ask(next) => :next(screen.introduction(next), next)
+    :ask(next) => ask(next)
+    :open(number) => ask(dialogue.reopen(desk, database.state().open(number)))
     :confirm(draft, sheet) => {
-      number = save(draft.family)
+      number = save(draft)
       :next(screen.registered(number) + slips.print(site.customs, number, sheet), :counter)
     }
     :quit => :goodbye
   }
 }
 
+fn ask(stage: Stage) -> Reply { :next(screen.introduction(stage), stage) }
+
 // Returns once the household is on disk.
-fn save(family: Household) -> HouseholdNumber {
-  database.change(rules.no_caller(), (state, _) => state.add(family)) catch error.Error(failure) {
+fn save(draft: Draft) -> HouseholdNumber {
+  record = Record { family: draft.family, year: draft.year }
+  database.change(
+    rules.no_caller(),
+    (state, _) => state.confirm(draft.opened, record),
+  ) catch error.Error(failure) {
     Log.line("can't save a household: {failure}")
     fail if failure.had_no_effect() { Mistake.not_saved } else { Mistake.maybe_saved }
   }
