@@ -38,7 +38,7 @@ pub type Question =
 pub type Stage = counter | new_address(year: Int) | entering(Draft, Question)
 
 // What an answer calls for.
-pub type Step = ask(Stage) | open(HouseholdNumber) | confirm(Draft, Sheet) | quit
+pub type Step = ask(Stage) | open(HouseholdNumber) | find(name: Text) | confirm(Draft, Sheet) | quit
 
 // An answer in two forms. Chinese keyboards often type full-width letters and digits, which are
 // plain in `folded`. Names and addresses come from `exact`.
@@ -77,9 +77,11 @@ pub fn hear(desk: Desk, stage: Stage, line: Str) -> Step {
 fn fold(text: Str) -> Text { unicode.nfkc(text).lower_ascii() }
 
 fn hear_at_counter(desk: Desk, answer: Answer) -> Step {
-  match answer.folded.words().list() {
+  words = answer.folded.words().list()
+  match words {
     ["new"] => :ask(:new_address(desk.usual_year()))
     ["open", number] => :open(number.parse_digits(10) else fail Mistake.no_such_household)
+    ["find", _, ..] => :find(words[1..].join(" "))
     ["quit"] => :quit
     else => fail Mistake.not_a_choice
   }

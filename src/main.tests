@@ -228,3 +228,20 @@ test "whatever fails, a household with slips is in the register, and entering it
     expect say("c", ["open 1"]).contains("1. 陳金水\n")
   })
 }
+
+test "a household is found by any member's present name" {
+  with_server(() => {
+    register_one("陳金水")
+    register_one("王阿美")
+    _ = say("a", ["open 2", "add", "陳金水", "solar 1980-1-1", "?", "", "yes"])
+    expect say("a", ["find 陳金水"]).starts_with("""
+      找到2戶 Found 2 households.
+      第1戶 陳金水 共1人 府前路1號 上次登記民國116年
+      第2戶 王阿美 共2人 府前路1號 上次登記民國116年
+      """)
+
+    _ = say("a", ["open 1", "name 1", "陳金木", "yes"])
+    expect say("a", ["find 陳金水"]).contains("Found 1 household.\n第2戶")
+    expect say("a", ["find 陳"]).contains("Found 0 households.")
+  })
+}

@@ -1,10 +1,12 @@
 // The saved register of households.
+import unicode
 import server/saved_state
 import server/store
 import ./household { Household }
 import ./mistake { Mistake }
 
 const max_households = 200_000
+const max_matches = 100
 
 // Families quote this number at the counter, so it's short. It counts from 1.
 pub type HouseholdNumber = Int
@@ -15,12 +17,25 @@ pub data Record { family: Household, year: Int }
 // What a counter saw when it opened a household.
 pub data Opened { number: HouseholdNumber, family: Household }
 
-data RecordIndexes { address: store.Index<Text> }
+data RecordIndexes { address: store.Index<Text>, name: store.Index<Text> }
 
 RecordIndexes is store.Indexes<HouseholdNumber, Record> {
   fn add_keys(edit self, _number: HouseholdNumber, record: Record) {
     @address.add(record.family.address)
+    for key in Set.of(record.family.members.map(member => search_key(member.name))) {
+      @name.add(key)
+    }
   }
+}
+
+// A search overlooks spaces, case and variant forms, which a volunteer may not know how to type.
+fn search_key(name: Str) -> Text {
+  var key = ""
+  for c in unicode.name_key(unicode.nfkc(name)).chars {
+    if not c.is_space() and not unicode.is_default_ignorable(c) { key.push_char(c) }
+  }
+
+  key
 }
 
 pub type Register {
@@ -39,6 +54,18 @@ pub const database = saved_state.Database<Register>.new()
 pub fn Register.open(self, number: HouseholdNumber) -> Opened {
   record = @households.get(number) else fail Mistake.no_such_household
   Opened { number, family: record.family }
+}
+
+// `count` includes the households that there wasn't room to list.
+pub data Matches { listed: List<(HouseholdNumber, Record)>, count: Int }
+
+// Finds the households that have a member with this name.
+pub fn Register.find(self, name: Str) -> Matches {
+  key = search_key(name)
+  Matches {
+    listed: @households.all_with_key(it => it.name, key).limit(max_matches).to_list(),
+    count: @households.count_by(it => it.name, key),
+  }
 }
 
 // Saves a household. Doing it twice is harmless, so a volunteer who got no answer can try again.

@@ -3,6 +3,7 @@
 import ./dates
 import ./dialogue { Draft, Question, Stage }
 import ./mistake { Mistake }
+import ./register { HouseholdNumber, Matches }
 import ./sheet { Sheet }
 
 pub fn greeting(temple_name: Str) -> Text {
@@ -23,7 +24,7 @@ pub fn introduction(stage: Stage) -> Text {
 
 pub fn question(stage: Stage) -> Text {
   wording: Text = match stage {
-    :counter => "counter: new 新戶 | open N 依戶號開啟 | quit 離開"
+    :counter => "counter: new 新戶 | find NAME 依姓名查詢 | open N 依戶號開啟 | quit 離開"
     :new_address(_) => "address: 地址 The household's address"
     :entering(draft, asked) => about_household(draft, asked)
   }
@@ -49,7 +50,24 @@ fn about_household(draft: Draft, asked: Question) -> Text {
   }
 }
 
-pub fn registered(number: Int) -> Text { "已登記 Registered as household {number}.\n" }
+pub fn registered(number: HouseholdNumber) -> Text { "已登記 Registered as household {number}.\n" }
+
+pub fn matches(found: Matches) -> Text {
+  var text = "找到{found.count}戶 Found {found.count.with_noun("household", "households")}.\n"
+  for (number, record) in found.listed {
+    first = record.family.members.first() else panic("an empty household is never confirmed")
+    people = "{first.name} 共{record.family.members.size}人"
+    text.add(
+      "第{number}戶 {people} {record.family.address} 上次登記{dates.year_text(record.year)}\n"
+    )
+  }
+
+  if found.count > found.listed.size {
+    text.add("未全部列出，請改查其他家人。 Not all are listed. Try another relative's name.\n")
+  }
+
+  text
+}
 
 pub fn refusal(mistake: Mistake) -> Text {
   "! {mistake.name}: {mistake.chinese} {mistake.english}\n"

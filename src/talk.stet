@@ -60,6 +60,7 @@ fn respond(site: Temple, stage: Stage, line: Str) -> Reply {
   match dialogue.hear(desk, stage, line) {
     :ask(next) => ask(next)
     :open(number) => ask(dialogue.reopen(desk, database.state().open(number)))
+    :find(name) => :next(screen.matches(database.state().find(name)), :counter)
     :confirm(draft, sheet) => {
       number = save(draft)
       :next(screen.registered(number) + slips.print(site.customs, number, sheet), :counter)

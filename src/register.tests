@@ -1,0 +1,40 @@
+import ./household { Address, Member, Name }
+import ./samples { solar }
+
+fn record_of(address: Address, names: [Name]) -> Record {
+  members = names.map(name => Member { name, born: :solar(solar(1952, 3, 8)), hour: none })
+  Record { family: Household { address, members }, year: 2027 }
+}
+
+test "a search overlooks how a name was typed, and the record keeps it" {
+  (stored, sought) = each(
+    ("\u{f9f4}美", "林美"),
+    ("葛\u{e0100}明", "葛明"),
+    ("王　明", "王明"),
+    ("Ａmy Lin", "amy lin"),
+  )
+  var register = Register {}
+  record = record_of("府前路1號", [stored, stored])
+  expect register.confirm(none, record) == 1
+  expect register.find(sought) == Matches { listed: [(1, record)], count: 1 }
+}
+
+test "a very common name is counted in full, though not listed in full" {
+  var register = Register {}
+  for i in 1..=101 {
+    expect register.confirm(none, record_of("府前路{i}號", ["陳怡君"])) == i
+  }
+
+  found = register.find("陳怡君")
+  expect found.count == 101 and found.listed.size == 100
+}
+
+test "a change that's confirmed twice isn't taken for another counter's" {
+  var register = Register {}
+  opened = register.open(register.confirm(none, record_of("府前路1號", ["甲"])))
+  for _ in 0..2 {
+    expect register.confirm(opened, record_of("府前路1號", ["乙"])) == 1
+  }
+
+  expect register.confirm(opened, record_of("府前路1號", ["丙"])) fails :changed_elsewhere
+}
