@@ -3,6 +3,7 @@ import error
 import net
 import server/listener
 import server/rules
+import server/saved_state
 import ./dialogue { Desk, Draft, Stage }
 import ./mistake { Mistake }
 import ./register { database, HouseholdNumber, Record }
@@ -73,6 +74,8 @@ fn ask(stage: Stage) -> Reply { :next(screen.introduction(stage), stage) }
 
 // Returns once the household is on disk.
 fn save(draft: Draft) -> HouseholdNumber {
+  claim if succeeds { saved_state.Database.change returned _ }
+
   record = Record { family: draft.family, year: draft.year }
   database.change(
     rules.no_caller(),

@@ -1,4 +1,4 @@
-// Runs the built server on real sockets, with many counters at once.
+// Runs the built server on real sockets, with many counters at once and the largest households.
 import exec
 import io
 import net
@@ -11,10 +11,36 @@ const customs_file: [u8] = embed "../temple/customs.json"
 // Sends the answers and then `quit`, and returns all that the server said.
 fn visit(port: net.Port, answers: [Text]) -> Text {
   counter = net.connect("127.0.0.1", port)
-  counter.add("{answers.join("\n")}\nquit\n".bytes)
+  (_, heard) =
+    tasks.all(() => counter.add("{answers.join("\n")}\nquit\n".bytes), () => read_to_end(counter))
+  heard.into_text() else panic("the reply isn't UTF-8")
+}
+
+fn read_to_end(counter: net.Conn) -> List<u8> {
   var heard = List<u8>()
   while counter.next() is some(bytes) { heard.extend(bytes) }
-  heard.into_text() else panic("the reply isn't UTF-8")
+  heard
+}
+
+// Each name has the most bytes allowed, of the character that grows most in a search key.
+fn longest_name(index: Int) -> Text { "{index.zero_pad(2)}{"\u{fdfa}".repeat(66)}" }
+
+// Enters the largest household, with one person too many, and reverses its order.
+fn register_largest(port: net.Port, house: Int) {
+  var answers: List<Text> = ["new", "{house.zero_pad(3)}{"路".repeat(199)}"]
+  for index in 0..100 {
+    answers += [longest_name(index), "lunar 41-5-13", "leap", "?"]
+  }
+
+  order = List.filled_by(100, index => "{100 - index}").join(" ")
+  reply = visit(port, answers + ["多一人", "", "order {order}", "yes"])
+
+  if not reply.contains("! household_full") { panic("a household took a 101st person") }
+  printed: List<Text> =
+    reply.lines().filter_map(line => line.strip_prefix("信眾 ")).map(name => "{name}")
+  if printed != List.filled_by(100, index => longest_name(99 - index)) {
+    panic("the slips don't have the names in order")
+  }
 }
 
 fn main() {
@@ -42,6 +68,12 @@ fn main() {
     if replies.count(reply => reply.contains("household {number}.")) != 1 {
       panic("household {number} wasn't given out exactly once")
     }
+  }
+
+  _ = tasks.map_index(101, house => register_largest(port, house))
+  reply = visit(port, ["find {longest_name(0)}", "open 151", "remove 100", "yes"])
+  if not (reply.contains("Found 101 households") and reply.contains("第151戶 第17張 共17張")) {
+    panic("the largest households weren't found and reopened")
   }
 
   if exec.stop(server, :term, 10s) is not :exited(0) { panic("the server didn't stop cleanly") }
