@@ -5,6 +5,7 @@
 - **Does a zodiac year begin on a day, or at a moment?** Here it begins at the start of a day, so an unknown birth hour can never leave someone's zodiac in doubt.
 - **Does a birth after 23:00 belong to the next day?** Here it doesn't. The date is kept, and the hour is printed as 夜子時.
 - **Who may connect?** SPEC.md has no sign-in, so anyone who can reach the port can read and change the register.
+- **Should a household ever be deleted?** People can be removed from one, but the last person and the household itself can't be.
 
 ## Rules that must always hold
 1. My birthday, converted and converted back, is the same day. A leap month is never mixed up with the ordinary month.
@@ -14,3 +15,18 @@
 5. The slips have each of our names once, exactly as we confirmed it, in the order that we chose.
 6. No slip is printed until we've confirmed the read-back and it's safely in the register.
 7. What we confirmed isn't overwritten by a counter that never saw it.
+
+## Other rules
+- A year below 1000 with no era is a year of the Republic (民國). A lunar date's year is the one in which that lunar year began.
+- If just one of a month and its leap month has a thirtieth, that one is taken without asking.
+- A family that can't say which of two months it was has to find the solar date, or leave that person out for now.
+- A birth date after today in Tainan (UTC+8) is refused.
+- A clock time is taken as given, with no allowance for the summer time of past years. 吉時 is taken to mean unknown.
+- Ages are 虛歲, counted by the lunar New Year whichever boundary the zodiac uses. The name of the year beside a person's animal is their zodiac year's.
+- Slips can be for this lunar year or the next. To reprint them, open the household and confirm it again.
+- The register keeps each date in the calendar that it was given in, so a corrected table applies to everyone. If the table can't place a saved date, it's asked for again before the read-back.
+- Whitespace at either end of a name or an address is dropped before the read-back, and nothing else is changed. One that's unprintable or begins with `/` is refused.
+- A new household that matches a saved one in every detail gets that one's number.
+- `find` needs a whole name, overlooks spaces, case and variation marks, and lists the first 100 households.
+- A household may have 100 people, a name 200 bytes, an address 600, and the register 200,000 households.
+- What isn't confirmed is dropped when a connection ends, as it does after an hour of silence.

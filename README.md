@@ -1,2 +1,66 @@
 # Temple Blessing Register
-A TCP dialogue for the counter of a Taoist temple, where volunteers register households for the year's lamps.
+A TCP dialogue for the counter of a Taoist temple. A volunteer enters each relative's birth date in whichever calendar the family remembers. The server converts it by the temple's table of lunar months, works out ages, zodiac years and observances, and reads the household back. Once the family confirms, it saves the household for next year and prints its slips.
+
+## Running it
+    stet build
+    tmp/main --listen 127.0.0.1:7000 --temple temple --data data
+
+Connect with any UTF-8 line client, such as `nc 127.0.0.1 7000`. There's no sign-in, so listen only where the temple's own counters can reach it.
+
+## The dialogue
+Each reply ends with a question, on a line such as `? birth: …`. A refused answer gets a line such as `! no_such_date: …`, and the same question again. These answers register one person, whose month came twice that year and whose hour isn't known:
+
+    new
+    臺南市中西區府前路一段1號
+    陳金水
+    農曆 41-5-13
+    leap
+    ?
+
+    yes
+
+For the year 丁未, the slip is:
+
+    ================================================
+    臺南示範宮 點燈祈福疏
+    民國116年 歲次丁未 第1戶 第1張 共1張
+    地址 臺南市中西區府前路一段1號
+
+    信眾 陳金水
+         農曆民國41年閏五月十三 時辰不詳
+         壬辰 肖龍 76歲 光明燈
+
+    伏願　闔家平安　元辰光彩
+    ================================================
+
+| When asked for | Type |
+|-|-|
+| `counter` | `new`, `find NAME`, `open NUMBER` or `quit` |
+| `name` | the name, or a blank line when there are no more |
+| `birth` | the year, month and day: `solar 1952-3-8`, `lunar roc 41/2/13`, `國曆 昭和20年1月30日` or `農曆41年閏五月十三`. It asks for the calendar if you leave that out |
+| `leap` | `ordinary` or `leap` (`平` or `閏`) |
+| `hour` | `辰`, `chen` or `07:30`, or `?` if it's unknown |
+| `confirm` | `yes`, or a correction: `name N`, `birth N`, `hour N`, `remove N`, `add`, `order 2 1 3`, `address` or `year 116`. Each leads to a new read-back |
+| anything | `/back`, or `/cancel` to drop what hasn't been confirmed |
+
+## The temple's folder
+It's read at startup, and the server doesn't start if a file is malformed. **temple/ is a sample, and no real temple's.** Check it against your own almanac and customs.
+- **months.txt** has each year's New Year, 立春 and month lengths. The sample covers 1912 to 2050.
+- **customs.json** has the temple's `name`, its closing `blessing`, `names_per_slip`, and:
+  - `zodiac_year_begins`: `new_year` (正月初一) or `spring` (the day of 立春).
+  - `next_year_opens_in_month`: the lunar month from which slips are for the coming year.
+  - `observances`: each is due for `everyone`, at certain `ages`, or for `signs_after_year`, where 0 is the year's own sign and 6 is its opposite.
+
+## What's proved
+- For any table, a date that's converted and converted back is the same day, in both directions. A day in a leap month is never a day in an ordinary one, and every day that the table spans converts.
+- A lunar date is settled without a question only if just one day fits it, and two months are offered only if both have that day.
+- A zodiac year follows the stated boundary.
+- A read-back has the household's own names and hours, in its order. An unknown hour, and no other, is worded as 時辰不詳. Reordering gives the order that was asked for, and drops nobody.
+- Slips are printed only for the read-back that got a `yes`, and after the store has accepted a save. They're laid out with each name once, unchanged and in order.
+- A saved household's details change only for a counter that opened it and saw it as it now stands. This takes the store's own guarantees as given.
+
+## What's only tested
+- Reading the temple's files and typed dates and hours, and that each question passes its answer on to the right person and rule.
+- Ages, observances, the names of years, page breaks, and turning a read-back or a slip into text.
+- Searching, counters that act at once, and that a household with slips survives a crash or a power cut.
+- The sample table is tested against eleven known dates. Nothing can tell whether a well-formed table is the true one.
