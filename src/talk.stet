@@ -54,6 +54,7 @@ fn respond(site: Temple, stage: Stage, line: Str) -> Reply {
   claim before slips.print(_, number, sheet) {
     stage is :entering(draft, :read_back(confirmed))
       and sheet == confirmed
+      and dialogue.hear(_, stage, line) returned :confirm(_, _)
       and save(draft) returned number
   }
 
