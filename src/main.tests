@@ -245,3 +245,108 @@ test "a household is found by any member's present name" {
     expect say("a", ["find 陳"]).contains("Found 0 households.")
   })
 }
+
+// ## A corrected table
+
+// Restarts the server on the same register, with another months.txt.
+fn restart_with_table(months: [u8]) {
+  send_sigterm()
+  scenarios.write_file("temple/months.txt", months)
+  start([])
+}
+
+// The sample's 1987 has a leap sixth month. This table has a leap seventh instead.
+fn table_with_leap_seventh() -> List<u8> {
+  months_file.replace(
+    "1987-02-04  30 29 30 29 30 30 +29 30 30 29 30",
+    "1987-02-04  30 29 30 29 30 30 29 +29 30 30 30",
+  )
+}
+
+// Registers household 1, in which these answers about 乙's birth come between two other people's.
+fn register_three(birth: [Str]) {
+  first: List<Str> = ["new", "府前路1號", "甲", "solar 1952-3-8", "辰", "乙"]
+  rest: List<Str> = ["丙", "lunar 1955-7-15", "?", "", "yes"]
+  reply = say("first", first + birth + rest)
+  expect reply.contains("household 1.") and not reply.contains("\n! ")
+}
+
+test "after the table is corrected, a saved date keeps the calendar that it was given in" {
+  (birth, before, after) = each(
+    ("solar 1987-8-1", "閏六月初七 午時 (國曆1987-08-01)", "七月初七 午時 (國曆1987-08-01)"),
+    ("lunar 1987-8-7", "八月初七 午時 (國曆1987-09-29)", "八月初七 午時 (國曆1987-09-28)"),
+  )
+  with_server(() => {
+    register_three([birth, "午"])
+    expect say("a", ["open 1"]).contains("2. 乙\n   農曆民國76年{before}\n")
+
+    restart_with_table(table_with_leap_seventh())
+    expect say("b", ["open 1"]).contains("2. 乙\n   農曆民國76年{after}\n")
+    expect say("b", ["yes"]).contains("信眾 乙\n     農曆民國76年{after.cut(' ').0} 午時\n")
+  })
+}
+
+test "a corrected 立春 changes a saved person's zodiac year and observances" {
+  with_server(() => {
+    register_three(["solar 1985-2-4", "午"])
+    expect say("a", ["open 1"]).contains("乙丑 肖牛 44歲 光明燈 安太歲\n")
+
+    restart_with_table(months_file.replace("1985-02-04", "1985-02-05"))
+    expect say("b", ["open 1", "yes"]).contains("午時\n     甲子 肖鼠 44歲 光明燈\n信眾 丙")
+  })
+}
+
+test "a saved date that the corrected table lacks is asked for again, and the answer is saved" {
+  with_server(() => {
+    register_three(["lunar 1987-leap6-7", "午"])
+    restart_with_table(table_with_leap_seventh())
+
+    question = "can't place the date on record.\n? birth: 乙 "
+    expect say("a", ["open 1"]).contains(question)
+    for (answer, refusal) in [
+      ("yes", "bad_date"),
+      ("/back", "not_a_choice"),
+      ("lunar 1987-leap6-7", "no_such_date"),
+    ] {
+      expect say("a", [answer]).starts_with("! {refusal}")
+    }
+
+    // Going back from a new date doesn't get round the question.
+    expect say("a", ["solar 1987-8-2", "/back", "/back"]).contains(question)
+    expect say("a", ["lunar 1987-7-7", "ordinary", "午", "yes"]).contains("""
+      第1戶 第1張 共1張
+      地址 府前路1號
+
+      信眾 甲
+           農曆民國41年二月十三 辰時
+           壬辰 肖龍 76歲 光明燈
+      信眾 乙
+           農曆民國76年七月初七 午時
+           丁卯 肖兔 41歲 光明燈 制白虎
+      信眾 丙
+           農曆民國44年七月十五 時辰不詳
+           乙未 肖羊 73歲 光明燈 安太歲
+
+      """)
+
+    power_loss()
+    start([])
+    expect say("b", ["open 1"]).contains("2. 乙\n   農曆民國76年七月初七 午時 (國曆1987-08-01)\n")
+  })
+}
+
+test "each date that a shorter table lacks is asked for, and canceling leaves the record alone" {
+  with_server(() => {
+    register_three(["solar 1987-8-1", "午"])
+    before = say("a", ["open 1"])
+
+    restart_with_table(months_file[months_file.find_bytes("1960-01-28") else panic("no 1960")..])
+    expect say("b", ["find 丙"]).contains("Found 1 household.")
+    expect say("b", ["open 1"]).contains("? birth: 甲 ")
+    expect say("b", ["solar 1962-3-8", "辰"]).contains("on record.\n? birth: 丙 ")
+    expect asked(say("b", ["/cancel"])) == "counter"
+
+    restart_with_table(months_file)
+    expect say("c", ["open 1"]) == before
+  })
+}
