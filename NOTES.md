@@ -1,6 +1,7 @@
 # Notes
 
 ## Open questions for the owner
+- **Were any households saved by the first version?** It didn't record whether the family chose a lunar date's month, so those dates count as chosen. If a correction to the table gives such a month a leap month, ask those families again with `birth N`.
 - **Which temple?** SPEC.md gives no table of months, boundary or list of observances. So the server reads them from a folder, and temple/ holds a sample for the temple to check against its own almanac.
 - **Does a zodiac year begin on a day, or at a moment?** Here it begins at the start of a day, so an unknown birth hour can never leave someone's zodiac in doubt.
 - **Does a birth after 23:00 belong to the next day?** Here it doesn't. The date is kept, and the hour is printed as 夜子時.
@@ -24,9 +25,9 @@
 - A clock time is taken as given, with no allowance for the summer time of past years. 吉時 is taken to mean unknown.
 - Ages are 虛歲, counted by the lunar New Year whichever boundary the zodiac uses. The name of the year beside a person's animal is their zodiac year's.
 - Slips can be for this lunar year or the next. To reprint them, open the household and confirm it again.
-- The register keeps each date in the calendar that it was given in, so a corrected table applies to everyone. If the table can't place a saved date, it's asked for again before the read-back.
+- The register keeps each date in the calendar that it was given in, so a corrected table applies to everyone. If the table can't place a saved date, it's asked for again before the read-back. So is a lunar date that needed no leap question when it was given, and needs one now.
 - Whitespace at either end of a name or an address is dropped before the read-back, and nothing else is changed. One that's unprintable or begins with `/` is refused.
-- A new household that matches a saved one in every detail gets that one's number.
+- A new household that matches a saved one in every detail, including how each date was given, gets that one's number.
 - `find` needs a whole name, overlooks spaces, case and variation marks, and lists the first 100 households.
 - A household may have 100 people, a name 200 bytes, an address 600, and the register 200,000 households.
 - What isn't confirmed is dropped when a connection ends, as it does after an hour of silence.

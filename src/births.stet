@@ -6,7 +6,10 @@ import ./mistake { Mistake }
 
 // The register keeps the date that the family gave, and not its conversion, so a correction to the
 // temple's table reaches everyone.
-pub type BirthDate = solar(Date) | lunar(LunarDate)
+pub type BirthDate =
+  | solar(Date)
+  | lunar(LunarDate)     // The family said whether it was a leap month.
+  | unmarked(LunarDate)  // They didn't, and weren't asked, since just one day fit.
 
 // One day, in both calendars.
 pub data Birthday { solar: Date, lunar: LunarDate }
@@ -23,20 +26,23 @@ pub fn interpret(calendar: Calendar, kind: CalendarKind, typed: TypedDate) -> Re
   if not calendar.spans.any(span => span.month.year == typed.year) { fail Mistake.outside_table }
   month = LunarMonth { year: typed.year, number: typed.month, is_leap: typed.is_leap }
   day = LunarDay.of(typed.day) else fail Mistake.no_such_date
-  find_month(calendar, LunarDate { month, day }) else fail Mistake.no_such_date
+  said = LunarDate { month, day }
+  match find_month(calendar, said) else fail Mistake.no_such_date {
+    :one(_) => :settled(if typed.is_leap { :lunar(said) } else { :unmarked(said) })
+    :two(ordinary, leap) => :either(ordinary, leap)
+  }
 }
 
+// The days that fit what was said.
+type Found = one(LunarDate) | two(ordinary: LunarDate, leap: LunarDate)
+
 // Families often leave out the 閏, so a month that isn't marked could be either.
-fn find_month(calendar: Calendar, said: LunarDate) -> Reading? {
+fn find_month(calendar: Calendar, said: LunarDate) -> Found? {
   // Nobody guesses: a date is only settled if no other day fits what was said.
-  claim if result is some(:settled(given)) {
-    given is :lunar(chosen) and fits(calendar, said, chosen) and every other: LunarDate {
-      if fits(calendar, said, other) { other == chosen }
-    }
-  }
+  claim if result is some(:one(chosen)) { only_fits(calendar, said, chosen) }
 
   // Nobody is asked needlessly, or refused a date that exists.
-  claim if result is some(:either(ordinary, leap)) {
+  claim if result is some(:two(ordinary, leap)) {
     fits(calendar, said, ordinary)
       and fits(calendar, said, leap)
       and leap.month.is_leap
@@ -51,9 +57,9 @@ fn find_month(calendar: Calendar, said: LunarDate) -> Reading? {
   may_be_ordinary = not said.month.is_leap and calendar.to_solar(said) is not none
   may_be_leap = calendar.to_solar(leap) is not none
   match (may_be_ordinary, may_be_leap) {
-    (true, true) => :either(said, leap)
-    (true, false) => :settled(:lunar(said))
-    (false, true) => :settled(:lunar(leap))
+    (true, true) => :two(said, leap)
+    (true, false) => :one(said)
+    (false, true) => :one(leap)
     (false, false) => none
   }
 }
@@ -69,16 +75,33 @@ spec fn fits(calendar: Calendar, said: LunarDate, date: LunarDate) -> Bool {
     }
 }
 
-// Returns none if the table doesn't have this date.
-pub fn birthday(calendar: Calendar, given: BirthDate) -> Birthday? {
-  claim if result is some(day) {
-    calendar.to_lunar(day.solar) == day.lunar
-      and calendar.to_solar(day.lunar) == day.solar
-      and (given == :solar(day.solar) or given == :lunar(day.lunar))
+spec fn only_fits(calendar: Calendar, said: LunarDate, date: LunarDate) -> Bool {
+  fits(calendar, said, date) and every other: LunarDate {
+    if fits(calendar, said, other) { other == date }
   }
+}
+
+// Whether `day` is the day that was given, in both calendars, and no other day could be meant.
+pub spec fn means(calendar: Calendar, given: BirthDate, day: Birthday) -> Bool {
+  calendar.to_lunar(day.solar) == day.lunar
+    and calendar.to_solar(day.lunar) == day.solar
+    and match given {
+      :solar(date) => day.solar == date
+      :lunar(date) => day.lunar == date
+      :unmarked(said) => only_fits(calendar, said, day.lunar)
+    }
+}
+
+// Returns none if the table doesn't have this date, or has been corrected so that two days fit it.
+pub fn birthday(calendar: Calendar, given: BirthDate) -> Birthday? {
+  claim if result is some(day) { means(calendar, given, day) }
 
   match given {
     :solar(solar) => Birthday { solar, lunar: try calendar.to_lunar(solar) }
     :lunar(lunar) => Birthday { solar: try calendar.to_solar(lunar), lunar }
+    :unmarked(said) => {
+      :one(lunar) = try find_month(calendar, said) else return none
+      Birthday { solar: try calendar.to_solar(lunar), lunar }
+    }
   }
 }

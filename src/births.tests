@@ -5,15 +5,22 @@ fn reading(text: Str) -> Reading {
   interpret(sample_almanac().calendar, typed.kind else panic("no calendar"), typed)
 }
 
+// The day that a date comes to, if there's nothing to ask about it.
+fn settled_day(text: Str) -> LunarDate? {
+  :settled(given) = reading(text) else return none
+  birthday(sample_almanac().calendar, given)?.lunar
+}
+
 test "a month that came twice is asked about, unless it was marked as leap" {
   expect reading("lunar 2023-2-29") == :either(lunar(2023, 2, 29), leap(2023, 2, 29))
   expect reading("lunar 2023-leap2-29") == :settled(:lunar(leap(2023, 2, 29)))
-  expect reading("lunar 2023-3-29") == :settled(:lunar(lunar(2023, 3, 29)))
+  expect reading("lunar 2023-3-29") == :settled(:unmarked(lunar(2023, 3, 29)))
+  expect settled_day("lunar 2023-3-29") == lunar(2023, 3, 29)
 }
 
 test "a thirtieth isn't asked about if just one of the two months had one" {
-  expect reading("lunar 2023-2-30") == :settled(:lunar(lunar(2023, 2, 30)))
-  expect reading("lunar 2017-6-30") == :settled(:lunar(leap(2017, 6, 30)))
+  expect settled_day("lunar 2023-2-30") == lunar(2023, 2, 30)
+  expect settled_day("lunar 2017-6-30") == leap(2017, 6, 30)
 }
 
 test "a day that never was is refused, and not moved to a nearby one" {

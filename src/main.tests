@@ -350,3 +350,37 @@ test "each date that a shorter table lacks is asked for, and canceling leaves th
     expect say("c", ["open 1"]) == before
   })
 }
+
+test "a month that only comes twice in the corrected table is asked about, and not guessed" {
+  with_server(() => {
+    register_three(["lunar 1987-7-7", "午"])
+    restart_with_table(table_with_leap_seventh())
+
+    expect say("a", ["open 1"]).contains("? birth: 乙 ")
+    expect asked(say("a", ["lunar 1987-7-7"])) == "leap"
+    expect say("a", ["leap", "午", "yes"]).contains("信眾 乙\n     農曆民國76年閏七月初七 午時\n")
+    expect asked(say("a", ["open 1"])) == "confirm"
+  })
+}
+
+test "a month that the family chose isn't asked about again" {
+  with_server(() => {
+    register_three(["lunar 1987-6-7", "ordinary", "午"])
+    restart_with_table(each(table_with_leap_seventh(), copy months_file))
+    expect say("a", ["open 1"]).contains("2. 乙\n   農曆民國76年六月初七 午時 (國曆1987-07-02)\n")
+  })
+}
+
+test "a thirtieth that was taken without asking follows the corrected table" {
+  (lengths, expected) = each(("30 +29 29 30", "年六月三十 午時"), ("30 +30 29 29", "? birth: 乙 "))
+  first_months = "2017-02-03  29 30 29 30 29"
+  with_server(() => {
+    register_three(["lunar 2017-6-30", "午"])
+    expect say("a", ["open 1"]).contains("年閏六月三十 午時")
+
+    restart_with_table(
+      months_file.replace("{first_months} 29 +30 29 30", "{first_months} {lengths}")
+    )
+    expect say("b", ["open 1"]).contains(expected)
+  })
+}
