@@ -21,7 +21,7 @@
 - A year below 1000 with no era is a year of the Republic (民國). A lunar date's year is the one in which that lunar year began.
 - If just one of a month and its leap month has a thirtieth, that one is taken without asking.
 - A family that can't say which of two months it was has to find the solar date, or leave that person out for now.
-- A birth date after today in Tainan (UTC+8) is refused.
+- A birth date after today in Tainan (UTC+8) is refused. So is one whose zodiac year depends on a 立春 that the table lacks.
 - A clock time is taken as given, with no allowance for the summer time of past years. 吉時 is taken to mean unknown.
 - Ages are 虛歲, counted by the lunar New Year whichever boundary the zodiac uses. The name of the year beside a person's animal is their zodiac year's.
 - Slips can be for this lunar year or the next. To reprint them, open the household and confirm it again.

@@ -10,6 +10,7 @@ import ./mistake { Mistake }
 import ./register { HouseholdNumber, Opened }
 import ./sheet { Sheet, UnusableDate }
 import ./temple { Temple }
+import ./zodiac
 
 // What answers are judged by.
 pub data Desk { temple: read Temple, today: Date }
@@ -97,6 +98,7 @@ pub fn reopen(desk: Desk, opened: Opened) -> Stage {
 fn hear_about_household(desk: Desk, draft: Draft, question: Question, answer: Answer) -> Stage {
   match question {
     :next_name => hear_next_name(desk, draft, answer)
+    :replacement_date(person) if answer.folded == "remove" => leave_out(desk, draft, person.index)
     :birth_date(person) | :replacement_date(person) => {
       typed = dates.read(answer.folded) else fail Mistake.bad_date
       kind = typed.kind else return :entering(draft, :which_calendar(person, typed))
@@ -151,11 +153,7 @@ fn hear_correction(desk: Desk, draft: Draft, shown: Sheet, answer: Answer) -> St
       given = draft.family.members[index].born
       :entering(draft, :birth_hour(draft.person(index), given, shown.entries[index].born))
     }
-    ["remove", number] => {
-      index = draft.index_of(number)
-      if draft.family.members.size == 1 { fail Mistake.nobody }
-      correct(desk, draft, family => { _ = family.members.remove(index) })
-    }
+    ["remove", number] => leave_out(desk, draft, draft.index_of(number))
     ["order", ..] => {
       order = words[1..].map(number => draft.index_of(number))
       read_back(desk, Draft { ..draft, family: draft.family.reordered(order) })
@@ -167,6 +165,11 @@ fn hear_correction(desk: Desk, draft: Draft, shown: Sheet, answer: Answer) -> St
     }
     else => fail Mistake.not_a_choice
   }
+}
+
+fn leave_out(desk: Desk, draft: Draft, index: Size) -> Stage {
+  if draft.family.members.size == 1 { fail Mistake.nobody }
+  correct(desk, draft, family => { _ = family.members.remove(index) })
 }
 
 // Every correction is followed by a new read-back.
@@ -217,8 +220,13 @@ fn after_date(desk: Desk, person: Person, kind: CalendarKind, typed: TypedDate) 
 }
 
 fn ask_hour(desk: Desk, person: Person, given: BirthDate) -> Question {
-  day = births.birthday(desk.temple.almanac.calendar, given) else fail Mistake.outside_table
+  Temple { almanac, customs } = desk.temple
+  day = births.birthday(almanac.calendar, given) else fail Mistake.outside_table
   if day.solar > desk.today { fail Mistake.future_date }
+  if zodiac.birth_year(almanac, customs.zodiac_year_begins, day) is none {
+    fail Mistake.outside_table
+  }
+
   :birth_hour(person, given, day)
 }
 

@@ -116,8 +116,10 @@ test "a date that the table can't place is asked for again, and nothing is read 
   }
 
   draft = Draft { family: Household { address: "府前路1號", members: [member] }, year: 2027 }
-  stage = read_back(Desk { temple: site, today: solar(2027, 1, 9) }, draft)
+  desk = Desk { temple: site, today: solar(2027, 1, 9) }
+  stage = read_back(desk, draft)
   expect stage is :entering(_, :replacement_date(Person { index: 0, .. }))
+  expect hear(desk, stage, "remove") fails :nobody
 }
 
 const likely_answers: List<Str> = [

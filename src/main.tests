@@ -263,6 +263,10 @@ fn table_with_leap_seventh() -> List<u8> {
   )
 }
 
+// What comes before the name of someone whose saved date is asked for again.
+const replacing = "can't place the date on record.\n"
+  + "請重新輸入，或以 remove 刪除此人。 Give it again, or type remove to leave them out.\n? birth: "
+
 // Registers household 1, in which these answers about 乙's birth come between two other people's.
 fn register_three(birth: [Str]) {
   first: List<Str> = ["new", "府前路1號", "甲", "solar 1952-3-8", "辰", "乙"]
@@ -301,7 +305,7 @@ test "a saved date that the corrected table lacks is asked for again, and the an
     register_three(["lunar 1987-leap6-7", "午"])
     restart_with_table(table_with_leap_seventh())
 
-    question = "can't place the date on record.\n? birth: 乙 "
+    question = "{replacing}乙 "
     expect say("a", ["open 1"]).contains(question)
     for (answer, refusal) in [
       ("yes", "bad_date"),
@@ -343,7 +347,7 @@ test "each date that a shorter table lacks is asked for, and canceling leaves th
     restart_with_table(months_file[months_file.find_bytes("1960-01-28") else panic("no 1960")..])
     expect say("b", ["find 丙"]).contains("Found 1 household.")
     expect say("b", ["open 1"]).contains("? birth: 甲 ")
-    expect say("b", ["solar 1962-3-8", "辰"]).contains("on record.\n? birth: 丙 ")
+    expect say("b", ["solar 1962-3-8", "辰"]).contains("{replacing}丙 ")
     expect asked(say("b", ["/cancel"])) == "counter"
 
     restart_with_table(months_file)
@@ -382,5 +386,26 @@ test "a thirtieth that was taken without asking follows the corrected table" {
       months_file.replace("{first_months} 29 +30 29 30", "{first_months} {lengths}")
     )
     expect say("b", ["open 1"]).contains(expected)
+  })
+}
+
+test "a family that can't replace someone's date can leave them out, and still get its slips" {
+  with_server(() => {
+    register_three(["lunar 1987-7-7", "午"])
+    restart_with_table(table_with_leap_seventh())
+
+    expect asked(say("a", ["open 1", "lunar 1987-7-7"])) == "leap"
+    expect asked(say("a", ["/back", "/back", "remove"])) == "confirm"
+    names = say("a", ["yes"]).lines().filter(line => line.starts_with("信眾")).join(" ")
+    expect names == "信眾 甲 信眾 丙"
+  })
+}
+
+test "a birth whose 立春 isn't in the table is refused at once, and the entry goes on" {
+  with_server(() => {
+    restart_with_table(months_file[..months_file.find_bytes("2027-02-06") else panic("no 2027")])
+    _ = enter("a", "陳金水")
+    expect say("a", ["add", "陳小寶", "solar 2027-1-5"]).contains("! outside_table")
+    expect say("a", ["/back", "", "yes"]).contains("信眾 陳金水\n")
   })
 }

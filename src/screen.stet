@@ -18,6 +18,7 @@ pub fn introduction(stage: Stage) -> Text {
       "{dates.solar_text(day.solar)} = {dates.lunar_text(day.lunar)}\n"
     :entering(_, :replacement_date(_)) =>
       "本廟的月表無法推算原有的生日。 The temple's table can't place the date on record.\n"
+        + "請重新輸入，或以 remove 刪除此人。 Give it again, or type remove to leave them out.\n"
     else => ""
   }
 }
