@@ -17,6 +17,38 @@ pub data Birthday { solar: Date, lunar: LunarDate }
 pub type Reading = settled(BirthDate) | either(ordinary: LunarDate, leap: LunarDate)
 
 pub fn interpret(calendar: Calendar, kind: CalendarKind, typed: TypedDate) -> Reading {
+  // A solar date is the very day that was typed, and is only refused if there's no such day.
+  claim if kind is :solar {
+    succeeds == (not typed.is_leap and Date.of(typed.year, typed.month, typed.day) is not none)
+  }
+
+  claim if kind is :solar and succeeds {
+    result is :settled(:solar(date))
+      and (date.year == typed.year and date.month == typed.month and date.day == typed.day)
+  }
+
+  // Nobody guesses: a lunar date is only settled as the one day that it could mean.
+  claim if kind is :lunar and succeeds and result is :settled(given) {
+    birthday(calendar, given) is some(day)
+      and every date: LunarDate { could_mean(calendar, typed, date) == (date == day.lunar) }
+  }
+
+  // A month that nobody named as leap or ordinary isn't recorded as if they had.
+  claim if kind is :lunar and succeeds and result is :settled(given) and not typed.is_leap {
+    given is :unmarked(said) and not said.month.is_leap
+  }
+
+  // Nobody is asked needlessly, or refused a date that exists.
+  claim if succeeds and result is :either(ordinary, leap) {
+    could_mean(calendar, typed, ordinary)
+      and could_mean(calendar, typed, leap)
+      and are_twins(ordinary, leap)
+  }
+
+  claim if kind is :lunar and fails {
+    every date: LunarDate { not could_mean(calendar, typed, date) }
+  }
+
   if kind is :solar {
     if typed.is_leap { fail Mistake.no_such_date }
     date = Date.of(typed.year, typed.month, typed.day) else fail Mistake.no_such_date
@@ -31,6 +63,21 @@ pub fn interpret(calendar: Calendar, kind: CalendarKind, typed: TypedDate) -> Re
     :one(_) => :settled(if typed.is_leap { :lunar(said) } else { :unmarked(said) })
     :two(ordinary, leap) => :either(ordinary, leap)
   }
+}
+
+// Whether `date` is a day in the table that a relative might have meant by what was typed.
+spec fn could_mean(calendar: Calendar, typed: TypedDate, date: LunarDate) -> Bool {
+  date.month.year == typed.year
+    and date.month.number == typed.month
+    and date.day == typed.day
+    and (date.month.is_leap or not typed.is_leap)
+    and calendar.to_solar(date) is not none
+}
+
+// The same day of an ordinary month and of its leap month, in that order.
+pub spec fn are_twins(ordinary: LunarDate, leap: LunarDate) -> Bool {
+  not ordinary.month.is_leap
+    and leap == LunarDate { ..ordinary, month: LunarMonth { ..ordinary.month, is_leap: true } }
 }
 
 // The days that fit what was said.
@@ -95,6 +142,9 @@ pub spec fn means(calendar: Calendar, given: BirthDate, day: Birthday) -> Bool {
 // Returns none if the table doesn't have this date, or has been corrected so that two days fit it.
 pub fn birthday(calendar: Calendar, given: BirthDate) -> Birthday? {
   claim if result is some(day) { means(calendar, given, day) }
+  claim if result is none {
+    every day: Birthday { not means(calendar, given, day) }
+  }
 
   match given {
     :solar(solar) => Birthday { solar, lunar: try calendar.to_lunar(solar) }
