@@ -32,8 +32,26 @@ pub fn Customs.usual_year(self, today: LunarDate) -> Int {
 
 // The observances for one person in `year`, in the temple's order.
 pub fn Customs.observances_for(self, year: Int, zodiac_year: Int, age: Int) -> List<Text> {
+  // Nobody misses an observance of their own, or is given one that isn't.
+  claim result == @names_due(year, zodiac_year, age)
+
   signs_after = (zodiac_year - year).floor_mod(12)
   @observances.filter(observance => observance.due.includes(signs_after, age)).map(it => it.name)
+}
+
+pub spec fn Customs.names_due(self, year: Int, zodiac_year: Int, age: Int) -> [Wording] {
+  @observances.filter(it => is_due(it.due, year, zodiac_year, age)).map(it => it.name)
+}
+
+// A sign is `count` after the year's if the year that's `count` years later will have that sign.
+spec fn is_due(due: Due, year: Int, zodiac_year: Int, age: Int) -> Bool {
+  match due {
+    :everyone => true
+    :signs_after_year(counts) => any count in counts {
+      (year + count).floor_mod(12) == zodiac_year.floor_mod(12)
+    }
+    :ages(ages) => any listed in ages { listed == age }
+  }
 }
 
 fn Due.includes(self, signs_after: SignCount, age: Int) -> Bool {
