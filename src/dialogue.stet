@@ -46,8 +46,10 @@ pub type Step = ask(Stage) | open(HouseholdNumber) | find(name: Text) | confirm(
 data Answer { exact: Text, folded: Text }
 
 // A read-back is always of the household as it now stands.
-spec fn reads_back_its_draft(stage: Stage) -> Bool {
-  if stage is :entering(draft, :read_back(read)) { sheet.shows(read, draft.family) }
+spec fn reads_back_its_draft(temple: Temple, stage: Stage) -> Bool {
+  if stage is :entering(draft, :read_back(read)) {
+    sheet.shows(temple, read, draft.family, draft.year)
+  }
 }
 
 pub fn hear(desk: Desk, stage: Stage, line: Str) -> Step {
@@ -56,7 +58,7 @@ pub fn hear(desk: Desk, stage: Stage, line: Str) -> Step {
     stage == :entering(draft, :read_back(sheet)) and fold(unicode.trim(line)) == "yes"
   }
 
-  claim if succeeds and result is :ask(next) { reads_back_its_draft(next) }
+  claim if succeeds and result is :ask(next) { reads_back_its_draft(desk.temple, next) }
 
   exact = unicode.trim(line)
   answer = Answer { exact, folded: fold(exact) }
@@ -90,7 +92,7 @@ fn hear_at_counter(desk: Desk, answer: Answer) -> Step {
 
 // A family that comes back starts at the read-back, for the year that slips are now for.
 pub fn reopen(desk: Desk, opened: Opened) -> Stage {
-  claim if succeeds { reads_back_its_draft(result) }
+  claim if succeeds { reads_back_its_draft(desk.temple, result) }
 
   read_back(desk, Draft { family: opened.family, year: desk.usual_year(), opened })
 }

@@ -1,6 +1,6 @@
 // What a household's birth dates come to in one year. The read-back and the slips both show a
 // Sheet.
-import ./births { Birthday }
+import ./births { BirthDate, Birthday }
 import ./dates
 import ./hours { Hour }
 import ./household { Address, Household, Member, Name }
@@ -22,9 +22,11 @@ pub data Sheet { year: Int, address: Address, entries: List<Entry> }
 pub data UnusableDate { index: Size }
 
 pub fn prepare(temple: Temple, family: Household, year: Int) -> Sheet fails UnusableDate {
-  claim if succeeds { result.year == year and shows(result, family) }
-  claim if succeeds {
-    every i, member in family.members { entry_for(temple, member, year) == result.entries[i] }
+  claim if succeeds { shows(temple, result, family, year) }
+
+  // Nobody is asked again for a date that will do.
+  claim if fails UnusableDate { index } {
+    index < family.members.size and not is_usable(temple, family.members[index].born, year)
   }
 
   var entries = List<Entry>()
@@ -35,23 +37,38 @@ pub fn prepare(temple: Temple, family: Household, year: Int) -> Sheet fails Unus
   Sheet { year, address: family.address, entries }
 }
 
-// The sheet has the household's own address, names and hours, in the household's own order.
-pub spec fn shows(sheet: Sheet, family: Household) -> Bool {
-  sheet.address == family.address
+// The sheet is this household's for this year, with an entry for each member, in their order.
+pub spec fn shows(temple: Temple, sheet: Sheet, family: Household, year: Int) -> Bool {
+  sheet.year == year
+    and sheet.address == family.address
     and sheet.entries.size == family.members.size
     and every i in 0..family.members.size {
-      sheet.entries[i].name == family.members[i].name
-        and sheet.entries[i].hour == family.members[i].hour
+      describes(temple, sheet.entries[i], family.members[i], year)
     }
 }
 
+// Everything in the entry is this member's own.
+spec fn describes(temple: Temple, entry: Entry, member: Member, year: Int) -> Bool {
+  Temple { almanac, customs } = temple
+  entry.name == member.name
+    and entry.hour == member.hour
+    and births.birthday(almanac.calendar, member.born) == entry.born
+    and zodiac.birth_year(almanac, customs.zodiac_year_begins, entry.born) == entry.zodiac_year
+    and entry.age == 1 + (year - entry.born.lunar.month.year)
+    and entry.age >= 1
+    and entry.observances == customs.names_due(year, entry.zodiac_year, entry.age)
+}
+
+// The table places this date and its zodiac year, and the person is born by the end of `year`.
+pub spec fn is_usable(temple: Temple, given: BirthDate, year: Int) -> Bool {
+  births.birthday(temple.almanac.calendar, given) is some(day)
+    and zodiac.birth_year(temple.almanac, temple.customs.zodiac_year_begins, day) is not none
+    and day.lunar.month.year <= year
+}
+
 fn entry_for(temple: Temple, member: Member, year: Int) -> Entry? {
-  claim if result is some(entry) {
-    births.birthday(temple.almanac.calendar, member.born) == entry.born
-      and zodiac.birth_year(temple.almanac, temple.customs.zodiac_year_begins, entry.born)
-        == entry.zodiac_year
-      and entry.age >= 1
-  }
+  claim (result is not none) == is_usable(temple, member.born, year)
+  claim if result is some(entry) { describes(temple, entry, member, year) }
 
   Temple { almanac, customs } = temple
   born = try births.birthday(almanac.calendar, member.born)
