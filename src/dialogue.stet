@@ -1,4 +1,6 @@
 // The counter's dialogue: where each answer leads. Nothing here waits or saves.
+part dialogue_rules
+
 import time { Date }
 import unicode
 import ./births { BirthDate, Birthday }
@@ -45,20 +47,15 @@ pub type Step = ask(Stage) | open(HouseholdNumber) | find(name: Text) | confirm(
 // plain in `folded`. Names and addresses come from `exact`.
 data Answer { exact: Text, folded: Text }
 
-// A read-back is always of the household as it now stands.
-spec fn reads_back_its_draft(temple: Temple, stage: Stage) -> Bool {
-  if stage is :entering(draft, :read_back(read)) {
-    sheet.shows(temple, read, draft.family, draft.year)
-  }
-}
-
 pub fn hear(desk: Desk, stage: Stage, line: Str) -> Step {
+  proved require is_sound(desk.temple, stage)
+
   // Only a "yes" confirms, and only what was read back.
   claim if succeeds and result is :confirm(draft, sheet) {
     stage == :entering(draft, :read_back(sheet)) and fold(unicode.trim(line)) == "yes"
   }
 
-  claim if succeeds and result is :ask(next) { reads_back_its_draft(desk.temple, next) }
+  claim if succeeds and result is :ask(next) { is_sound(desk.temple, next) }
 
   exact = unicode.trim(line)
   answer = Answer { exact, folded: fold(exact) }
@@ -92,7 +89,14 @@ fn hear_at_counter(desk: Desk, answer: Answer) -> Step {
 
 // A family that comes back starts at the read-back, for the year that slips are now for.
 pub fn reopen(desk: Desk, opened: Opened) -> Stage {
-  claim if succeeds { reads_back_its_draft(desk.temple, result) }
+  claim succeeds == (desk.temple.almanac.calendar.to_lunar(desk.today) is not none)
+  claim if succeeds {
+    is_sound(desk.temple, result)
+      and result is :entering(draft, :read_back(_) | :replacement_date(_))
+      and draft.family == opened.family
+      and draft.opened == opened
+      and is_open_year(desk, draft.year)
+  }
 
   read_back(desk, Draft { family: opened.family, year: desk.usual_year(), opened })
 }

@@ -27,6 +27,8 @@ pub fn handle_connection(edit connection: listener.Connection, site: Temple) {
   var stage = Stage.counter
   connection.send(screen.greeting(site.customs.name))
   loop {
+    invariant dialogue.is_sound(site, stage)
+
     connection.send(screen.question(stage))
     connection.mark_idle()  // A shutdown doesn't wait for a volunteer's answer.
     reply = respond(site, stage, read_answer(edit connection)) catch Mistake(mistake) {
@@ -50,6 +52,9 @@ fn read_answer(edit connection: listener.Connection) -> Text {
 }
 
 fn respond(site: Temple, stage: Stage, line: Str) -> Reply {
+  proved require dialogue.is_sound(site, stage)
+  claim if succeeds and result is :next(_, next) { dialogue.is_sound(site, next) }
+
   // A slip is only printed for the sheet that was just confirmed, and once it's been saved.
   claim before slips.print(_, number, sheet) {
     stage is :entering(draft, :read_back(confirmed))
