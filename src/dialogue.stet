@@ -50,12 +50,24 @@ data Answer { exact: Text, folded: Text }
 pub fn hear(desk: Desk, stage: Stage, line: Str) -> Step {
   proved require is_sound(desk.temple, stage)
 
+  spec trimmed = unicode.trim(line)
+  spec said = fold(trimmed)
+
   // Only a "yes" confirms, and only what was read back.
   claim if succeeds and result is :confirm(draft, sheet) {
-    stage == :entering(draft, :read_back(sheet)) and fold(unicode.trim(line)) == "yes"
+    stage == :entering(draft, :read_back(sheet)) and said == "yes"
   }
 
   claim if succeeds and result is :ask(next) { is_sound(desk.temple, next) }
+
+  // A correction leaves everyone else as they were, and a draft never forgets what it opened.
+  claim if succeeds and stage is :entering(before, asked) and result is :ask(:entering(after, _)) {
+    if said == "/back" {
+      after == before
+    } else {
+      after.opened == before.opened and changes_as_asked(desk, before, asked, trimmed, said, after)
+    }
+  }
 
   exact = unicode.trim(line)
   answer = Answer { exact, folded: fold(exact) }
@@ -102,6 +114,14 @@ pub fn reopen(desk: Desk, opened: Opened) -> Stage {
 }
 
 fn hear_about_household(desk: Desk, draft: Draft, question: Question, answer: Answer) -> Stage {
+  proved require is_sound(desk.temple, :entering(draft, question))
+  claim if succeeds { is_sound(desk.temple, result) }
+  claim if succeeds {
+    result is :entering(after, _)
+      and after.opened == draft.opened
+      and changes_as_asked(desk, draft, question, answer.exact, answer.folded, after)
+  }
+
   match question {
     :next_name => hear_next_name(desk, draft, answer)
     :replacement_date(person) if answer.folded == "remove" => leave_out(desk, draft, person.index)
@@ -147,6 +167,14 @@ fn hear_about_household(desk: Desk, draft: Draft, question: Question, answer: An
 }
 
 fn hear_correction(desk: Desk, draft: Draft, shown: Sheet, answer: Answer) -> Stage {
+  proved require is_sound(desk.temple, :entering(draft, :read_back(shown)))
+  claim if succeeds { is_sound(desk.temple, result) }
+  claim if succeeds {
+    result is :entering(after, _)
+      and after.opened == draft.opened
+      and corrects_as_asked(desk, draft, answer.folded.words().list(), after)
+  }
+
   words = answer.folded.words().list()
   match words {
     [] => read_back(desk, draft)
@@ -237,6 +265,9 @@ fn ask_hour(desk: Desk, person: Person, given: BirthDate) -> Question {
 }
 
 fn read_back(desk: Desk, draft: Draft) -> Stage {
+  claim is_sound(desk.temple, result)
+  claim result is :entering(same, :read_back(_) | :replacement_date(_)) and same == draft
+
   prepared = sheet.prepare(desk.temple, draft.family, draft.year) catch UnusableDate { index } {
     return :entering(draft, :replacement_date(draft.person(index)))
   }

@@ -34,3 +34,83 @@ spec fn is_open_year(desk: Desk, year: Int) -> Bool {
   desk.temple.almanac.calendar.to_lunar(desk.today) is some(today)
     and (year == today.month.year or year == today.month.year + 1)
 }
+
+// ## What an answer changes
+//
+// `exact` is the answer without the whitespace at its ends, and `said` is its folded form.
+
+// The answer changes just what was asked about. Everyone else stays as they were, in their order.
+spec fn changes_as_asked(
+  desk: Desk,
+  before: Draft,
+  question: Question,
+  exact: Str,
+  said: Str,
+  after: Draft,
+) -> Bool {
+  were = before.family.members
+  now = after.family.members
+  match question {
+    :next_name | :birth_date(_) | :which_calendar(_, _) | :which_month(_, _, _) => after == before
+    :birth_hour(person, born, _) => only_members_differ(before, after)
+      and hours.read(said) returns hour
+      and now.size == max(were.size, person.index + 1)
+      and now[person.index] == Member { name: person.name, born, hour }
+      and others_stay(were, now, person.index)
+    :corrected_name(index) => only_members_differ(before, after)
+      and now.size == were.size
+      and now[index].name == exact
+      and now[index].born == were[index].born
+      and now[index].hour == were[index].hour
+      and others_stay(were, now, index)
+    :corrected_address =>
+      after.family.address == exact and now == were and after.year == before.year
+    :replacement_date(person) => if said == "remove" {
+      leaves_out(before, after, person.index)
+    } else {
+      after == before
+    }
+    :read_back(_) => corrects_as_asked(desk, before, said.words().list(), after)
+  }
+}
+
+spec fn corrects_as_asked(desk: Desk, before: Draft, words: [Str], after: Draft) -> Bool {
+  were = before.family.members
+  now = after.family.members
+  match words {
+    ["remove", word] => place(word, were) is some(index) and leaves_out(before, after, index)
+    ["order", ..] => only_members_differ(before, after)
+      and now.size == were.size
+      and words.size == were.size + 1
+      and (every i in 0..now.size {
+        place(words[i + 1], were) is some(index) and now[i] == were[index]
+      })
+      and every member in were { now.has(member) }
+    ["year", word] => after.family == before.family
+      and dates.read_year(word) == after.year
+      and is_open_year(desk, after.year)
+    else => after == before
+  }
+}
+
+spec fn only_members_differ(before: Draft, after: Draft) -> Bool {
+  after.family.address == before.family.address and after.year == before.year
+}
+
+spec fn others_stay(were: [Member], now: [Member], index: Int) -> Bool {
+  every i in 0..were.size {
+    if i != index { now[i] == were[i] }
+  }
+}
+
+spec fn leaves_out(before: Draft, after: Draft, index: Int) -> Bool {
+  only_members_differ(before, after)
+    and after.family.members == before.family.members.without(index)
+    and after.family.members.size > 0
+}
+
+// The index of the member that the read-back gives this number.
+spec fn place(word: Str, members: [Member]) -> Int? {
+  number = try word.parse_digits(10)
+  if 1 <= number <= members.size { number - 1 } else { none }
+}
