@@ -60,13 +60,37 @@ pub fn hear(desk: Desk, stage: Stage, line: Str) -> Step {
 
   claim if succeeds and result is :ask(next) { is_sound(desk.temple, next) }
 
-  // A correction leaves everyone else as they were, and a draft never forgets what it opened.
-  claim if succeeds and stage is :entering(before, asked) and result is :ask(:entering(after, _)) {
-    if said == "/back" {
-      after == before
-    } else {
-      after.opened == before.opened and changes_as_asked(desk, before, asked, trimmed, said, after)
-    }
+  // An answer reaches the person who was asked about, and leaves everyone else as they were.
+  claim if succeeds and stage is :entering(before, asked) and not said.starts_with("/") {
+    result is :confirm(_, _)
+      or (result is :ask(:entering(after, next))
+        and after.opened == before.opened
+        and changes_as_asked(desk, before, asked, trimmed, said, after)
+        and follows_on(desk, before.family.members, asked, trimmed, said, next))
+  }
+
+  // Besides /cancel, the only command is /back, which changes nothing.
+  claim if succeeds and said.starts_with("/") and result is :ask(:entering(after, next)) {
+    said == "/back"
+      and stage is :entering(before, asked)
+      and after == before
+      and goes_back(asked, next)
+  }
+
+  // A new household starts out empty, and isn't taken for one that was opened.
+  claim if succeeds and stage is not :entering(_, _) and result is :ask(:entering(draft, next)) {
+    stage == :new_address(draft.year)
+      and draft.family.address == trimmed
+      and draft.family.members.is_empty()
+      and draft.opened is none
+      and next is :next_name
+  }
+
+  // The leap month goes to those who said so, and to nobody else.
+  claim if succeeds
+      and stage is :entering(_, :which_month(_, _, _))
+      and result is :ask(:entering(_, :birth_hour(_, _, day))) {
+    day.lunar.month.is_leap == (said is "leap" | "閏" | "閏月")
   }
 
   exact = unicode.trim(line)
@@ -104,7 +128,8 @@ pub fn reopen(desk: Desk, opened: Opened) -> Stage {
   claim succeeds == (desk.temple.almanac.calendar.to_lunar(desk.today) is not none)
   claim if succeeds {
     is_sound(desk.temple, result)
-      and result is :entering(draft, :read_back(_) | :replacement_date(_))
+      and result is :entering(draft, next)
+      and is_review(next)
       and draft.family == opened.family
       and draft.opened == opened
       and is_open_year(desk, draft.year)
@@ -120,6 +145,10 @@ fn hear_about_household(desk: Desk, draft: Draft, question: Question, answer: An
     result is :entering(after, _)
       and after.opened == draft.opened
       and changes_as_asked(desk, draft, question, answer.exact, answer.folded, after)
+  }
+
+  claim if succeeds and result is :entering(_, next) {
+    follows_on(desk, draft.family.members, question, answer.exact, answer.folded, next)
   }
 
   match question {
@@ -173,6 +202,10 @@ fn hear_correction(desk: Desk, draft: Draft, shown: Sheet, answer: Answer) -> St
     result is :entering(after, _)
       and after.opened == draft.opened
       and corrects_as_asked(desk, draft, answer.folded.words().list(), after)
+  }
+
+  claim if succeeds and result is :entering(_, next) {
+    follows_correction(draft.family.members, answer.folded.words().list(), next)
   }
 
   words = answer.folded.words().list()
@@ -266,7 +299,7 @@ fn ask_hour(desk: Desk, person: Person, given: BirthDate) -> Question {
 
 fn read_back(desk: Desk, draft: Draft) -> Stage {
   claim is_sound(desk.temple, result)
-  claim result is :entering(same, :read_back(_) | :replacement_date(_)) and same == draft
+  claim result is :entering(same, next) and same == draft and is_review(next)
 
   prepared = sheet.prepare(desk.temple, draft.family, draft.year) catch UnusableDate { index } {
     return :entering(draft, :replacement_date(draft.person(index)))

@@ -114,3 +114,98 @@ spec fn place(word: Str, members: [Member]) -> Int? {
   number = try word.parse_digits(10)
   if 1 <= number <= members.size { number - 1 } else { none }
 }
+
+// ## What's asked next
+
+// The next question is about the same person, and carries what has been said about them so far.
+spec fn follows_on(
+  desk: Desk,
+  members: [Member],
+  question: Question,
+  exact: Str,
+  said: Str,
+  next: Question,
+) -> Bool {
+  match question {
+    :next_name if exact.is_empty() => members.size > 0 and is_review(next)
+    :next_name =>
+      next is :birth_date(person) and person.index == members.size and person.name == exact
+    :replacement_date(_) if said == "remove" => is_review(next)
+    :birth_date(person) | :replacement_date(person) => dates.read(said) is some(typed)
+      and match typed.kind {
+        none => next == :which_calendar(person, typed)
+        some(kind) => follows_date(desk, person, kind, typed, next)
+      }
+    :which_calendar(person, typed) => (CalendarKind.solar.words.has(said)
+        and follows_date(desk, person, :solar, typed, next))
+      or (CalendarKind.lunar.words.has(said) and follows_date(desk, person, :lunar, typed, next))
+    :which_month(person, ordinary, leap) => month_chosen(said, ordinary, leap) is some(chosen)
+      and asks_hour(desk, person, :lunar(chosen), next)
+    :birth_hour(person, _, _) => if person.index < members.size {
+      is_review(next)
+    } else {
+      next is :next_name
+    }
+    :corrected_name(_) | :corrected_address => is_review(next)
+    :read_back(_) => follows_correction(members, said.words().list(), next)
+  }
+}
+
+spec fn follows_date(
+  desk: Desk,
+  person: Person,
+  kind: CalendarKind,
+  typed: TypedDate,
+  next: Question,
+) -> Bool {
+  births.interpret(desk.temple.almanac.calendar, kind, typed) returns reading and match reading {
+    :settled(given) => asks_hour(desk, person, given, next)
+    :either(ordinary, leap) => next == :which_month(person, ordinary, leap)
+  }
+}
+
+// There's no default, so any other answer chooses neither.
+spec fn month_chosen(said: Str, ordinary: LunarDate, leap: LunarDate) -> LunarDate? {
+  if said is "leap" | "閏" | "閏月" { return leap }
+  if said is "ordinary" | "平" | "平月" { ordinary } else { none }
+}
+
+spec fn asks_hour(desk: Desk, person: Person, given: BirthDate, next: Question) -> Bool {
+  next is :birth_hour(who, born, _)
+    and who == person
+    and born == given
+    and is_past_birth(desk, given)
+}
+
+// The table places this date and its zodiac year, and the day has come.
+spec fn is_past_birth(desk: Desk, given: BirthDate) -> Bool {
+  Temple { almanac, customs } = desk.temple
+  births.birthday(almanac.calendar, given) is some(day)
+    and day.solar <= desk.today
+    and zodiac.birth_year(almanac, customs.zodiac_year_begins, day) is not none
+}
+
+spec fn follows_correction(members: [Member], words: [Str], next: Question) -> Bool {
+  match words {
+    ["add"] => next is :next_name
+    ["address"] => next is :corrected_address
+    ["name", word] => next is :corrected_name(index) and place(word, members) == index
+    ["birth", word] => next is :birth_date(person) and place(word, members) == person.index
+    ["hour", word] => next is :birth_hour(person, born, _)
+      and place(word, members) == person.index
+      and born == members[person.index].born
+    else => is_review(next)
+  }
+}
+
+// The household is read back, unless a date has to be replaced first.
+spec fn is_review(question: Question) -> Bool { question is :read_back(_) | :replacement_date(_) }
+
+// /back keeps hold of the person whose date was being settled.
+spec fn goes_back(question: Question, next: Question) -> Bool {
+  match question {
+    :which_calendar(person, _) | :which_month(person, _, _) | :birth_hour(person, _, _) =>
+      next == :birth_date(person)
+    else => next is :next_name or is_review(next)
+  }
+}
