@@ -93,6 +93,19 @@ pub fn hear(desk: Desk, stage: Stage, line: Str) -> Step {
     day.lunar.month.is_leap == (said is "leap" | "閏" | "閏月")
   }
 
+  // A "yes" and a good answer are always accepted, and only /cancel drops the people so far.
+  claim if stage is :entering(draft, :read_back(sheet)) and said == "yes" {
+    succeeds and result == :confirm(draft, sheet)
+  }
+
+  claim if stage is :entering(draft, asked) and not said.starts_with("/") {
+    if is_good_answer(desk, draft.family.members, asked, trimmed, said) { succeeds }
+  }
+
+  claim if succeeds and stage is :entering(draft, _) and draft.family.members.size > 0 {
+    said == "/cancel" or result is :ask(:entering(_, _)) | :confirm(_, _)
+  }
+
   exact = unicode.trim(line)
   answer = Answer { exact, folded: fold(exact) }
   if answer.folded == "/cancel" { return :ask(:counter) }
@@ -149,6 +162,10 @@ fn hear_about_household(desk: Desk, draft: Draft, question: Question, answer: An
 
   claim if succeeds and result is :entering(_, next) {
     follows_on(desk, draft.family.members, question, answer.exact, answer.folded, next)
+  }
+
+  claim if is_good_answer(desk, draft.family.members, question, answer.exact, answer.folded) {
+    succeeds
   }
 
   match question {

@@ -209,3 +209,41 @@ spec fn goes_back(question: Question, next: Question) -> Bool {
     else => next is :next_name or is_review(next)
   }
 }
+
+// ## What has to be accepted
+//
+// A dialogue that refused every answer would keep all of the rules above.
+
+spec fn is_good_answer(
+  desk: Desk,
+  members: [Member],
+  question: Question,
+  exact: Str,
+  said: Str,
+) -> Bool {
+  match question {
+    :next_name if exact.is_empty() => members.size > 0
+    :next_name => Name.of(exact) is not none and members.size < household.max_members
+    :replacement_date(_) if said == "remove" => members.size > 1
+    :birth_date(_) | :replacement_date(_) => dates.read(said) is some(typed)
+      and if typed.kind is some(kind) { is_good_date(desk, kind, typed) }
+    :which_calendar(_, typed) => (said == "solar" and is_good_date(desk, :solar, typed))
+      or (said == "lunar" and is_good_date(desk, :lunar, typed))
+    :which_month(_, ordinary, leap) =>
+      month_chosen(said, ordinary, leap) is some(chosen) and is_past_birth(desk, :lunar(chosen))
+    :birth_hour(_, _, _) => hours.read(said) succeeds
+    :corrected_name(_) => Name.of(exact) is not none
+    :corrected_address => Address.of(exact) is not none
+    :read_back(_) => match said.words().list() {
+      [] | ["add" | "address"] => true
+      ["name" | "birth" | "hour", word] => place(word, members) is not none
+      ["remove", word] => place(word, members) is not none and members.size > 1
+      else => false
+    }
+  }
+}
+
+spec fn is_good_date(desk: Desk, kind: CalendarKind, typed: TypedDate) -> Bool {
+  births.interpret(desk.temple.almanac.calendar, kind, typed) returns reading
+    and if reading is :settled(given) { is_past_birth(desk, given) }
+}

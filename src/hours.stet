@@ -21,7 +21,7 @@ pub table Hour | character: Str {
 
 // A blank line doesn't mean unknown, so that a stray Enter can't drop an hour that's known.
 pub fn read(answer: Str) -> Hour? {
-  claim (succeeds and result is none) == means_unknown(answer)
+  claim (succeeds and result is none) == (answer is "?" | "unknown" | "不詳" | "不知道" | "吉時")
 
   if means_unknown(answer) { return none }
   some(by_name(answer) else by_clock(answer) else fail Mistake.bad_hour)
@@ -45,6 +45,7 @@ fn by_clock(answer: Str) -> Hour? {
 
 pub fn text(hour: Hour?) -> Text {
   claim (result == "時辰不詳") == (hour is none)
+  claim if hour is some(known) { result == "{known.character}時" }
 
   known = hour else return "時辰不詳"
   "{known.character}時"
