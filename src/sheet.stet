@@ -82,11 +82,47 @@ fn entry_for(temple: Temple, member: Member, year: Int) -> Entry? {
 
 // ## Wording that the read-back and the slips share
 
-pub fn Sheet.year_text(self) -> Text { "{dates.year_text(@year)} 歲次{zodiac.year_name(@year)}" }
+pub fn Sheet.year_text(self) -> Text {
+  claim result == @year_words()
 
-pub fn Entry.birth_text(self) -> Text { "{dates.lunar_text(@born.lunar)} {hours.text(@hour)}" }
+  "{dates.year_text(@year)} 歲次{zodiac.year_name(@year)}"
+}
+
+pub fn Entry.birth_text(self) -> Text {
+  claim result == @birth_words()
+
+  "{dates.lunar_text(@born.lunar)} {hours.text(@hour)}"
+}
 
 pub fn Entry.standing_text(self) -> Text {
+  claim result == @standing_words()
+
   sign = "{zodiac.year_name(@zodiac_year)} 肖{zodiac.animal(@zodiac_year)}"
-  (["{sign} {@age}歲"] + @observances).join(" ")
+  var text = "{sign} {@age}歲"
+  spec start = text.bytes
+  for done, name in @observances {
+    invariant text == start + spaced(@observances[..done])
+
+    text.add(" {name}")
+  }
+
+  text
+}
+
+pub spec fn Sheet.year_words(self) -> [u8] {
+  dates.year_text(@year).bytes + " 歲次".bytes + zodiac.year_name(@year).bytes
+}
+
+pub spec fn Entry.birth_words(self) -> [u8] {
+  dates.lunar_text(@born.lunar).bytes + " ".bytes + hours.text(@hour).bytes
+}
+
+pub spec fn Entry.standing_words(self) -> [u8] {
+  "{zodiac.year_name(@zodiac_year)} 肖{zodiac.animal(@zodiac_year)} {@age}歲".bytes
+    + spaced(@observances)
+}
+
+spec fn spaced(names: [Text]) -> [u8] {
+  last = names.last() else return []
+  spaced(names[..names.size - 1]) + " ".bytes + last.bytes
 }

@@ -1,4 +1,4 @@
-import ./household { Household, Member }
+import ./household { Household, Member, Name }
 import ./samples { leap, sample_temple, solar }
 
 fn slips_for(members: [Member], names_per_slip: customs.NamesPerSlip) -> Text {

@@ -72,11 +72,12 @@ const animals = "鼠牛虎兔龍蛇馬羊猴雞狗豬".char_list()
 const cycle_start = 1984  // This was a 甲子 year.
 
 // A year's name in the cycle of sixty, such as 丁未.
-pub fn year_name(year: Int) -> Text {
-  "{stems[(year - cycle_start).floor_mod(10)]}{branches[sign(year)]}"
-}
+pub fn year_name(year: Int) -> Text { "{stems[place_in_cycle(year) % 10]}{branches[sign(year)]}" }
 
 pub fn animal(year: Int) -> Char { animals[sign(year)] }
 
 // A year's place among the twelve signs, from 0 for the Rat.
-pub fn sign(year: Int) -> Int { (year - cycle_start).floor_mod(12) }
+pub fn sign(year: Int) -> Int { place_in_cycle(year) % 12 }
+
+// The `% 60` changes nothing, except that no year can overflow.
+fn place_in_cycle(year: Int) -> Int { (year % 60 - cycle_start).floor_mod(60) }
