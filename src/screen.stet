@@ -4,7 +4,7 @@ import ./dates
 import ./dialogue { Draft, Question, Stage }
 import ./mistake { Mistake }
 import ./register { HouseholdNumber, Matches }
-import ./sheet { Sheet }
+import ./sheet { Entry, Sheet }
 
 pub fn greeting(temple_name: Str) -> Text {
   "{temple_name} 點燈登記 Blessing register\n/back 上一步 go back | /cancel 放棄 drop the entry\n"
@@ -12,6 +12,8 @@ pub fn greeting(temple_name: Str) -> Text {
 
 // What's shown once, on reaching a stage.
 pub fn introduction(stage: Stage) -> Text {
+  claim if stage is :entering(_, :read_back(sheet)) { result == read_back_words(sheet) }
+
   match stage {
     :entering(_, :read_back(sheet)) => read_back(sheet)
     :entering(_, :birth_hour(_, _, day)) =>
@@ -75,9 +77,14 @@ pub fn refusal(mistake: Mistake) -> Text {
 }
 
 fn read_back(sheet: Sheet) -> Text {
+  claim result == read_back_words(sheet)
+
   var text = "請向家屬覆誦 Read this back to the family:\n"
   text.add("年度 {sheet.year_text()}\n地址 {sheet.address}\n")
+  spec start = text.bytes
   for index, entry in sheet.entries {
+    invariant text == start + numbered(sheet.entries[..index])
+
     text.add("{index + 1}. {entry.name}\n")
     text.add("   {entry.birth_text()} ({dates.solar_text(entry.born.solar)})\n")
     text.add("   {entry.standing_text()}\n")
@@ -91,3 +98,28 @@ const corrections = """
     order 2 1 3 排序 | address 地址 | year 116 年度 | 空行 a blank line reads it again
 
   """
+
+// ## What the claims mean
+
+// The family hears the same year, address, names and details that its slips will have.
+pub spec fn read_back_words(sheet: Sheet) -> [u8] {
+  "請向家屬覆誦 Read this back to the family:\n年度 ".bytes
+    + sheet.year_words()
+    + "\n地址 {sheet.address}\n".bytes
+    + numbered(sheet.entries)
+    + corrections.bytes
+}
+
+spec fn numbered(entries: [Entry]) -> [u8] {
+  last = entries.last() else return []
+  numbered(entries[..entries.size - 1]) + entry_words(entries.size, last)
+}
+
+spec fn entry_words(number: Int, entry: Entry) -> [u8] {
+  signed_decimal(number)
+    + ". {entry.name}\n   ".bytes
+    + entry.birth_words()
+    + " ({dates.solar_text(entry.born.solar)})\n   ".bytes
+    + entry.standing_words()
+    + "\n".bytes
+}

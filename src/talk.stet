@@ -55,6 +55,11 @@ fn respond(site: Temple, stage: Stage, line: Str) -> Reply {
   proved require dialogue.is_sound(site, stage)
   claim if succeeds and result is :next(_, next) { dialogue.is_sound(site, next) }
 
+  // No sheet is put up for a "yes" without being shown.
+  claim if succeeds and result is :next(text, :entering(_, :read_back(sheet))) {
+    text == screen.read_back_words(sheet)
+  }
+
   // A slip is only printed for the sheet that was just confirmed, and once it's been saved.
   claim before slips.print(_, number, sheet) {
     stage is :entering(draft, :read_back(confirmed))
