@@ -10,8 +10,16 @@ import tasks
 import server/listener
 import server/saved_state
 import ./register { database }
+import ./slips
 import ./talk
 import ./temple { Temple }
+
+// The claims on these functions cover every save and every slip, since there's no other way to
+// them.
+claim never uses saved_state.Database.change except [talk.save]
+claim never uses saved_state.Database.write
+claim never uses talk.save except [talk.respond]
+claim never uses slips.print except [talk.respond]
 
 data Options is cli.Cli {
   listen: net.Address,  // where the counters connect

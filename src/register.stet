@@ -52,6 +52,11 @@ pub Register is saved_state.Stored {
 pub const database = saved_state.Database<Register>.new()
 
 pub fn Register.open(self, number: HouseholdNumber) -> Opened {
+  claim succeeds == (@households.row(number) is not none)
+  claim if succeeds {
+    result.number == number and @households.row(number)?.family == result.family
+  }
+
   record = @households.get(number) else fail Mistake.no_such_household
   Opened { number, family: record.family }
 }
@@ -70,15 +75,21 @@ pub fn Register.find(self, name: Str) -> Matches {
 
 // Saves a household. Doing it twice is harmless, so a volunteer who got no answer can try again.
 pub fn Register.confirm(edit self, opened: Opened?, record: Record) -> HouseholdNumber {
-  claim if succeeds { @households.row(result) == record }
+  claim if succeeds {
+    @holds(result, record) and @households.differs_only_at(old @households, result)
+  }
+
+  claim if succeeds and opened is some(seen) { result == seen.number }
+
+  // A counter that's up to date is never refused, and nor is a new household while there's room.
+  claim if opened is some(seen) and (old @households).row(seen.number)?.family == seen.family {
+    succeeds
+  }
+
+  claim if opened is none and (old @households).size() < max_households { succeeds }
 
   // A saved household only changes for a counter that opened it, and saw it as it now stands.
-  claim every number: HouseholdNumber {
-    if (old @households).row(number) is some(before) {
-      @households.row(number) is some(after)
-        and (after.family == before.family or opened == Opened { number, family: before.family })
-    }
-  }
+  claim @overwrites_only(old self, opened)
 
   number = match opened {
     some(seen) => {
@@ -91,6 +102,20 @@ pub fn Register.confirm(edit self, opened: Opened?, record: Record) -> Household
 
   @households.put(number, record)
   number
+}
+
+pub spec fn Register.holds(self, number: HouseholdNumber, record: Record) -> Bool {
+  @households.row(number) == record
+}
+
+// No household is gone, and none has other details than before, unless it was opened as it stood.
+pub spec fn Register.overwrites_only(self, earlier: Register, opened: Opened?) -> Bool {
+  every number: HouseholdNumber {
+    if earlier.households.row(number) is some(before) {
+      @households.row(number) is some(after)
+        and (after.family == before.family or opened == Opened { number, family: before.family })
+    }
+  }
 }
 
 // Finds a household that's the same in every detail.

@@ -6,8 +6,9 @@ import server/rules
 import server/saved_state
 import ./dialogue { Desk, Draft, Stage }
 import ./mistake { Mistake }
-import ./register { database, HouseholdNumber, Record }
+import ./register { database, HouseholdNumber, Record, Register }
 import ./screen
+import ./sheet
 import ./slips
 import ./temple { Temple }
 
@@ -56,16 +57,40 @@ fn respond(site: Temple, stage: Stage, line: Str) -> Reply {
   claim if succeeds and result is :next(_, next) { dialogue.is_sound(site, next) }
 
   // No sheet is put up for a "yes" without being shown.
-  claim if succeeds and result is :next(text, :entering(_, :read_back(sheet))) {
-    text == screen.read_back_words(sheet)
+  claim if succeeds and result is :next(text, :entering(_, :read_back(shown))) {
+    text == screen.read_back_words(shown)
   }
 
-  // A slip is only printed for the sheet that was just confirmed, and once it's been saved.
-  claim before slips.print(_, number, sheet) {
+  // Nothing is saved without a "yes" to its read-back.
+  claim before save(draft) {
+    dialogue.hear(_, stage, line) returned :confirm(_, _)
+      and stage is :entering(confirmed, :read_back(_))
+      and draft == confirmed
+  }
+
+  // A slip is only printed for the sheet that was just confirmed, and once it's been saved. That
+  // sheet shows the very household and year that were saved.
+  claim before slips.print(customs, number, printed) {
     stage is :entering(draft, :read_back(confirmed))
-      and sheet == confirmed
+      and printed == confirmed
+      and customs == site.customs
+      and sheet.shows(site, printed, draft.family, draft.year)
       and dialogue.hear(_, stage, line) returned :confirm(_, _)
       and save(draft) returned number
+  }
+
+  // A household that's been saved gets its slips.
+  claim if succeeds {
+    after save(_) returned _ {
+      result is :next(reply, :counter)
+        and any slips.print(_, _, _) returned text { reply.ends_with(text) }
+    }
+  }
+
+  // What a counter is taken to have seen is what the register had under the number that it gave.
+  claim before dialogue.reopen(_, opened) {
+    dialogue.hear(_, stage, line) returned :open(opened.number)
+      and Register.open(_, opened.number) returned opened
   }
 
   desk = Desk { temple: site, today: temple.date_at(Clock.now()) }
@@ -73,9 +98,9 @@ fn respond(site: Temple, stage: Stage, line: Str) -> Reply {
     :ask(next) => ask(next)
     :open(number) => ask(dialogue.reopen(desk, database.state().open(number)))
     :find(name) => :next(screen.matches(database.state().find(name)), :counter)
-    :confirm(draft, sheet) => {
+    :confirm(draft, confirmed) => {
       number = save(draft)
-      :next(screen.registered(number) + slips.print(site.customs, number, sheet), :counter)
+      :next(screen.registered(number) + slips.print(site.customs, number, confirmed), :counter)
     }
     :quit => :goodbye
   }
@@ -85,13 +110,29 @@ fn ask(stage: Stage) -> Reply { :next(screen.introduction(stage), stage) }
 
 // Returns once the household is on disk.
 fn save(draft: Draft) -> HouseholdNumber {
-  claim if succeeds { saved_state.Database.change returned _ }
+  spec confirmed = Record { family: draft.family, year: draft.year }
 
-  record = Record { family: draft.family, year: draft.year }
-  database.change(
-    rules.no_caller(),
-    (state, _) => state.confirm(draft.opened, record),
-  ) catch error.Error(failure) {
+  // The one change that's made saves this household and year, under the number that's returned.
+  claim saved_state.Database.change.calls.size <= 1
+  claim before Register.confirm(_, opened, record) {
+    opened == draft.opened and record == confirmed
+  }
+
+  claim if succeeds {
+    saved_state.Database<Register>.change<HouseholdNumber>(_, _) returned result
+      and Register.confirm(_, draft.opened, confirmed) returned result
+  }
+
+  database.change(rules.no_caller(), (state, _) => {
+    // These are about the state that the store then writes.
+    claim if succeeds {
+      state.holds(result, Record { family: draft.family, year: draft.year })
+    }
+
+    claim state.overwrites_only(old state, draft.opened)
+
+    state.confirm(draft.opened, Record { family: draft.family, year: draft.year })
+  }) catch error.Error(failure) {
     Log.line("can't save a household: {failure}")
     fail if failure.had_no_effect() { Mistake.not_saved } else { Mistake.maybe_saved }
   }
