@@ -159,6 +159,53 @@ test "no slip is printed while the disk is full, and the entry is kept for anoth
   })
 }
 
+test "no slip is printed if the disk can't be synced" {
+  with_server(() => {
+    _ = enter("a", "陳金水")
+    scenarios.set_disk_fault(:error)
+    reply = say("a", ["yes"])
+    expect reply.starts_with("! maybe_saved") and not reply.contains("信眾")
+  })
+}
+
+test "a read-back isn't saved by quitting, hanging up or falling silent" {
+  with_server(() => {
+    _ = enter("quitter", "陳金水")
+    expect say("quitter", ["quit"]).starts_with("! not_a_choice")
+    expect say("quitter", ["/cancel", "quit"]).ends_with("平安 Goodbye.\n")
+
+    _ = enter("cut-off", "陳金水")
+    _ = write_bytes("cut-off", "yes", 1s)  // The line never ends.
+    scenarios.close("cut-off")
+
+    _ = enter("silent", "陳金水")
+    wait(61m, jumps: 5)
+    expect say("silent", []).starts_with("! idle")
+    expect say("reader", ["find 陳金水"]).contains("Found 0 households.")
+  })
+}
+
+test "the end of a line that's too long isn't taken for a yes" {
+  with_server(() => {
+    _ = enter("a", "陳金水")
+    reply = say("a", ["{"x".repeat(each(1_023, 1_024, 1_025, 70_000))}yes"])
+    expect reply.starts_with("! line_too_long") and reply.lines().size == 2
+    expect say("a", ["yes"]).contains("household 1.")
+  })
+}
+
+test "the slips follow the boundary in the temple's own file" {
+  (boundary, expected) =
+    each(("spring", "乙丑 肖牛 44歲 光明燈 安太歲"), ("new_year", "甲子 肖鼠 44歲 光明燈"))
+  with_server(() => {
+    send_sigterm()
+    scenarios.write_file("temple/customs.json", customs_file.replace("spring", boundary))
+    start([])
+    reply = say("a", ["new", "府前路1號", "甲", "solar 1985-2-4", "?", "", "yes"])
+    expect reply.contains("信眾 甲\n     農曆民國73年十二月十五 時辰不詳\n     {expected}\n")
+  })
+}
+
 // ## Coming back
 
 fn register_one(name: Str) {
@@ -226,6 +273,94 @@ test "whatever fails, a household with slips is in the register, and entering it
     start([])
     expect say("c", ["open 2"]).contains("! no_such_household")
     expect say("c", ["open 1"]).contains("1. 陳金水\n")
+  })
+}
+
+test "whatever fails, a correction is saved whole or not at all, and its slips mean that it was" {
+  with_server(() => {
+    register_one("陳金水")
+    _ = say("a", ["open 1", "name 1", "陳金木", "year 115"])
+    reply = simulate(() => say("a", ["yes"]))
+
+    power_loss()
+    start([])
+    corrected = say("b", ["find 陳金木"]).contains("第1戶 陳金木 共1人 府前路1號 上次登記民國115年")
+    as_before = say("b", ["find 陳金水"]).contains("第1戶 陳金水 共1人 府前路1號 上次登記民國116年")
+    expect corrected != as_before
+    if reply.contains("信眾") {
+      expect corrected and reply.contains("民國115年 歲次丙午 第1戶")
+    }
+  })
+}
+
+type Counter = east | west
+
+type Visit =
+  | open(Counter, second: Bool)
+  | add(Counter, is_elder: Bool)
+  | confirm(Counter)
+  | power_cut
+
+type Visits = List<Visit> where it.size <= 14
+
+// What a counter has open: the names that it saw, and those that it would save.
+data OpenAtCounter { index: Size, seen: List<Text>, names: List<Text> }
+
+fn printed_names(reply: Str) -> List<Text> {
+  reply.lines().filter_map(line => line.strip_prefix("信眾 ")).map(name => "{name}")
+}
+
+test "two counters and the register agree with a plain list" (visits: Visits) {
+  with_server(() => {
+    var saved: List<List<Text>> = [["甲"], ["乙"]]
+    for names in saved { register_one(names[0]) }
+
+    // Both counters begin with the first household, so that their changes often collide.
+    var open = Map<Text, OpenAtCounter>()
+    for visit in [Visit.open(:east, false), :open(:west, false)]
+        + visits
+        + [:confirm(:east), :confirm(:west)] {
+      match visit {
+        :open(counter, second) => {
+          index = if second { 1 } else { 0 }
+          expect asked(say(counter.name, ["/cancel", "open {index + 1}"])) == "confirm"
+          open[counter.name] = OpenAtCounter { index, seen: saved[index], names: saved[index] }
+        }
+        :add(counter, is_elder) => if edit open.get(counter.name) is some(work) {
+          name = if is_elder { "阿公" } else { "阿孫" }
+          _ = say(counter.name, ["add", name, "lunar 41-5-13", "leap", "?", ""])
+          work.names.push(name)
+        }
+        :confirm(counter) => {
+          reply = say(counter.name, ["yes"])
+          work = open.get(counter.name) else {
+            expect reply.contains("! not_a_choice")
+            continue
+          }
+
+          if saved[work.index] == work.seen or saved[work.index] == work.names {
+            expect printed_names(reply) == work.names and reply.contains("第{work.index + 1}戶")
+            saved[work.index] = work.names
+            open.swap_remove(counter.name)
+          } else {
+            expect reply.starts_with("! changed_elsewhere") and printed_names(reply).is_empty()
+          }
+        }
+        :power_cut => {
+          power_loss()
+          start([])
+          open.clear()
+          for counter in Counter.all {
+            scenarios.close(counter.name)
+            expect asked(say(counter.name, [])) == "counter"
+          }
+        }
+      }
+    }
+
+    for index, names in saved {
+      expect printed_names(say("reader", ["open {index + 1}", "yes"])) == names
+    }
   })
 }
 
@@ -396,8 +531,7 @@ test "a family that can't replace someone's date can leave them out, and still g
 
     expect asked(say("a", ["open 1", "lunar 1987-7-7"])) == "leap"
     expect asked(say("a", ["/back", "/back", "remove"])) == "confirm"
-    names = say("a", ["yes"]).lines().filter(line => line.starts_with("信眾")).join(" ")
-    expect names == "信眾 甲 信眾 丙"
+    expect printed_names(say("a", ["yes"])) == ["甲", "丙"]
   })
 }
 
