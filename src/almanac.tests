@@ -1,4 +1,4 @@
-import ./samples { leap, lunar, sample_almanac, solar }
+import ./samples { leap, lunar, months_file, sample_almanac, solar }
 
 // These are well-known days. Some software has the New Years of 2027 and 2030 a day out, and the
 // leap months of 1987 and 2033 in the wrong place.
@@ -23,6 +23,23 @@ test "the sample table agrees with known dates" {
   }
 }
 
+test "the table that was read can be written out again as the file has it" {
+  almanac = sample_almanac()
+  var written = List<Text>()
+  for span in almanac.calendar.spans {
+    if span.month.number == 1 and not span.month.is_leap {
+      spring = almanac.springs.get(span.month.year) else panic("no 立春")
+      written.push("{Date.from_day_number(span.first)}  {spring} ")
+    }
+
+    mark = if span.month.is_leap { "+" } else { "" }
+    written[written.size - 1].add(" {mark}{span.end - span.first}")
+  }
+
+  lines = months_file.utf8_lossy().lines().filter(line => not line.starts_with("#"))
+  expect written.join("\n") == lines.join("\n")
+}
+
 const year_2022 = "2022-02-01 2022-02-04 30 29 30 29 30 30 29 30 29 30 29 30"
 const year_2023 = "2023-01-22 2023-02-04 29 30 +29 29 30 30 29 30 30 29 30 29 30"
 
@@ -36,6 +53,9 @@ test "a slip in the table is refused, with its line" {
   slips = [
     ("2023-01-22", "2023-01-23", Flaw.not_next),
     ("2023-01-22", "2023-1-22", Flaw.bad_date),
+    ("2023-02-04", "02-04", Flaw.bad_date),
+    ("2023-02-04", "2023-02-02", Flaw.bad_spring),
+    ("2023-02-04", "2023-02-06", Flaw.bad_spring),
     ("2023-02-04", "2023-04-02", Flaw.bad_spring),
     ("2023-02-04", "2024-02-04", Flaw.bad_spring),
     ("+29", "+28", Flaw.bad_length),
@@ -51,5 +71,6 @@ test "a slip in the table is refused, with its line" {
   }
 
   expect parse("{year_2022}\n{year_2022}") fails BadTable { line_number: 2, flaw: :not_next }
+  expect parse("2022-02-01") fails BadTable { line_number: 1, flaw: :bad_date }
   expect parse("# nothing") fails BadTable { flaw: :no_years, .. }
 }

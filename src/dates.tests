@@ -19,6 +19,22 @@ expect read("大正15年3月8日")?.year == 1926
 expect read("昭和元年12月26日")?.year == 1926
 expect read("solar 100-3-8") == TypedDate { kind: :solar, year: 2011, month: 3, day: 8 }
 expect read("農曆 41年臘月卅日") == TypedDate { kind: :lunar, year: 1952, month: 12, day: 30 }
+expect read("41年冬月初一") == TypedDate { kind: none, year: 1952, month: 11, day: 1 }
+expect read("41年元月初一") == TypedDate { kind: none, year: 1952, month: 1, day: 1 }
+expect read("{each("solar", "國曆", "陽曆", "新曆", "西曆")} 41-2-3")?.kind == CalendarKind.solar
+expect read("{each("lunar", "農曆", "陰曆", "舊曆")} 41-2-3")?.kind == CalendarKind.lunar
+expect read("41年潤五月初一")?.is_leap == true
+
+// The round trip below reads with the same numerals that it writes, so they're spelled out here.
+test "every month and day has its traditional name" {
+  months = List.filled_by(12, i => month_text(lunar(1952, i + 1, 1).month))
+  expect months.join(" ") == "正月 二月 三月 四月 五月 六月 七月 八月 九月 十月 十一月 十二月"
+  expect List.filled_by(30, i => day_text(i + 1)).chunks(10).map(row => row.join(" ")) == [
+    "初一 初二 初三 初四 初五 初六 初七 初八 初九 初十",
+    "十一 十二 十三 十四 十五 十六 十七 十八 十九 二十",
+    "廿一 廿二 廿三 廿四 廿五 廿六 廿七 廿八 廿九 三十",
+  ]
+}
 
 test "a leap month may be marked in either language" {
   text = each("lunar 1952-leap5-23", "lunar roc 41/leap 5/23", "1952-5-23 leap", "41年閏五月廿三")

@@ -47,6 +47,15 @@ test "/back asks for the date again, and then for the name" {
   expect after_name([each("41-5-13", "lunar 41-5-13", "solar 41-5-13"), "/back"])
     .starts_with("? birth")
   expect after_name(["/back"]).starts_with("? name: 第1位")
+  expect after_name(["/back", "/back"]).starts_with("? address")
+  expect after_name(["/back", "/back", "/back"]).starts_with("? counter")
+}
+
+test "names and addresses are taken up to their limits, unless they begin with a slash" {
+  expect after(["new", "a".repeat(600), "b".repeat(200)]) is :entering(_, :birth_date(_))
+  expect after(["new", each("", "a".repeat(601))]) fails :bad_address
+  expect after(["new", "府前路1號", "b".repeat(201)]) fails :bad_name
+  expect after(["new", "府前路1號", each("/陳", "\u{ff0f}陳")]) fails :not_a_choice
 }
 
 expect after_name(["solar 41-3-8", "？", ""]).contains("二月十三 時辰不詳")
@@ -95,6 +104,7 @@ expect summary(["remove 1", "add", "丙", "solar 2000-1-1", "?", ""])
   == "乙1955時辰不詳 丙1985午時 丙2000時辰不詳"
 
 expect corrected(["address", "民生路2號"]).address == "民生路2號"
+expect corrected(["year 115", "year {each(116, 2027)}"]) == corrected([])
 expect corrected(["year {each(115, 2026)}"]).entries.map(it => it.age) == [75, 72, 43]
 
 expect summary([each("order", "order 1 2", "order 1 1 2", "order 1 2 3 3")]) fails :bad_order

@@ -4,6 +4,13 @@ test "a clock time falls in its two-hour period" {
   expect text(read("{hour}:{each("00", "59")}")) == "{periods[hour]}時"
 }
 
+test "each period is read by its character and by its name" {
+  index = each(0..12)
+  name = "zi chou yin mao chen si wu wei shen you xu hai".words().list()[index]
+  character = "子丑寅卯辰巳午未申酉戌亥".char_list()[index]
+  expect text(read(each("{name}", "{character}", "{character}時"))) == "{character}時"
+}
+
 expect text(read(each("23:00", "23:59", "夜子時", "late_zi"))) == "夜子時"
 expect read(each("辰", "辰時", "chen", "07:30")) == Hour.chen
 expect read(each("子時", "早子時")) == Hour.zi

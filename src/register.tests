@@ -38,3 +38,16 @@ test "a change that's confirmed twice isn't taken for another counter's" {
 
   expect register.confirm(opened, record_of("府前路1號", ["丙"])) fails :changed_elsewhere
 }
+
+test "a full register refuses a new household, and still serves the ones that it has" {
+  set_time_limit(120s)
+  var register = Register {}
+  for i in 1..=200_000 {
+    register.households.insert(i, Record { family: Household { address: "{i}" }, year: 2027 })
+  }
+
+  record = record_of("府前路1號", ["甲"])
+  expect register.confirm(none, record) fails :register_full
+  expect register.confirm(register.open(200_000), record) == 200_000
+  expect register.confirm(none, record) == 200_000
+}
