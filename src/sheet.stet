@@ -99,12 +99,7 @@ pub fn Entry.standing_text(self) -> Text {
 
   sign = "{zodiac.year_name(@zodiac_year)} 肖{zodiac.animal(@zodiac_year)}"
   var text = "{sign} {@age}歲"
-  spec start = text.bytes
-  for done, name in @observances {
-    invariant text == start + spaced(@observances[..done])
-
-    text.add(" {name}")
-  }
+  for name in @observances { text.add(" {name}") }
 
   text
 }

@@ -28,6 +28,7 @@ pub fn handle_connection(edit connection: listener.Connection, site: Temple) {
   var stage = Stage.counter
   connection.send(screen.greeting(site.customs.name))
   loop {
+    // Whatever has been answered or refused so far, the question fits its household.
     invariant dialogue.is_sound(site, stage)
 
     connection.send(screen.question(stage))
