@@ -52,6 +52,12 @@ fn LunarMonth.follows(self, previous: LunarMonth) -> Bool {
   previous.year == @year and previous.number == @number - 1
 }
 
+fn LunarMonth.is_before(self, other: LunarMonth) -> Bool {
+  if @year != other.year { return @year < other.year }
+  if @number != other.number { return @number < other.number }
+  other.is_leap and not @is_leap
+}
+
 // ## Conversion
 
 // Returns none for a day outside the table.
@@ -83,8 +89,8 @@ pub fn Calendar.to_solar(self, lunar: LunarDate) -> Date? {
     }
   }
 
-  span = @spans[try @spans.find_where(it => it.month == lunar.month)]
-  if lunar.day > span.end - span.first { return none }
+  span = try @spans.get(@spans.partition_point(it => it.month.is_before(lunar.month)))
+  if span.month != lunar.month or lunar.day > span.end - span.first { return none }
   Date.from_day_number(span.first + lunar.day - 1)
 }
 
