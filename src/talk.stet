@@ -57,6 +57,21 @@ fn respond(site: Temple, stage: Stage, line: Str) -> Reply {
   proved require dialogue.is_sound(site, stage)
   claim if succeeds and result is :next(_, next) { dialogue.is_sound(site, next) }
 
+  // The counter goes on to just the stage that the dialogue called for.
+  claim if succeeds {
+    every dialogue.hear(_, _, _) returned step {
+      if step is :ask(next) { result is :next(_, reached) and reached == next }
+    }
+  }
+
+  claim if succeeds {
+    every dialogue.reopen(_, _) returned next { result is :next(_, reached) and reached == next }
+  }
+
+  claim before dialogue.hear(desk, asked, answer) {
+    identical(desk.temple, site) and asked == stage and answer == line
+  }
+
   // No sheet is put up for a "yes" without being shown.
   claim if succeeds and result is :next(text, :entering(_, :read_back(shown))) {
     text == screen.read_back_words(shown)
