@@ -24,7 +24,7 @@
 - A birth date after today in Tainan (UTC+8) is refused. So is one whose zodiac year depends on a 立春 that the table lacks.
 - A clock time is taken as given, with no allowance for the summer time of past years. 吉時 is taken to mean unknown.
 - Ages are 虛歲, counted by the lunar New Year whichever boundary the zodiac uses. The name of the year beside a person's animal is their zodiac year's.
-- Slips can be for this lunar year or the next. To reprint them, open the household and confirm it again.
+- Slips can be for this lunar year or the next, as of the day that the year is chosen. To reprint them, open the household and confirm it again.
 - The register keeps each date in the calendar that it was given in, so a corrected table applies to everyone. If the table can't place a saved date, it's asked for again before the read-back. So is a lunar date that needed no leap question when it was given, and needs one now.
 - Whitespace at either end of a name or an address is dropped before the read-back, and nothing else is changed. One that's unprintable or begins with `/` is refused.
 - A new household that matches a saved one in every detail, including how each date was given, gets that one's number.

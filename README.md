@@ -52,15 +52,37 @@ It's read at startup, and the server doesn't start if a file is malformed. **tem
   - `observances`: each is due for `everyone`, at certain `ages`, or for `signs_after_year`, where 0 is the year's own sign and 6 is its opposite.
 
 ## What's proved
-- For any table, a date that's converted and converted back is the same day, in both directions. A day in a leap month is never a day in an ordinary one, and every day that the table spans converts.
-- A lunar date is settled without a question only if just one day fits it, and two months are offered only if both have that day.
-- A zodiac year follows the stated boundary.
-- A read-back has the household's own names and hours, in its order. An unknown hour, and no other, is worded as 時辰不詳. Reordering gives the order that was asked for, and drops nobody.
-- Slips are printed only for the read-back that got a `yes`, and after the store has accepted a save. They're laid out with each name once, unchanged and in order.
-- A saved household's details change only for a counter that opened it and saw it as it now stands. This takes the store's own guarantees as given.
+These hold for any table and any customs. Each says where its proof stops.
+
+**Dates**
+- A date that's converted and converted back is the same day, in both directions. A day in a leap month is never a day in an ordinary one, and every day that the table spans converts.
+- A lunar date is settled without a question only if just one day fits it, and two months are offered only if both have that day. `leap` then gives the leap month, `ordinary` the ordinary one, and there's no default. This starts from the year, month and day that were read, and reading them is only tested.
+- A saved date is placed by the table as it now stands. It's asked for again only if the table can't place it or its zodiac year, if two days now fit a month that nobody chose, or if it's after the slips' year.
+- A zodiac year follows the stated boundary, and an age is one more than the lunar years since the birth. Nobody comes out younger, or in a later zodiac year, than someone born after them.
+- Each person has just the observances that the temple lists for everyone, for their age or for their sign, in the temple's order.
+
+**The dialogue**
+- A name, a date or an hour goes to the person who was asked about. A name or an address is kept as it was typed, apart from whitespace at its ends. An hour that's given as unknown is kept as unknown, and no other is. Which period a known hour falls in is only tested.
+- A correction changes just the person and the detail that it names (`birth N` asks for the hour again too), and `/back` changes nobody. Reordering gives the order that was asked for, and drops nobody.
+- Once a household has an address, a well-formed name, date, month, hour or `yes` is accepted, within the limits in NOTES.md. That `order`, `year` and the counter's own commands are accepted is only tested.
+
+**Read-backs and slips**
+- The text of a read-back, and of the slips, has the household's own year and address. It has each person once, in the family's order, with their own birth date, hour, zodiac year, age and observances under their name. An unknown hour, and no other, is worded as 時辰不詳. Every slip but the last is full. The wording of a single date, year or animal is only tested.
+- A household is saved only on a `yes` to its read-back. Slips are printed only after that save has succeeded, and for the very household, year and number that were saved. The proof ends at the reply's text.
+
+**The register**
+- A save changes no other household. A saved household's address and people change only for a counter that opened it and saw it as it now stands. The year that `find` shows is simply that of the latest slips.
+- The register never refuses a counter that's up to date, nor a new household while there's room, though the disk may.
+- These take the store's own guarantees as given, such as that a change which succeeded is on disk.
 
 ## What's only tested
-- Reading the temple's files and typed dates and hours, and that each question passes its answer on to the right person and rule.
-- Ages, observances, the names of years, page breaks, and turning a read-back or a slip into text.
+- Reading the temple's files, typed dates, hours and the counter's commands, and choosing the usual year for slips.
+- The connection itself: that it reads each line, sends each reply and keeps its place between them.
+- Restarting on a corrected months.txt with households already saved.
 - Searching, counters that act at once, and that a household with slips survives a crash or a power cut.
+- That no answer makes a connection panic.
 - The sample table is tested against eleven known dates. Nothing can tell whether a well-formed table is the true one.
+
+## What's checked at run time
+- That a name or an address is printable and within its size, and that a household has at most 100 people.
+- That the temple's files are well formed, at startup.
