@@ -63,6 +63,12 @@ test "what isn't a date is refused" {
   expect read(text) is none
 }
 
+// 閏年 is a leap year, in either calendar. It doesn't say that the birth was in a leap month.
+expect read(each("93年閏年2月29日", "農曆41年閏年五月十三", "農曆41閏年5月13日")) is none
+
+// These have a month that's in doubt, the year last, and a stray space in a month.
+expect read(each("41年3-4月", "12月5/30年", "41年十 二月")) is none
+
 test "no text makes the reader panic" (text: Text) { _ = read(text) }
 
 expect lunar_text(lunar(1952, 1, 1)) == "農曆民國41年正月初一"
