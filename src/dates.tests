@@ -69,6 +69,37 @@ expect read(each("93年閏年2月29日", "農曆41年閏年五月十三", "農�
 // These have a month that's in doubt, the year last, and a stray space in a month.
 expect read(each("41年3-4月", "12月5/30年", "41年十 二月")) is none
 
+table Mark   | text: Str {
+  dash       | "-"
+  year       | "年"
+  month      | "月"
+  leap       | "閏"
+  leap_year  | "閏年"
+  leap_month | "閏月"
+}
+
+type Gap = Int where 0 <= it <= 3  // How many of the date's numbers come before a mark.
+type Marks = List<(Gap, Mark)> where it.size <= 4
+
+test "a date is read just when its marks agree with reading it as year, month, day" (marks: Marks) {
+  gaps = List.filled_by(4, gap => marks.filter(it => it.0 == gap).map(it => it.1.text).join(""))
+  typed = read("{gaps[0]}12 {gaps[1]}5 {gaps[2]}30 {gaps[3]}")
+
+  // 年 and 月 say what the number before them is, except in the words 閏年 and 閏月.
+  labels = gaps.map(gap => gap.replace("閏月", "閏"))
+  has_other_year = [0, 2, 3].any(gap => labels[gap].contains("年"))
+  has_other_month = [0, 1, 3].any(gap => labels[gap].contains("月"))
+  is_about_leap_year = labels.any(label => label.replace("-", "").contains("閏年"))
+  if has_other_year or has_other_month or is_about_leap_year {
+    expect typed is none
+    return
+  }
+
+  is_leap = gaps.any(gap => gap.contains("閏"))
+  kind: CalendarKind? = if is_leap { CalendarKind.lunar } else { none }
+  expect typed == TypedDate { kind, year: 1923, month: 5, day: 30, is_leap }
+}
+
 test "no text makes the reader panic" (text: Text) { _ = read(text) }
 
 expect lunar_text(lunar(1952, 1, 1)) == "農曆民國41年正月初一"
