@@ -19,6 +19,7 @@
 
 ## Other rules
 - A year below 1000 with no era is a year of the Republic (民國). A lunar date's year is the one in which that lunar year began.
+- A date is refused if its 年 isn't after the first number or its 月 isn't after the second. So is one that mentions 閏年, which doesn't say whether the month was a leap month.
 - If just one of a month and its leap month has a thirtieth, that one is taken without asking.
 - A family that can't say which of two months it was has to find the solar date, or leave that person out for now.
 - A birth date after today in Tainan (UTC+8) is refused. So is one whose zodiac year depends on a 立春 that the table lacks.

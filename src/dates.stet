@@ -32,10 +32,11 @@ pub fn read(text: Str) -> TypedDate? {
   kind = take_label(edit rest, CalendarKind.all, it => it.words)
   era = take_label(edit rest, Era.all, it => it.words)
 
-  for separator in ["年", "月", "-", "/", "."] { rest = rest.replace(separator, " ") }
-  for marker in ["leap", "閏", "潤"] { rest = rest.replace(marker, " leap ") }
+  for separator in ["-", "/", "."] { rest = rest.replace(separator, " ") }
+  for marker in ["leap", "閏月", "潤月", "閏", "潤"] { rest = rest.replace(marker, " leap ") }
+  for unit in ["年", "月"] { rest = rest.replace(unit, " {unit} ") }
   words = rest.trim_suffix("日").trim_suffix("號").words().list()
-  [year, month, day] = words.filter(word => word != "leap") else return none
+  [year, month, day] = try numbers_in(words) else return none
 
   is_leap = words.has("leap")
   TypedDate {
@@ -45,6 +46,22 @@ pub fn read(text: Str) -> TypedDate? {
     day: try time.Day.of(try read_number(day.trim_prefix("初"))),
     is_leap,
   }
+}
+
+// Returns none unless each 年 is about the first number, and each 月 about the second. So 閏年,
+// which is a leap year, is never taken for a leap month.
+fn numbers_in(words: [Str]) -> List<Text>? {
+  var numbers = List<Text>()
+  for index, word in words {
+    match word {
+      "年" => if numbers.size != 1 or words[index - 1] == "leap" { return none }
+      "月" => if numbers.size != 2 { return none }
+      "leap" => {}
+      else => numbers.push(word)
+    }
+  }
+
+  numbers
 }
 
 // If the text begins with one of a label's words, removes that word and returns the label.

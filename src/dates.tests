@@ -23,7 +23,7 @@ expect read("41年冬月初一") == TypedDate { kind: none, year: 1952, month: 1
 expect read("41年元月初一") == TypedDate { kind: none, year: 1952, month: 1, day: 1 }
 expect read("{each("solar", "國曆", "陽曆", "新曆", "西曆")} 41-2-3")?.kind == CalendarKind.solar
 expect read("{each("lunar", "農曆", "陰曆", "舊曆")} 41-2-3")?.kind == CalendarKind.lunar
-expect read("41年潤五月初一")?.is_leap == true
+expect read(each("41年潤五月初一", "41-5-1 潤月"))?.is_leap == true
 
 // The round trip below reads with the same numerals that it writes, so they're spelled out here.
 test "every month and day has its traditional name" {
