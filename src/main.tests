@@ -502,6 +502,14 @@ test "a month that only comes twice in the corrected table is asked about, and n
   })
 }
 
+test "a date and an hour that are asked for again are shown as they were confirmed" {
+  with_server(() => {
+    register_three(["lunar 1987-7-7", "午"])
+    restart_with_table(table_with_leap_seventh())
+    expect say("a", ["open 1"]).contains("農曆民國76年七月初七 午時")
+  })
+}
+
 test "a month that the family chose isn't asked about again" {
   with_server(() => {
     register_three(["lunar 1987-6-7", "ordinary", "午"])
