@@ -1,4 +1,4 @@
-import ./samples { sample_temple, solar }
+import ./samples { leap, lunar, sample_temple, solar }
 import ./screen
 
 // Gives the answers in turn, from the counter's first question, on 2027-01-09.
@@ -149,5 +149,60 @@ test "whatever is typed, a read-back shows the household that would be saved" (p
     if stage is :entering(draft, :read_back(read)) {
       expect not read.entries.is_empty() and read == sheet.prepare(site, draft.family, draft.year)
     }
+  }
+}
+
+// How a saved date stands with the table.
+table Saved        | words: Str {
+  placed           | "國曆1952-03-08"
+  before_the_table | "國曆1900-01-01"
+  no_such_month    | "農曆民國76年閏七月初七"
+  now_ambiguous    | "農曆民國41年五月十三"
+}
+
+fn Saved.date(self) -> BirthDate {
+  match self {
+    :placed => :solar(solar(1952, 3, 8))
+    :before_the_table => :solar(solar(1900, 1, 1))
+    :no_such_month => :lunar(leap(1987, 7, 7))
+    :now_ambiguous => :unmarked(lunar(1952, 5, 13))
+  }
+}
+
+const likely_changes: List<List<Str>> = [
+  ["solar 2000-1-1", "?"],
+  ["lunar 41-5-13", "leap", "?"],
+  ["remove"],
+  ["/back"],
+  ["remove 1"],
+  ["birth 2"],
+  ["hour 3", "?"],
+  ["name 1", "丁"],
+  ["solar 2000-1-1"],
+]
+
+test "nobody's saved details are changed or dropped before the counter has been shown them" (
+  saved: [Saved; 3],
+  picks: List<u8>,
+) {
+  site = sample_temple()
+  desk = Desk { temple: site, today: solar(2027, 1, 9) }
+  members =
+    List.filled_by(3, i => Member { name: "陳{i}", born: saved[i].date(), hour: hours.Hour.all[i] })
+  var stage =
+    reopen(desk, Opened { number: 1, family: Household { address: "府前路1號", members } })
+  var seen = shown(stage)
+  for answer in picks.flat_map(pick => likely_changes[pick % likely_changes.size]) {
+    :ask(next) = (hear(desk, stage, answer) catch _ { continue }) else panic("nobody said yes")
+    :entering(draft, _) = next else panic("nobody canceled")
+    for i, member in members {
+      if draft.family.members.has(member) { continue }
+      hour = hours.text(member.hour)
+      expect seen.contains(member.name)
+      expect seen.lines().any(line => line.contains(saved[i].words) and line.contains(hour))
+    }
+
+    stage = next
+    seen.add(shown(stage))
   }
 }
