@@ -37,7 +37,7 @@ For the year 丁未, the slip is:
 |-|-|
 | `counter` | `new`, `find NAME`, `open NUMBER` or `quit` |
 | `name` | the name, or a blank line when there are no more |
-| `birth` | the year, month and day: `solar 1952-3-8`, `lunar roc 41/2/13`, `國曆 昭和20年1月30日` or `農曆41年閏五月十三`. It asks for the calendar if you leave that out. If it's asking because the table can't place a saved date, `remove` leaves that person out |
+| `birth` | the year, month and day: `solar 1952-3-8`, `lunar roc 41/2/13`, `國曆 昭和20年1月30日` or `農曆41年閏五月十三`. It asks for the calendar if you leave that out. If it's asking because the table can't place a saved date, it shows the date and hour on record, and `remove` leaves that person out |
 | `leap` | `ordinary` or `leap` (`平` or `閏`) |
 | `hour` | `辰`, `chen` or `07:30`, or `?` if it's unknown |
 | `confirm` | `yes`, or a correction: `name N`, `birth N`, `hour N`, `remove N`, `add`, `order 2 1 3`, `address` or `year 116`. Each leads to a new read-back |

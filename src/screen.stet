@@ -2,6 +2,8 @@
 // and a word for what's being asked. What a client typed never begins a line.
 import ./dates
 import ./dialogue { Draft, Question, Stage }
+import ./hours
+import ./household { Member }
 import ./mistake { Mistake }
 import ./register { HouseholdNumber, Matches }
 import ./sheet { Entry, Sheet }
@@ -18,11 +20,21 @@ pub fn introduction(stage: Stage) -> Text {
     :entering(_, :read_back(sheet)) => read_back(sheet)
     :entering(_, :birth_hour(_, _, day)) =>
       "{dates.solar_text(day.solar)} = {dates.lunar_text(day.lunar)}\n"
-    :entering(_, :replacement_date(_)) =>
-      "本廟的月表無法推算原有的生日。 The temple's table can't place the date on record.\n"
-        + "請重新輸入，或以 remove 刪除此人。 Give it again, or type remove to leave them out.\n"
+    :entering(draft, :replacement_date(person)) => on_record(draft.family.members[person.index])
+      + "本廟的月表無法推算原有的生日。 The temple's table can't place the date on record.\n"
+      + "請重新輸入，或以 remove 刪除此人。 Give it again, or type remove to leave them out.\n"
     else => ""
   }
+}
+
+// There's no read-back until the date is replaced, so this is the counter's only sight of it.
+fn on_record(member: Member) -> Text {
+  date = match member.born {
+    :solar(solar) => dates.solar_text(solar)
+    :lunar(lunar) | :unmarked(lunar) => dates.lunar_text(lunar)
+  }
+
+  "原有資料 On record: {member.name} {date} {hours.text(member.hour)}\n"
 }
 
 pub fn question(stage: Stage) -> Text {
