@@ -51,3 +51,12 @@ test "a full register refuses a new household, and still serves the ones that it
   expect register.confirm(register.open(200_000), record) == 200_000
   expect register.confirm(none, record) == 200_000
 }
+
+// A scan of the earlier households at each save would take minutes.
+test "many households at one address don't slow a save" {
+  set_time_limit(30s)
+  var register = Register {}
+  for i in 1..=40_000 {
+    expect register.confirm(none, record_of("不詳", ["陳{i}"])) == i
+  }
+}
