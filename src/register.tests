@@ -1,3 +1,4 @@
+import ./hours { Hour }
 import ./household { Address, Member, Name }
 import ./samples { solar }
 
@@ -58,5 +59,35 @@ test "many households at one address don't slow a save" {
   var register = Register {}
   for i in 1..=40_000 {
     expect register.confirm(none, record_of("不詳", ["陳{i}"])) == i
+  }
+}
+
+type Detail = address | names | dates | hours
+
+// One of many households that differ in just this detail.
+fn alike(detail: Detail, index: Size) -> Record {
+  var record = record_of("府前路1號", ["甲", "甲", "甲", "甲"])
+  if detail is :address { record.family.address = "府前路{index}號" }
+  for place, edit member in record.family.members {
+    digit = index / 12.pow(place) % 12
+    match detail {
+      :address => {}
+      :names => member.name = "甲{digit}"
+      :dates => member.born = :solar(solar(1952, 3, digit + 1))
+      :hours => member.hour = Hour.all[digit]
+    }
+  }
+
+  record
+}
+
+test "however alike households are, each is quickly given its own number, and keeps it" {
+  set_time_limit(60s)
+  detail = each(Detail.all)
+  var register = Register {}
+  for _ in 0..2 {
+    for index in 0..20_000 {
+      expect register.confirm(none, alike(detail, index)) == index + 1
+    }
   }
 }
