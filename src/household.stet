@@ -1,4 +1,5 @@
 // A household, as the register keeps it.
+import bytes { Bytes }
 import unicode
 import ./births { BirthDate }
 import ./hours { Hour }
@@ -18,6 +19,8 @@ pub data Member { name: Name, born: BirthDate, hour: Hour? }
 // The members are in the order that the family chose.
 pub data Household { address: Address, members: List<Member> = [] }
   where members.size <= max_members
+
+pub Household is Bytes
 
 // `order` has the members' present indexes, in the order that the family wants.
 pub fn Household.reordered(self, order: [Size]) -> Household {

@@ -1,4 +1,6 @@
 // The saved register of households.
+import bytes
+import sha256
 import unicode
 import server/saved_state
 import server/store
@@ -17,16 +19,19 @@ pub data Record { family: Household, year: Int }
 // What a counter saw when it opened a household.
 pub data Opened { number: HouseholdNumber, family: Household }
 
-data RecordIndexes { address: store.Index<Text>, name: store.Index<Text> }
+data RecordIndexes { fingerprint: store.Index<[u8; 32]>, name: store.Index<Text> }
 
 RecordIndexes is store.Indexes<HouseholdNumber, Record> {
   fn add_keys(edit self, _number: HouseholdNumber, record: Record) {
-    @address.add(record.family.address)
+    @fingerprint.add(fingerprint(record.family))
     for key in Set.of(record.family.members.map(member => search_key(member.name))) {
       @name.add(key)
     }
   }
 }
+
+// This covers every detail, so a save needn't look through the households that are merely alike.
+fn fingerprint(family: Household) -> [u8; 32] { sha256.sha256(bytes.encode(family)) }
 
 // A search overlooks spaces, case and variant forms, which a volunteer may not know how to type.
 fn search_key(name: Str) -> Text {
@@ -120,7 +125,7 @@ pub spec fn Register.overwrites_only(self, earlier: Register, opened: Opened?) -
 
 // Finds a household that's the same in every detail.
 fn Register.number_of(self, family: Household) -> HouseholdNumber? {
-  for row in @households.all_with_key(it => it.address, family.address) {
+  for row in @households.all_with_key(it => it.fingerprint, fingerprint(family)) {
     if row.value().family == family { return row.key() }
   }
 
