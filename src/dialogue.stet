@@ -86,6 +86,18 @@ pub fn hear(desk: Desk, stage: Stage, line: Str) -> Step {
       and next is :next_name
   }
 
+  // Its slips are for this year or the next, and going back to its address keeps that year.
+  claim if succeeds and result is :ask(:new_address(year)) {
+    if stage is :entering(draft, _) { year == draft.year } else { is_open_year(desk, year) }
+  }
+
+  // Going back from the first name doesn't lead to a read-back of nobody.
+  claim if said == "/back"
+      and stage is :entering(draft, :next_name)
+      and draft.family.members.is_empty() {
+    succeeds and result is :ask(:new_address(_))
+  }
+
   // The leap month goes to those who said so, and to nobody else.
   claim if succeeds
       and stage is :entering(_, :which_month(_, _, _))

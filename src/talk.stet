@@ -57,6 +57,12 @@ fn respond(site: Temple, stage: Stage, line: Str) -> Reply {
   proved require dialogue.is_sound(site, stage)
   claim if succeeds and result is :next(_, next) { dialogue.is_sound(site, next) }
 
+  // Every line reaches the dialogue. What it accepts isn't refused here, and a "yes" isn't dropped.
+  claim dialogue.hear(_, stage, line) called
+  claim if dialogue.hear(_, _, _) returned :ask(_) { succeeds }
+  claim after dialogue.hear(_, _, _) returned :confirm(draft, _) { save(draft) called }
+  claim if save(_) returned _ { succeeds }
+
   // The counter goes on to just the stage that the dialogue called for.
   claim if succeeds {
     every dialogue.hear(_, _, _) returned step {
