@@ -25,6 +25,20 @@ pub const options: listener.Options = listener.Options {
 type Reply = next(text: Text, stage: Stage) | goodbye
 
 pub fn handle_connection(edit connection: listener.Connection, site: Temple) {
+  // Each answer is the line that was last read, and is taken as the answer to the last question.
+  claim before respond(_, asked, line) {
+    last read_answer(_) returned line and last screen.question(asked) returned _
+  }
+
+  // The next question is the one that the last reply called for.
+  claim before screen.question(asked) {
+    if last respond(_, _, _) returned :next(_, next) { asked == next }
+  }
+
+  // Each question and each reply is handed whole to the connection.
+  claim after screen.question(_) returned text { listener.Connection.send(_, text) called }
+  claim after respond(_, _, _) returned :next(text, _) { listener.Connection.send(_, text) called }
+
   var stage = Stage.counter
   connection.send(screen.greeting(site.customs.name))
   loop {
@@ -45,6 +59,8 @@ pub fn handle_connection(edit connection: listener.Connection, site: Temple) {
 }
 
 fn read_answer(edit connection: listener.Connection) -> Text {
+  claim if succeeds { listener.Connection.read_line(_, _) returned result.bytes }
+
   line = connection.read_line(max_line_size) catch :too_long {
     connection.skip_line()
     fail Mistake.line_too_long
