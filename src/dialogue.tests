@@ -112,6 +112,28 @@ expect summary([each("order 1 2 4", "name 0", "hour 4", "remove -1", "birth x")]
 expect summary([each("year 114", "year 2028", "year next")]) fails :bad_year
 expect summary(["remove 1", "remove 1", "remove 1"]) fails :nobody
 
+// A volunteer answers by these words, so a slip in them would get a wrong answer past every proof.
+test "each question names the right person, and puts the right words beside each choice" {
+  cases: List<(List<Str>, Str)> = [
+    (["add"], "name: 第4位姓名"),
+    (["name 2"], "name: 第2位的正確姓名 The right name for number 2\n"),
+    (["birth 2"], "birth: 乙 的生日"),
+    (["birth 2", "41-5-13"], "calendar: solar 國曆 | lunar 農曆\n"),
+    (
+      ["birth 2", "lunar 41-5-13"],
+      "leap: 該年有閏月 That month came twice. ordinary 平月 (五月) | leap 閏月 (閏五月)\n",
+    ),
+  ]
+  for (answers, wording) in cases {
+    expect screen.question(after(three_people + answers)).starts_with("? {wording}")
+  }
+}
+
+test "/back from a correction of the hour asks for that person's date, and then reads back" {
+  expect shown(after(three_people + ["hour 2", "/back"])).starts_with("? birth: 乙 ")
+  expect corrected(["hour 2", "/back", "/back"]) == corrected([])
+}
+
 test "a correction that's abandoned changes nothing" {
   expect corrected([each("name 1", "birth 1", "address", "add"), "/back"]) == corrected([])
   expect corrected(["birth 1", "solar 1950-1-1", "/back", "/back"]) == corrected([])
