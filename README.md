@@ -39,7 +39,7 @@ For the year 丁未, the slip is:
 | `name` | the name, or a blank line when there are no more |
 | `birth` | the year, month and day: `solar 1952-3-8`, `lunar roc 41/2/13`, `國曆 昭和20年1月30日` or `農曆41年閏五月十三`. It asks for the calendar if you leave that out. If it's asking because the table can't place a saved date, it shows the date and hour on record, and `remove` leaves that person out |
 | `leap` | `ordinary` or `leap` (`平` or `閏`) |
-| `hour` | `辰`, `chen` or `07:30`, or `?` if it's unknown |
+| `hour` | `辰`, `chen` or a 24-hour time such as `07:30`, or `?` if it's unknown |
 | `confirm` | `yes`, or a correction: `name N`, `birth N`, `hour N`, `remove N`, `add`, `order 2 1 3`, `address` or `year 116`. Each leads to a new read-back |
 | anything | `/back`, or `/cancel` to drop what hasn't been confirmed |
 
@@ -48,7 +48,7 @@ It's read at startup, and the server doesn't start if a file is malformed. **tem
 - **months.txt** has each year's New Year, 立春 and month lengths. The sample covers 1912 to 2050.
 - **customs.json** has the temple's `name`, its closing `blessing`, `names_per_slip`, and:
   - `zodiac_year_begins`: `new_year` (正月初一) or `spring` (the day of 立春).
-  - `next_year_opens_in_month`: the lunar month from which slips are for the coming year.
+  - `next_year_opens_in_month`: the lunar month from which slips are for the coming year. With 1, they always are.
   - `observances`: each is due for `everyone`, at certain `ages`, or for `signs_after_year`, where 0 is the year's own sign and 6 is its opposite.
 
 ## What's proved
@@ -64,11 +64,13 @@ These hold for any table and any customs. Each says where its proof stops.
 **The dialogue**
 - A name, a date or an hour goes to the person who was asked about. A name or an address is kept as it was typed, apart from whitespace at its ends. An hour that's given as unknown is kept as unknown, and no other is. Which period a known hour falls in is only tested.
 - A correction changes just the person and the detail that it names (`birth N` asks for the hour again too), and `/back` changes nobody. Reordering gives the order that was asked for, and drops nobody.
-- Once a household has an address, a well-formed name, date, month, hour or `yes` is accepted, within the limits in NOTES.md. That `order`, `year` and the counter's own commands are accepted is only tested.
+- Once a household has an address, a well-formed name, date, month, hour or `yes` is accepted, within the limits in NOTES.md, and a `yes` goes on to a save. That `order`, `year` and the counter's own commands are accepted is only tested.
+- A household that's started or opened is for this lunar year or the next. Which of the two is only tested.
+- Each line is taken unchanged as the answer to the last question, and the next question is the one that the answer called for. Each question, read-back and set of slips is handed whole to the connection. The wording of the questions is only tested.
 
 **Read-backs and slips**
 - The text of a read-back, and of the slips, has the household's own year and address. It has each person once, in the family's order, with their own birth date, hour, zodiac year, age and observances under their name. An unknown hour, and no other, is worded as 時辰不詳. Every slip but the last is full. The wording of a single date, year or animal is only tested.
-- A household is saved only on a `yes` to its read-back. Slips are printed only after that save has succeeded, and for the very household, year and number that were saved. The proof ends at the reply's text.
+- A household is saved only on a `yes` to its read-back. Slips are printed only after that save has succeeded, and for the very household, year and number that were saved. The proof ends where their text is handed to the connection.
 
 **The register**
 - A save changes no other household. A saved household's address and people change only for a counter that opened it and saw it as it now stands. The year that `find` shows is simply that of the latest slips.
@@ -77,9 +79,9 @@ These hold for any table and any customs. Each says where its proof stops.
 
 ## What's only tested
 - Reading the temple's files, typed dates, hours and the counter's commands, and choosing the usual year for slips.
-- The connection itself: that it reads each line, sends each reply and keeps its place between them.
-- Restarting on a corrected months.txt with households already saved.
-- Searching, counters that act at once, and that a household with slips survives a crash or a power cut.
+- That a refused line gets its reason and the same question again, and that the end of a line that's too long isn't taken for an answer.
+- Restarting on a corrected months.txt with households already saved, and that a saved date and hour are shown before they're replaced.
+- Searching, giving a retyped household its old number, counters that act at once, and that a household with slips survives a crash or a power cut.
 - That no answer makes a connection panic.
 - The sample table is tested against eleven known dates. Nothing can tell whether a well-formed table is the true one.
 
