@@ -381,6 +381,35 @@ test "a household is found by any member's present name" {
   })
 }
 
+// ## The years on record
+
+const address = "臺南市中西區府前路一段1號"
+
+// Enters README.md's household as `new`, and confirms it for this year of the Republic.
+fn register_for(year: Int) {
+  details: List<Str> = ["new", address, "陳金水", "農曆41年閏五月十三", "?", ""]
+  expect say("first", details + ["year {year}", "yes"]).contains(slip_for(year))
+}
+
+fn slip_for(year: Int) -> Text {
+  "民國{year}年 歲次{if year == 115 { "丙午" } else { "丁未" }} 第1戶 第1張"
+}
+
+// The line that `find` gives for that household.
+fn found_line() -> Text {
+  say("reader", ["find 陳金水"]).lines().first_where(it => it.starts_with("第")) else "not found"
+}
+
+test "slips for one year don't wipe out the year that another counter confirmed" {
+  with_server(() => {
+    register_for(115)
+    for counter in ["a", "b"] { _ = say(counter, ["open 1"]) }
+    expect say("a", ["yes"]).contains(slip_for(116))
+    expect say("b", ["year 115", "yes"]).contains(slip_for(115))
+    expect found_line() == "第1戶 陳金水 共1人 {address} 上次登記民國116年"
+  })
+}
+
 // ## A corrected table
 
 // Restarts the server on the same register, with another months.txt.
