@@ -385,10 +385,15 @@ test "a household is found by any member's present name" {
 
 const address = "臺南市中西區府前路一段1號"
 
-// Enters README.md's household as `new`, and confirms it for this year of the Republic.
+// Enters README.md's one person as a new household, as far as its read-back.
+fn enter_at(counter: Str, home: Str) -> Text {
+  say(counter, ["new", home, "陳金水", "農曆41年閏五月十三", "?", ""])
+}
+
+// Years are the Republic's, as on the screen.
 fn register_for(year: Int) {
-  details: List<Str> = ["new", address, "陳金水", "農曆41年閏五月十三", "?", ""]
-  expect say("first", details + ["year {year}", "yes"]).contains(slip_for(year))
+  _ = enter_at("first", address)
+  expect say("first", ["year {year}", "yes"]).contains(slip_for(year))
 }
 
 fn slip_for(year: Int) -> Text {
@@ -407,6 +412,97 @@ test "slips for one year don't wipe out the year that another counter confirmed"
     expect say("a", ["yes"]).contains(slip_for(116))
     expect say("b", ["year 115", "yes"]).contains(slip_for(115))
     expect found_line() == "第1戶 陳金水 共1人 {address} 上次登記民國116年"
+  })
+}
+
+type Start = opened | moved | retyped
+type Ending = confirmed | canceled | disk_full
+
+type Errand =
+  | begin(Counter, Start)
+  | finish(Counter, is_for_next_year: Bool, Ending)
+  | power_cut
+  | year_passes
+
+type Errands = List<Errand> where it.size <= 10
+
+// The plain version of a household. It lists the year of every slip, in the order of printing.
+data Kept { home: Text, years: List<Int> }
+
+// What a counter would save, and the address that it saw if it opened household 1.
+data Pending { home: Text, seen: Text? }
+
+fn expect_on_record(saved: [Kept]) {
+  found = say("reader", ["find 陳金水"])
+  expect found.contains("找到{saved.size}戶")
+  for index, kept in saved {
+    greatest = kept.years.max() else panic("no year")
+    expect found.contains("\n第{index + 1}戶 陳金水 共1人 {kept.home} 上次登記民國{greatest}年\n")
+  }
+}
+
+test "whatever counters do, the years on record are those that had slips" (errands: Errands) {
+  with_server(() => {
+    register_for(115)
+    var saved: List<Kept> = [Kept { home: address, years: [115] }]
+    var pending = Map<Text, Pending>(), this_year = 115
+
+    // Both counters begin with the household open and end with a yes, so that they often collide.
+    for step, errand in [Errand.begin(:east, :opened), :begin(:west, :opened)]
+        + errands
+        + [:finish(:east, true, :confirmed), :finish(:west, false, :confirmed)] {
+      match errand {
+        :begin(counter, how) => {
+          var work = Pending { home: saved[0].home, seen: saved[0].home }
+          _ = say(counter.name, ["/cancel"])
+          if how is :moved { work.home = "民生路{step}號" }
+          if how is :retyped { work.seen = none }
+          reply = match how {
+            :opened => say(counter.name, ["open 1"])
+            :moved => say(counter.name, ["open 1", "address", work.home])
+            :retyped => enter_at(counter.name, work.home)
+          }
+
+          expect asked(reply) == "confirm"
+          pending[counter.name] = work
+        }
+        :finish(counter, is_for_next_year, ending) => {
+          work = pending.swap_remove(counter.name) else continue
+          year = if is_for_next_year { this_year + 1 } else { this_year }
+          expect say(counter.name, ["year {year}"]).contains("年度 民國{year}年")
+          if ending is :disk_full { scenarios.set_disk_fault(:full, optional: true) }
+          reply = say(counter.name, [if ending is :canceled { "/cancel" } else { "yes" }])
+          scenarios.set_disk_fault(:ok)
+
+          is_stale = work.seen is some(seen) and seen != saved[0].home
+          index = if work.seen is none { saved.find_where(it => it.home == work.home) } else { 0 }
+          if ending is :canceled {
+            expect asked(reply) == "counter" and printed_names(reply).is_empty()
+          } else if is_stale {
+            expect reply.starts_with("! changed_elsewhere")
+          } else if ending is :disk_full {
+            expect reply.starts_with("! not_saved")
+          } else {
+            if index is none { saved.push(Kept { home: work.home, years: [] }) }
+            place = index else saved.size - 1
+            expect reply.contains("household {place + 1}.") and reply.contains("\n民國{year}年 ")
+            saved[place] = Kept { home: work.home, years: saved[place].years + [year] }
+          }
+        }
+        :power_cut => {
+          power_loss()
+          start([])
+          pending.clear()
+          for counter in ["east", "west", "reader"] { scenarios.close(counter) }
+        }
+        :year_passes => {
+          this_year += 1
+          set_clock(solar(1912 + this_year, 1, 9).start_of_day())
+        }
+      }
+
+      expect_on_record(saved)
+    }
   })
 }
 

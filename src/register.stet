@@ -96,6 +96,14 @@ pub fn Register.confirm(edit self, opened: Opened?, record: Record) -> Household
   // A saved household only changes for a counter that opened it, and saw it as it now stands.
   claim @overwrites_only(old self, opened)
 
+  // No year is ever forgotten, and the only one that's added is the one that was confirmed.
+  claim @keeps_years(old self)
+  claim if succeeds {
+    @adds_only(old self, result, record.year)
+  } else {
+    (old self).keeps_years(self)
+  }
+
   number = match opened {
     some(seen) => {
       current = @open(seen.number).family
@@ -119,6 +127,31 @@ pub spec fn Register.overwrites_only(self, earlier: Register, opened: Opened?) -
     if earlier.households.row(number) is some(before) {
       @households.row(number) is some(after)
         and (after.family == before.family or opened == Opened { number, family: before.family })
+    }
+  }
+}
+
+spec fn Register.has_year(self, number: HouseholdNumber, year: Int) -> Bool {
+  @households.row(number) is some(record) and record.year == year
+}
+
+// Every household still has every year that it had.
+pub spec fn Register.keeps_years(self, earlier: Register) -> Bool {
+  every number: HouseholdNumber, year: Int {
+    if earlier.has_year(number, year) { @has_year(number, year) }
+  }
+}
+
+// No household has a year that it lacked, apart from this one year of this one household.
+pub spec fn Register.adds_only(
+  self,
+  earlier: Register,
+  confirmed: HouseholdNumber,
+  added: Int,
+) -> Bool {
+  every number: HouseholdNumber, year: Int {
+    if @has_year(number, year) {
+      earlier.has_year(number, year) or (number == confirmed and year == added)
     }
   }
 }

@@ -168,6 +168,8 @@ fn save(draft: Draft) -> HouseholdNumber {
     }
 
     claim state.overwrites_only(old state, draft.opened)
+    claim state.keeps_years(old state)
+    claim if succeeds { state.adds_only(old state, result, draft.year) }
 
     state.confirm(draft.opened, Record { family: draft.family, year: draft.year })
   }) catch error.Error(failure) {
