@@ -2,7 +2,6 @@
 
 ## Open questions for the owner
 - **Were any households saved by the first version?** It didn't record whether the family chose a lunar date's month, so those dates count as chosen. If a correction to the table gives such a month a leap month, ask those families again with `birth N`. Retyping one of them as `new` gives it a second number, and the first version can't open the register once this one has saved a lunar date that needed no leap question.
-- **Should the register remember every year that a household had slips for?** It keeps just the year of the latest slips, and rule 7 doesn't cover that. So slips for 115 replace a record of 116, even from a counter that never saw it. `open` also starts at the usual year, and not the saved one. The alternatives are to keep every year, or only the greatest, which couldn't then be corrected.
 - **Does the temple ever wait for the New Year before it takes that year's lamps?** customs.json can't say so. `next_year_opens_in_month: 1` means a whole year ahead, so 正月初一 of 116 would give slips for 117. The nearest is 12. The alternative is to let that setting be left out.
 - **Which temple?** SPEC.md gives no table of months, boundary or list of observances. So the server reads them from a folder, and temple/ holds a sample for the temple to check against its own almanac.
 - **Does a zodiac year begin on a day, or at a moment?** Here it begins at the start of a day, so an unknown birth hour can never leave someone's zodiac in doubt.
@@ -19,6 +18,8 @@
 5. The slips have each of our names once, exactly as we confirmed it, in the order that we chose.
 6. No slip is printed until we've confirmed the read-back and it's safely in the register.
 7. What we confirmed isn't overwritten by a counter that never saw it.
+8. Once we've had slips for a year, the register never forgets that year, whatever any counter does later.
+9. The register shows no year that we didn't confirm.
 
 ## Other rules
 - A year below 1000 with no era is a year of the Republic (民國). A lunar date's year is the one in which that lunar year began.
@@ -32,7 +33,9 @@
 - The register keeps each date in the calendar that it was given in, so a corrected table applies to everyone. If the table can't place a saved date, it's asked for again before the read-back. So is a lunar date that needed no leap question when it was given, and needs one now.
 - Whitespace at either end of a name or an address is dropped before the read-back, and nothing else is changed. One that's unprintable or begins with `/` is refused.
 - `/back` from the calendar, leap or hour question asks for that person's date, even after `hour N`. Another `/back` leaves them as they were.
-- A new household that matches a saved one in every detail, including how each date was given, gets that one's number.
+- A new household that matches a saved one in every detail, including how each date was given, gets that one's number, and adds its year to that one's.
+- A year that another counter added is no reason to refuse a `yes`. A change to the address or the people is.
+- A refused `yes`, a save that fails and `/cancel` add no year. After `maybe_saved`, the disk may have kept the year though no slips were printed, so confirm again.
 - `find` needs a whole name, overlooks spaces, case and variation marks, and lists the first 100 households.
 - A household may have 100 people, a name 200 bytes, an address 600, and the register 200,000 households.
 - What isn't confirmed is dropped when a connection ends, as it does after an hour of silence.

@@ -43,6 +43,11 @@ For the year 丁未, the slip is:
 | `confirm` | `yes`, or a correction: `name N`, `birth N`, `hour N`, `remove N`, `add`, `order 2 1 3`, `address` or `year 116`. Each leads to a new read-back |
 | anything | `/back`, or `/cancel` to drop what hasn't been confirmed |
 
+## The years on record
+The register keeps every year that a household has been confirmed for, each once. `find` gives the greatest, as `上次登記民國116年`. **A year can't be taken off,** even if it was chosen by mistake, since its slips were printed.
+
+A register from a build that kept just one year opens with that year for each household. That build can't open it afterwards, so copy the data folder first if you may want to go back.
+
 ## The temple's folder
 It's read at startup, and the server doesn't start if a file is malformed. **temple/ is a sample, and no real temple's.** Check it against your own almanac and customs.
 - **months.txt** has each year's New Year, 立春 and month lengths. The sample covers 1912 to 2050.
@@ -73,7 +78,8 @@ These hold for any table and any customs. Each says where its proof stops.
 - A household is saved only on a `yes` to its read-back. Slips are printed only after that save has succeeded, and for the very household, year and number that were saved. The proof ends where their text is handed to the connection.
 
 **The register**
-- A save changes no other household. A saved household's address and people change only for a counter that opened it and saw it as it now stands. The year that `find` shows is simply that of the latest slips.
+- A save changes no other household. A saved household's address and people change only for a counter that opened it and saw it as it now stands.
+- A save puts the confirmed year on record for its household. It takes no year from any household, and adds no other.
 - The register never refuses a counter that's up to date, nor a new household while there's room, though the disk may.
 - These take the store's own guarantees as given, such as that a change which succeeded is on disk.
 

@@ -278,17 +278,18 @@ test "whatever fails, a household with slips is in the register, and entering it
 
 test "whatever fails, a correction is saved whole or not at all, and its slips mean that it was" {
   with_server(() => {
-    register_one("陳金水")
-    _ = say("a", ["open 1", "name 1", "陳金木", "year 115"])
+    _ = enter("first", "陳金水")
+    expect say("first", ["year 115", "yes"]).contains("Registered")
+    _ = say("a", ["open 1", "name 1", "陳金木"])
     reply = simulate(() => say("a", ["yes"]))
 
     power_loss()
     start([])
-    corrected = say("b", ["find 陳金木"]).contains("第1戶 陳金木 共1人 府前路1號 上次登記民國115年")
-    as_before = say("b", ["find 陳金水"]).contains("第1戶 陳金水 共1人 府前路1號 上次登記民國116年")
+    corrected = say("b", ["find 陳金木"]).contains("第1戶 陳金木 共1人 府前路1號 上次登記民國116年")
+    as_before = say("b", ["find 陳金水"]).contains("第1戶 陳金水 共1人 府前路1號 上次登記民國115年")
     expect corrected != as_before
     if reply.contains("信眾") {
-      expect corrected and reply.contains("民國115年 歲次丙午 第1戶")
+      expect corrected and reply.contains("民國116年 歲次丁未 第1戶")
     }
   })
 }
@@ -415,6 +416,25 @@ test "slips for one year don't wipe out the year that another counter confirmed"
   })
 }
 
+// The build that kept one year wrote this, when README.md's household was confirmed for 116.
+const one_year_register: [(Str, [u8])] = embed "../test/one_year_register/"
+
+test "a register that kept just one year for each household opens with that year" {
+  with_server(() => {
+    send_sigterm()
+    for (name, contents) in one_year_register { scenarios.write_file("data/{name}", contents) }
+    start([])
+    expect found_line() == "第1戶 陳金水 共1人 {address} 上次登記民國116年"
+    expect say("a", ["open 1", "year 115", "yes"]).contains(slip_for(115))
+
+    power_loss()
+    start([])
+    scenarios.close("reader")
+    expect found_line() == "第1戶 陳金水 共1人 {address} 上次登記民國116年"
+    register_for(116)  // Retyping it still finds its number.
+  })
+}
+
 type Start = opened | moved | retyped
 type Ending = confirmed | canceled | disk_full
 
@@ -493,7 +513,10 @@ test "whatever counters do, the years on record are those that had slips" (erran
           power_loss()
           start([])
           pending.clear()
-          for counter in ["east", "west", "reader"] { scenarios.close(counter) }
+          for counter in ["east", "west", "reader"] {
+            scenarios.close(counter)
+            expect asked(say(counter, [])) == "counter"
+          }
         }
         :year_passes => {
           this_year += 1

@@ -13,8 +13,27 @@ const max_matches = 100
 // Families quote this number at the counter, so it's short. It counts from 1.
 pub type HouseholdNumber = Int
 
-// A household as it was last confirmed, and the year that those slips were for.
-pub data Record { family: Household, year: Int }
+// At least one year, each once, from the earliest.
+pub type Years = List<Int> where it.size > 0 and every i in 1..it.size { it[i - 1] < it[i] }
+
+// A household as it was last confirmed, and every year that it has been confirmed for.
+pub data Record { family: Household, years: Years }
+
+pub Record is store.Row {
+  version = 2
+  fn upgrade(take old: RecordV1) -> Record { Record { family: old.family, years: [old.year] } }
+}
+
+// Older registers have just the year of the latest slips.
+data RecordV1 { family: Household, year: Int }
+
+pub RecordV1 is store.Row
+
+pub fn Record.greatest_year(self) -> Int {
+  claim @years.has(result) and every year in @years { year <= result }
+
+  @years[@years.size - 1]
+}
 
 // What a counter saw when it opened a household.
 pub data Opened { number: HouseholdNumber, family: Household }
@@ -79,9 +98,14 @@ pub fn Register.find(self, name: Str) -> Matches {
 }
 
 // Saves a household. Doing it twice is harmless, so a volunteer who got no answer can try again.
-pub fn Register.confirm(edit self, opened: Opened?, record: Record) -> HouseholdNumber {
+pub fn Register.confirm(
+  edit self,
+  opened: Opened?,
+  family: Household,
+  year: Int,
+) -> HouseholdNumber {
   claim if succeeds {
-    @holds(result, record) and @households.differs_only_at(old @households, result)
+    @holds(result, family, year) and @households.differs_only_at(old @households, result)
   }
 
   claim if succeeds and opened is some(seen) { result == seen.number }
@@ -98,27 +122,31 @@ pub fn Register.confirm(edit self, opened: Opened?, record: Record) -> Household
 
   // No year is ever forgotten, and the only one that's added is the one that was confirmed.
   claim @keeps_years(old self)
-  claim if succeeds {
-    @adds_only(old self, result, record.year)
-  } else {
-    (old self).keeps_years(self)
-  }
+  claim if succeeds { @adds_only(old self, result, year) } else { (old self).keeps_years(self) }
 
   number = match opened {
     some(seen) => {
       current = @open(seen.number).family
-      if current != seen.family and current != record.family { fail Mistake.changed_elsewhere }
+      if current != seen.family and current != family { fail Mistake.changed_elsewhere }
       seen.number
     }
-    none => @number_of(record.family) else return @add(record)
+    none => @number_of(family) else return @add(Record { family, years: [year] })
   }
 
-  @households.put(number, record)
+  // The years come from the register as it stands, since another counter may have added one.
+  record = @households.get(number) else panic("this household was just found")
+  @households.put(number, Record { family, years: with_year(record.years, year) })
   number
 }
 
-pub spec fn Register.holds(self, number: HouseholdNumber, record: Record) -> Bool {
-  @households.row(number) == record
+fn with_year(years: Years, year: Int) -> Years {
+  var all = (years + [year]).sorted()
+  all.dedup()
+  all
+}
+
+pub spec fn Register.holds(self, number: HouseholdNumber, family: Household, year: Int) -> Bool {
+  @households.row(number)?.family == family and @has_year(number, year)
 }
 
 // No household is gone, and none has other details than before, unless it was opened as it stood.
@@ -132,7 +160,7 @@ pub spec fn Register.overwrites_only(self, earlier: Register, opened: Opened?) -
 }
 
 spec fn Register.has_year(self, number: HouseholdNumber, year: Int) -> Bool {
-  @households.row(number) is some(record) and record.year == year
+  @households.row(number) is some(record) and record.years.has(year)
 }
 
 // Every household still has every year that it had.

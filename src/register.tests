@@ -2,9 +2,9 @@ import ./hours { Hour }
 import ./household { Address, Member, Name }
 import ./samples { solar }
 
-fn record_of(address: Address, names: [Name]) -> Record {
+fn family_of(address: Address, names: [Name]) -> Household {
   members = names.map(name => Member { name, born: :solar(solar(1952, 3, 8)), hour: none })
-  Record { family: Household { address, members }, year: 2027 }
+  Household { address, members }
 }
 
 test "a search overlooks how a name was typed, and the record keeps it" {
@@ -15,15 +15,16 @@ test "a search overlooks how a name was typed, and the record keeps it" {
     ("Ａmy Lin", "amy lin"),
   )
   var register = Register {}
-  record = record_of("府前路1號", [stored, stored])
-  expect register.confirm(none, record) == 1
-  expect register.find(sought) == Matches { listed: [(1, record)], count: 1 }
+  family = family_of("府前路1號", [stored, stored])
+  expect register.confirm(none, family, 2027) == 1
+  expect register.find(sought)
+    == Matches { listed: [(1, Record { family, years: [2027] })], count: 1 }
 }
 
 test "a very common name is counted in full, though not listed in full" {
   var register = Register {}
   for i in 1..=101 {
-    expect register.confirm(none, record_of("府前路{i}號", ["陳怡君"])) == i
+    expect register.confirm(none, family_of("府前路{i}號", ["陳怡君"]), 2027) == i
   }
 
   found = register.find("陳怡君")
@@ -32,25 +33,25 @@ test "a very common name is counted in full, though not listed in full" {
 
 test "a change that's confirmed twice isn't taken for another counter's" {
   var register = Register {}
-  opened = register.open(register.confirm(none, record_of("府前路1號", ["甲"])))
+  opened = register.open(register.confirm(none, family_of("府前路1號", ["甲"]), 2027))
   for _ in 0..2 {
-    expect register.confirm(opened, record_of("府前路1號", ["乙"])) == 1
+    expect register.confirm(opened, family_of("府前路1號", ["乙"]), 2027) == 1
   }
 
-  expect register.confirm(opened, record_of("府前路1號", ["丙"])) fails :changed_elsewhere
+  expect register.confirm(opened, family_of("府前路1號", ["丙"]), 2027) fails :changed_elsewhere
 }
 
 test "a full register refuses a new household, and still serves the ones that it has" {
   set_time_limit(120s)
   var register = Register {}
   for i in 1..=200_000 {
-    register.households.insert(i, Record { family: Household { address: "{i}" }, year: 2027 })
+    register.households.insert(i, Record { family: Household { address: "{i}" }, years: [2027] })
   }
 
-  record = record_of("府前路1號", ["甲"])
-  expect register.confirm(none, record) fails :register_full
-  expect register.confirm(register.open(200_000), record) == 200_000
-  expect register.confirm(none, record) == 200_000
+  family = family_of("府前路1號", ["甲"])
+  expect register.confirm(none, family, 2027) fails :register_full
+  expect register.confirm(register.open(200_000), family, 2027) == 200_000
+  expect register.confirm(none, family, 2027) == 200_000
 }
 
 // A scan of the earlier households at each save would take minutes.
@@ -58,17 +59,17 @@ test "many households at one address don't slow a save" {
   set_time_limit(30s)
   var register = Register {}
   for i in 1..=40_000 {
-    expect register.confirm(none, record_of("不詳", ["陳{i}"])) == i
+    expect register.confirm(none, family_of("不詳", ["陳{i}"]), 2027) == i
   }
 }
 
 type Detail = address | names | dates | hours
 
 // One of many households that differ in just this detail.
-fn alike(detail: Detail, index: Size) -> Record {
-  var record = record_of("府前路1號", ["甲", "甲", "甲", "甲"])
-  if detail is :address { record.family.address = "府前路{index}號" }
-  for place, edit member in record.family.members {
+fn alike(detail: Detail, index: Size) -> Household {
+  var family = family_of("府前路1號", ["甲", "甲", "甲", "甲"])
+  if detail is :address { family.address = "府前路{index}號" }
+  for place, edit member in family.members {
     digit = index / 12.pow(place) % 12
     match detail {
       :address => {}
@@ -78,7 +79,7 @@ fn alike(detail: Detail, index: Size) -> Record {
     }
   }
 
-  record
+  family
 }
 
 test "however alike households are, each is quickly given its own number, and keeps it" {
@@ -87,7 +88,7 @@ test "however alike households are, each is quickly given its own number, and ke
   var register = Register {}
   for _ in 0..2 {
     for index in 0..20_000 {
-      expect register.confirm(none, alike(detail, index)) == index + 1
+      expect register.confirm(none, alike(detail, index), 2027) == index + 1
     }
   }
 }

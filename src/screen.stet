@@ -72,9 +72,8 @@ pub fn matches(found: Matches) -> Text {
   for (number, record) in found.listed {
     first = record.family.members.first() else panic("an empty household is never confirmed")
     people = "{first.name} 共{record.family.members.size}人"
-    text.add(
-      "第{number}戶 {people} {record.family.address} 上次登記{dates.year_text(record.year)}\n"
-    )
+    year = dates.year_text(record.greatest_year())
+    text.add("第{number}戶 {people} {record.family.address} 上次登記{year}\n")
   }
 
   if found.count > found.listed.size {

@@ -6,7 +6,7 @@ import server/rules
 import server/saved_state
 import ./dialogue { Desk, Draft, Stage }
 import ./mistake { Mistake }
-import ./register { database, HouseholdNumber, Record, Register }
+import ./register { database, HouseholdNumber, Register }
 import ./screen
 import ./sheet
 import ./slips
@@ -148,30 +148,25 @@ fn ask(stage: Stage) -> Reply { :next(screen.introduction(stage), stage) }
 
 // Returns once the household is on disk.
 fn save(draft: Draft) -> HouseholdNumber {
-  spec confirmed = Record { family: draft.family, year: draft.year }
-
   // The one change that's made saves this household and year, under the number that's returned.
   claim saved_state.Database.change.calls.size <= 1
-  claim before Register.confirm(_, opened, record) {
-    opened == draft.opened and record == confirmed
+  claim before Register.confirm(_, opened, family, year) {
+    opened == draft.opened and family == draft.family and year == draft.year
   }
 
   claim if succeeds {
     saved_state.Database<Register>.change<HouseholdNumber>(_, _) returned result
-      and Register.confirm(_, draft.opened, confirmed) returned result
+      and Register.confirm(_, draft.opened, draft.family, draft.year) returned result
   }
 
   database.change(rules.no_caller(), (state, _) => {
     // These are about the state that the store then writes.
-    claim if succeeds {
-      state.holds(result, Record { family: draft.family, year: draft.year })
-    }
-
+    claim if succeeds { state.holds(result, draft.family, draft.year) }
     claim state.overwrites_only(old state, draft.opened)
     claim state.keeps_years(old state)
     claim if succeeds { state.adds_only(old state, result, draft.year) }
 
-    state.confirm(draft.opened, Record { family: draft.family, year: draft.year })
+    state.confirm(draft.opened, draft.family, draft.year)
   }) catch error.Error(failure) {
     Log.line("can't save a household: {failure}")
     fail if failure.had_no_effect() { Mistake.not_saved } else { Mistake.maybe_saved }
