@@ -44,7 +44,7 @@ For the year 丁未, the slip is:
 | anything | `/back`, or `/cancel` to drop what hasn't been confirmed |
 
 ## The years on record
-The register keeps every year that a household has been confirmed for, each once. `find` gives the greatest, as `上次登記民國116年`. **A year can't be taken off,** even if it was chosen by mistake, since its slips were printed.
+The register keeps every year that a household has been confirmed for, each once. `find` gives the greatest, as `上次登記民國116年`. The reply to `open` begins with all of them, as `第1戶 已登記民國115、116年`, and then reads the household back for the usual year. **A year can't be taken off,** even if it was chosen by mistake, since its slips were printed.
 
 A register from a build that kept just one year opens with that year for each household. That build can't open it afterwards, so copy the data folder first if you may want to go back.
 
@@ -80,6 +80,7 @@ These hold for any table and any customs. Each says where its proof stops.
 **The register**
 - A save changes no other household. A saved household's address and people change only for a counter that opened it and saw it as it now stands.
 - A save puts the confirmed year on record for its household. It takes no year from any household, and adds no other.
+- The reply to `open`, and no other, begins with a line that's made from the years that the register has for that household. The wording of that line, and of `find`'s, is only tested.
 - The register never refuses a counter that's up to date, nor a new household while there's room, though the disk may.
 - These take the store's own guarantees as given, such as that a change which succeeded is on disk.
 

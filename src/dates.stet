@@ -127,6 +127,13 @@ pub fn year_text(year: Int) -> Text {
   if year > offset { "民國{year - offset}年" } else { "西元{year}年" }
 }
 
+// Names the era once, as in 民國115、116年.
+pub fn years_text(years: [Int]) -> Text {
+  offset = Era.republic.offset
+  if years.any(year => year <= offset) { return years.map(year => year_text(year)).join("、") }
+  "民國{years.map(year => "{year - offset}").join("、")}年"
+}
+
 pub fn month_text(month: LunarMonth) -> Text {
   name: Text = if month.number == 1 { "正" } else { numeral(month.number) }
   if month.is_leap { "閏{name}月" } else { "{name}月" }

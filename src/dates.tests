@@ -123,3 +123,7 @@ test "every day in the table, written in either calendar and typed back in, is t
       == TypedDate { kind: :solar, year: date.year, month: date.month, day: date.day }
   }
 }
+
+expect years_text([2027]) == "民國116年"
+expect years_text([2010, 2026, 2027]) == "民國99、115、116年"
+expect years_text([1911, 1912]) == "西元1911年、民國1年"

@@ -211,8 +211,12 @@ test "nobody's saved details are changed or dropped before the counter has been 
   desk = Desk { temple: site, today: solar(2027, 1, 9) }
   members =
     List.filled_by(3, i => Member { name: "陳{i}", born: saved[i].date(), hour: hours.Hour.all[i] })
-  var stage =
-    reopen(desk, Opened { number: 1, family: Household { address: "府前路1號", members } })
+  var stage = reopen(desk, Opened {
+    number: 1,
+    family: Household { address: "府前路1號", members },
+    years: [2027],
+  })
+
   var seen = shown(stage)
   for answer in picks.flat_map(pick => likely_changes[pick % likely_changes.size]) {
     :ask(next) = (hear(desk, stage, answer) catch _ { continue }) else panic("nobody said yes")

@@ -406,6 +406,94 @@ fn found_line() -> Text {
   say("reader", ["find 陳金水"]).lines().first_where(it => it.starts_with("第")) else "not found"
 }
 
+// The line that `open 1` begins with.
+fn years_line() -> Text {
+  _ = say("reader", ["/cancel"])
+  line: Text = say("reader", ["open 1"]).cut('\n').0
+  _ = say("reader", ["/cancel"])
+  line
+}
+
+test "opening a household gives its years once, and then the read-back for the usual year" {
+  year = each(115, 116)
+  with_server(() => {
+    register_for(year)
+    read_back = enter_at("a", address)
+    reply = say("first", ["open 1"])
+    again = say("first", [""])
+    expect reply == "第1戶 已登記民國{year}年\n{again}"
+    expect again.starts_with("請向家屬覆誦 Read this back to the family:\n年度 民國116年 ")
+    expect read_back.ends_with(again)
+    expect not say("first", ["address", address, "year 115", "yes"]).contains("已登記民國")
+    expect say("first", ["open 2"]).starts_with("! no_such_household")
+  })
+}
+
+test "each year is kept once, however often it's confirmed, and through a restart" {
+  with_server(() => {
+    register_for(116)
+    for year in [115, 116, 115] {
+      expect say("a", ["open 1", "year {year}", "yes"]).contains(slip_for(year))
+      expect found_line() == "第1戶 陳金水 共1人 {address} 上次登記民國116年"
+      expect years_line() == "第1戶 已登記民國115、116年"
+    }
+
+    send_sigterm()
+    start([])
+    scenarios.close("reader")
+    expect found_line() == "第1戶 陳金水 共1人 {address} 上次登記民國116年"
+    expect years_line() == "第1戶 已登記民國115、116年"
+  })
+}
+
+test "a household that's retyped for another year has both years" {
+  with_server(() => {
+    register_for(116)
+    register_for(115)
+    expect years_line() == "第1戶 已登記民國115、116年"
+  })
+}
+
+test "a yes that's refused for another counter's change adds no year" {
+  with_server(() => {
+    register_for(115)
+    for counter in ["a", "b"] { _ = say(counter, ["open 1"]) }
+    expect say("a", ["address", "民生路2號", "year 115", "yes"]).contains(slip_for(115))
+    expect say("b", ["yes"]).starts_with("! changed_elsewhere")
+    expect years_line() == "第1戶 已登記民國115年"
+  })
+}
+
+test "counters that confirm different years at once both get slips, and both years are kept" {
+  with_server(() => {
+    set_clock(solar(2026, 1, 9).start_of_day())
+    _ = enter_at("first", address)
+    _ = say("first", ["year 114", "yes"])
+
+    set_clock(solar(2027, 1, 9).start_of_day())
+    years: List<Int> = [115, 116]
+    for year in years { _ = say("for-{year}", ["open 1", "year {year}"]) }
+    replies = simulate(only: [], () => tasks.map(years, year => say("for-{year}", ["yes"])))
+    for i, year in years { expect replies[i].contains(slip_for(year)) }
+    expect years_line() == "第1戶 已登記民國114、115、116年"
+  })
+}
+
+test "whatever fails, the earlier year stays, and slips or a refusal tell if the new one was added" {
+  with_server(() => {
+    register_for(116)
+    _ = say("a", ["open 1", "year 115"])
+    reply = simulate(() => say("a", ["yes"]))
+
+    power_loss()
+    start([])
+    line = years_line()
+    expect line is "第1戶 已登記民國116年" | "第1戶 已登記民國115、116年"
+    if reply.contains("信眾") { expect line.contains("115") }
+    if reply.contains("! not_saved") { expect not line.contains("115") }
+  })
+}
+
 test "slips for one year don't wipe out the year that another counter confirmed" {
   with_server(() => {
     register_for(115)
@@ -413,6 +501,7 @@ test "slips for one year don't wipe out the year that another counter confirmed"
     expect say("a", ["yes"]).contains(slip_for(116))
     expect say("b", ["year 115", "yes"]).contains(slip_for(115))
     expect found_line() == "第1戶 陳金水 共1人 {address} 上次登記民國116年"
+    expect years_line() == "第1戶 已登記民國115、116年"
   })
 }
 
@@ -425,12 +514,14 @@ test "a register that kept just one year for each household opens with that year
     for (name, contents) in one_year_register { scenarios.write_file("data/{name}", contents) }
     start([])
     expect found_line() == "第1戶 陳金水 共1人 {address} 上次登記民國116年"
+    expect years_line() == "第1戶 已登記民國116年"
     expect say("a", ["open 1", "year 115", "yes"]).contains(slip_for(115))
 
     power_loss()
     start([])
     scenarios.close("reader")
     expect found_line() == "第1戶 陳金水 共1人 {address} 上次登記民國116年"
+    expect years_line() == "第1戶 已登記民國115、116年"
     register_for(116)  // Retyping it still finds its number.
   })
 }
@@ -458,6 +549,10 @@ fn expect_on_record(saved: [Kept]) {
   for index, kept in saved {
     greatest = kept.years.max() else panic("no year")
     expect found.contains("\n第{index + 1}戶 陳金水 共1人 {kept.home} 上次登記民國{greatest}年\n")
+
+    listed = List.filled_by(greatest + 1, year => year).filter(year => kept.years.has(year))
+    expect say("reader", ["open {index + 1}", "/cancel"])
+      .starts_with("第{index + 1}戶 已登記民國{listed.map(year => "{year}").join("、")}年\n請向")
   }
 }
 
@@ -654,7 +749,10 @@ test "a date and an hour that are asked for again are shown as they were confirm
   with_server(() => {
     register_three(["lunar 1987-7-7", "午"])
     restart_with_table(table_with_leap_seventh())
-    expect say("a", ["open 1"]).contains("農曆民國76年七月初七 午時")
+    _ = say("a", [])  // the greeting
+    reply = say("a", ["open 1"])
+    expect reply.starts_with("第1戶 已登記民國116年\n原有資料")
+    expect reply.contains("農曆民國76年七月初七 午時")
   })
 }
 

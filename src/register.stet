@@ -36,7 +36,7 @@ pub fn Record.greatest_year(self) -> Int {
 }
 
 // What a counter saw when it opened a household.
-pub data Opened { number: HouseholdNumber, family: Household }
+pub data Opened { number: HouseholdNumber, family: Household, years: Years }
 
 data RecordIndexes { fingerprint: store.Index<[u8; 32]>, name: store.Index<Text> }
 
@@ -78,11 +78,12 @@ pub const database = saved_state.Database<Register>.new()
 pub fn Register.open(self, number: HouseholdNumber) -> Opened {
   claim succeeds == (@households.row(number) is not none)
   claim if succeeds {
-    result.number == number and @households.row(number)?.family == result.family
+    result.number == number
+      and @households.row(number) == Record { family: result.family, years: result.years }
   }
 
   record = @households.get(number) else fail Mistake.no_such_household
-  Opened { number, family: record.family }
+  Opened { number, family: record.family, years: record.years }
 }
 
 // `count` includes the households that there wasn't room to list.
@@ -134,8 +135,7 @@ pub fn Register.confirm(
   }
 
   // The years come from the register as it stands, since another counter may have added one.
-  record = @households.get(number) else panic("this household was just found")
-  @households.put(number, Record { family, years: with_year(record.years, year) })
+  @households.put(number, Record { family, years: with_year(@open(number).years, year) })
   number
 }
 
@@ -154,7 +154,8 @@ pub spec fn Register.overwrites_only(self, earlier: Register, opened: Opened?) -
   every number: HouseholdNumber {
     if earlier.households.row(number) is some(before) {
       @households.row(number) is some(after)
-        and (after.family == before.family or opened == Opened { number, family: before.family })
+        and (after.family == before.family
+          or (opened?.number == number and opened?.family == before.family))
     }
   }
 }

@@ -5,7 +5,7 @@ import ./dialogue { Draft, Question, Stage }
 import ./hours
 import ./household { Member }
 import ./mistake { Mistake }
-import ./register { HouseholdNumber, Matches }
+import ./register { HouseholdNumber, Matches, Opened }
 import ./sheet { Entry, Sheet }
 
 pub fn greeting(temple_name: Str) -> Text {
@@ -66,6 +66,10 @@ fn about_household(draft: Draft, asked: Question) -> Text {
 }
 
 pub fn registered(number: HouseholdNumber) -> Text { "已登記 Registered as household {number}.\n" }
+
+pub fn years_on_record(opened: Opened) -> Text {
+  "第{opened.number}戶 已登記{dates.years_text(opened.years)}\n"
+}
 
 pub fn matches(found: Matches) -> Text {
   var text = "找到{found.count}戶 Found {found.count.with_noun("household", "households")}.\n"

@@ -94,9 +94,26 @@ fn respond(site: Temple, stage: Stage, line: Str) -> Reply {
     identical(desk.temple, site) and asked == stage and answer == line
   }
 
-  // No sheet is put up for a "yes" without being shown.
+  // No sheet is put up for a "yes" without being shown. Only `open` has anything before it.
   claim if succeeds and result is :next(text, :entering(_, :read_back(shown))) {
-    text == screen.read_back_words(shown)
+    if last screen.years_on_record(_) returned heading {
+      text == heading.bytes + screen.read_back_words(shown)
+    } else {
+      text == screen.read_back_words(shown)
+    }
+  }
+
+  // The reply to `open`, and no other, begins with the years that the register had for that number.
+  claim before screen.years_on_record(opened) {
+    dialogue.hear(_, stage, line) returned :open(opened.number)
+      and Register.open(_, opened.number) returned opened
+  }
+
+  claim if succeeds {
+    after dialogue.hear(_, _, _) returned :open(_) {
+      result is :next(text, _)
+        and any screen.years_on_record(_) returned heading { text.starts_with(heading) }
+    }
   }
 
   // Nothing is saved without a "yes" to its read-back.
@@ -133,8 +150,12 @@ fn respond(site: Temple, stage: Stage, line: Str) -> Reply {
 
   desk = Desk { temple: site, today: temple.date_at(Clock.now()) }
   match dialogue.hear(desk, stage, line) {
-    :ask(next) => ask(next)
-    :open(number) => ask(dialogue.reopen(desk, database.state().open(number)))
+    :ask(next) => :next(screen.introduction(next), next)
+    :open(number) => {
+      opened = database.state().open(number)
+      next = dialogue.reopen(desk, opened)
+      :next(screen.years_on_record(opened) + screen.introduction(next), next)
+    }
     :find(name) => :next(screen.matches(database.state().find(name)), :counter)
     :confirm(draft, confirmed) => {
       number = save(draft)
@@ -143,8 +164,6 @@ fn respond(site: Temple, stage: Stage, line: Str) -> Reply {
     :quit => :goodbye
   }
 }
-
-fn ask(stage: Stage) -> Reply { :next(screen.introduction(stage), stage) }
 
 // Returns once the household is on disk.
 fn save(draft: Draft) -> HouseholdNumber {
