@@ -2,7 +2,6 @@
 
 ## Open questions for the owner
 - **Were any households saved by the first version?** It didn't record whether the family chose a lunar date's month, so those dates count as chosen. If a correction to the table gives such a month a leap month, ask those families again with `birth N`. Retyping one of them as `new` gives it a second number, and the first version can't open the register once this one has saved a lunar date that needed no leap question.
-- **Does the temple ever wait for the New Year before it takes that year's lamps?** customs.json can't say so. `next_year_opens_in_month: 1` means a whole year ahead, so 正月初一 of 116 would give slips for 117. The nearest is 12. The alternative is to let that setting be left out.
 - **Which temple?** SPEC.md gives no table of months, boundary or list of observances. So the server reads them from a folder, and temple/ holds a sample for the temple to check against its own almanac.
 - **Does a zodiac year begin on a day, or at a moment?** Here it begins at the start of a day, so an unknown birth hour can never leave someone's zodiac in doubt.
 - **Does a birth after 23:00 belong to the next day?** Here it doesn't. The date is kept, and the hour is printed as 夜子時.

@@ -53,7 +53,7 @@ It's read at startup, and the server doesn't start if a file is malformed. **tem
 - **months.txt** has each year's New Year, 立春 and month lengths. The sample covers 1912 to 2050.
 - **customs.json** has the temple's `name`, its closing `blessing`, `names_per_slip`, and:
   - `zodiac_year_begins`: `new_year` (正月初一) or `spring` (the day of 立春).
-  - `next_year_opens_in_month`: the lunar month from which slips are for the coming year. With 1, they always are.
+  - `next_year_opens_in_month`: the lunar month from which slips are for the coming year. With 1, the usual year changes at the New Year itself, so it's always the lunar year that today is in.
   - `observances`: each is due for `everyone`, at certain `ages`, or for `signs_after_year`, where 0 is the year's own sign and 6 is its opposite.
 
 ## What's proved

@@ -24,9 +24,15 @@ pub data Customs is Json {
   observances: List<Observance>,
 }
 
-// The year that slips are for, unless a volunteer says otherwise. Families come before it begins.
+// The year that slips are for, unless a volunteer says otherwise. Families come before it begins,
+// unless the temple opens it in its own first month.
 pub fn Customs.usual_year(self, today: LunarDate) -> Int {
+  // No temple works a whole year ahead, or gives slips for a year that's over.
+  claim if today.month.number == 1 { result == today.month.year }
+  claim today.month.year <= result <= today.month.year + 1
+
   month = today.month
+  if @next_year_opens_in_month == 1 { return month.year }
   if month.number >= @next_year_opens_in_month { month.year + 1 } else { month.year }
 }
 

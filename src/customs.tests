@@ -16,11 +16,21 @@ test "slips are for the coming year from the month that the temple states" {
   expect sample_customs().usual_year(each(lunar(2026, 10, 1), lunar(2027, 1, 1))) == 2027
 }
 
+test "the usual year turns in the stated month, or at the New Year if that's the first" {
+  opens = each(1..=12)
+  customs = Customs { ..sample_customs(), next_year_opens_in_month: opens }
+  months_before = if opens == 1 { 12 } else { opens - 1 }
+  expect List.filled_by(12, i => customs.usual_year(lunar(2026, i + 1, 1)))
+    == List.filled(months_before, 2026) + List.filled(12 - months_before, 2027)
+}
+
 test "customs that make no sense are refused" {
   (right, wrong) = each(
     (`"spring"`, `"autumn"`),
     ("[0, 6]", "[0, 12]"),
     (": 6,", ": 0,"),
+    (": 10,", ": 0,"),
+    (`"next_year_opens_in_month": 10,`, ""),
     ("光明燈", `光明\n燈`),
     ("zodiac_year_begins", "zodiac_begins"),
   )

@@ -206,6 +206,43 @@ test "the slips follow the boundary in the temple's own file" {
   })
 }
 
+fn restart_opening_in(month: Int) {
+  setting = `"next_year_opens_in_month"`
+  send_sigterm()
+  scenarios.write_file(
+    "temple/customs.json",
+    customs_file.replace("{setting}: 10", "{setting}: {month}"),
+  )
+  start([])
+}
+
+test "a new or an opened household starts at the usual year for the temple's own setting" {
+  (opens, today, usual) = each(
+    (1, solar(2027, 1, 9), 115),
+    (1, solar(2027, 2, 5), 115),
+    (1, solar(2027, 2, 6), 116),
+    (1, solar(2027, 3, 8), 116),
+    (10, solar(2026, 11, 8), 115),
+    (10, solar(2026, 11, 9), 116),
+    (10, solar(2027, 2, 6), 116),
+  )
+  with_server(() => {
+    restart_opening_in(opens)
+    set_clock(today.start_of_day())
+    expect enter("a", "陳金水").contains("年度 民國{usual}年")
+    expect say("a", ["yes", "open 1"]).contains("年度 民國{usual}年")
+  })
+}
+
+test "a temple that waits for the New Year can still choose next year, and no later" {
+  with_server(() => {
+    restart_opening_in(1)
+    _ = enter("a", "陳金水")
+    expect say("a", ["year 116"]).contains("年度 民國116年")
+    expect say("a", ["year 117"]).starts_with("! bad_year")
+  })
+}
+
 // ## Coming back
 
 fn register_one(name: Str) {
