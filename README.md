@@ -5,7 +5,7 @@ A TCP dialogue for the counter of a Taoist temple. A volunteer enters each relat
     stet build
     tmp/main --listen 127.0.0.1:7000 --temple temple --data data
 
-Connect with any UTF-8 line client, such as `nc 127.0.0.1 7000`. There's no sign-in, so listen only where the temple's own counters can reach it.
+Connect with any UTF-8 line client, such as `nc 127.0.0.1 7000`. The server is only for the temple's own network. There's no sign-in, so anyone who can reach the port can read, change and fill the register.
 
 ## The dialogue
 Each reply ends with a question, on a line such as `? birth: …`. A refused answer gets a line such as `! no_such_date: …`, and the same question again. These answers register one person, whose month came twice that year and whose hour isn't known:
