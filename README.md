@@ -88,10 +88,12 @@ These hold for any table and any customs. Each says where its proof stops.
 - Reading the temple's files, typed dates, hours and the counter's commands, and choosing the usual year for slips.
 - That a refused line gets its reason and the same question again, and that the end of a line that's too long isn't taken for an answer.
 - Restarting on a corrected months.txt with households already saved, and that a saved date and hour are shown before they're replaced.
+- Opening a register that kept just one year for each household, and that a full disk adds no year.
 - Searching, giving a retyped household its old number, counters that act at once, and that a household with slips survives a crash or a power cut.
 - That no answer makes a connection panic.
 - The sample table is tested against eleven known dates. Nothing can tell whether a well-formed table is the true one.
 
 ## What's checked at run time
 - That a name or an address is printable and within its size, and that a household has at most 100 people.
+- That a household has at least one year on record, each once and in order.
 - That the temple's files are well formed, at startup.
