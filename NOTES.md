@@ -1,5 +1,9 @@
 # Notes
 
+## Open questions
+1. How does a family give up a lamp that a removed person still has for another year? The ticket keeps it on the roll, and gives no way back to it. For now it stays for good: no later `yes` frees or refunds it, and 合計 leaves it out. It still counts as the household's, for `has_lamps` and for whether there's a 燈金 line. So unlight that year's lamps before removing the person.
+2. Should the register record that money was taken? It knows only what was confirmed. If the server stops between a save and its reply, the household reopens with its lamps and 本次應收0元, and only the volunteer knows whether the family has paid.
+
 ## Rules that must always hold
 1. My birthday, converted and converted back, is the same day. A leap month is never mixed up with the ordinary month.
 2. If my lunar birthday could be in either of two months, I'm asked which. Nobody guesses.
@@ -10,6 +14,9 @@
 7. What we confirmed isn't overwritten by a counter that never saw it.
 8. Once we've had slips for a year, the register never forgets that year, whatever any counter does later.
 9. The register shows no year that we didn't confirm.
+10. No place is ever held by two people in the same year.
+11. Once my lamp is confirmed, its place stays mine until my family gives it up.
+12. We're charged once for each lamp, at the price that was read back.
 
 ## Other rules
 - A year below 1000 with no era is a year of the Republic (民國). A lunar date's year is the one in which that lunar year began.
@@ -25,9 +32,14 @@
 - The register keeps each date in the calendar that it was given in, so a corrected table applies to everyone. If the table can't place a saved date, it's asked for again before the read-back. So is a lunar date that needed no leap question when it was given, and needs one now.
 - Whitespace at either end of a name or an address is dropped before the read-back, and nothing else is changed. One that's unprintable or begins with `/` is refused.
 - `/back` from the calendar, leap or hour question asks for that person's date, even after `hour N`. Another `/back` leaves them as they were.
-- A new household that matches a saved one in every detail, including how each date was given, gets that one's number, and adds its year to that one's.
-- A year that another counter added is no reason to refuse a `yes`. A change to the address or the people is.
-- A refused `yes`, a save that fails and `/cancel` add no year. After `maybe_saved`, the disk may have kept the year though no slips were printed, so confirm again.
+- A new household that matches a saved one in every detail, including how each date was given, gets that one's number, and adds its year to that one's. If any that it matches has lamps for that year, it's refused with `has_lamps`.
+- A year that another counter added is no reason to refuse a `yes`, and nor are its lamps for another year. A change to that year's lamps is, even if this counter made the same one. So is a change to the address or the people, unless this counter made the same one. Once a household has lamps, swapping or replacing people who are alike in every detail counts as a change.
+- A refused `yes`, a save that fails and `/cancel` add no year, and take or free no place. After `maybe_saved`, the disk may have kept the year and its lamps though no slips were printed, so confirm again.
+- A lamp's name is matched whatever its case or width, so `LED燈` and `ｌｅｄ燈` are one lamp, and customs can't list both. A lamp that's given any other new name is a new lamp, and the old one is dropped.
+- A dropped lamp is shown after the listed ones. Nobody new can light it, so `light all` is refused with `no_such_lamp` unless everyone had it. It can be rolled as long as anyone has it in any year.
+- A lamp that's given up is refunded at the price that it was confirmed at. Someone who is removed and added again is a new person, with none of their old lamps.
+- `year N` for the year that's already being read back keeps the lamp choices.
+- `lamps_full` names the first lamp that's short, in the temple's order. Its count includes the places that this `yes` would free.
 - `find` needs a whole name, overlooks spaces, case and variation marks, and lists the first 100 households. A later one is found by another relative's name, or opened by its number.
 - A household is never deleted, and its number is never given to another. People can be removed from it, but not the last one.
 - A household may have 100 people, a name 200 bytes, an address 600, and the register 200,000 households. It's held in memory: 200,000 households of four take under 100 MB, but each of the largest that's allowed takes 270 KB.
