@@ -3,6 +3,7 @@ import json { Json }
 import time
 import ./calendar { LunarDate }
 import ./household
+import ./lamps { Offers }
 import ./zodiac { Boundary }
 
 type Wording = Text where household.is_printable(it), "can't be blank or unprintable"
@@ -22,6 +23,7 @@ pub data Customs is Json {
   names_per_slip: NamesPerSlip,
   blessing: Wording,  // The last line of each slip.
   observances: List<Observance>,
+  lamps: Offers = [],
 }
 
 // The year that slips are for, unless a volunteer says otherwise. Families come before it begins,

@@ -36,3 +36,43 @@ test "customs that make no sense are refused" {
   )
   expect json.decode_strict<Customs>(customs_file.replace(right, wrong)) fails json.Error { .. }
 }
+
+// The sample's customs, with other lamps.
+fn with_lamps(listed: Str) -> Customs {
+  (before, _) = customs_file.cut_bytes(`"lamps"`)
+  json.decode_strict<Customs>(concat([before, `"lamps": [`, listed, "]}"]))
+}
+
+fn offer(name: Str, price: Str = "600", places: Str = "10") -> Text {
+  "\{\"name\": \"{name}\", \"price\": {price}, \"places\": {places}}"
+}
+
+expect sample_customs().lamps.map(it => "{it.name} {it.price} {it.places}")
+  == ["光明燈 600 3000", "文昌燈 800 500", "斗燈 3600 2"]
+
+test "customs that don't mention lamps have none" {
+  (before, _) = customs_file.cut_bytes(",\n  \"lamps\"")
+  expect json.decode_strict<Customs>(concat([before, "}"]))
+    == Customs { ..sample_customs(), lamps: [] }
+}
+
+test "a lamp's price and places are taken up to their limits" {
+  expect with_lamps(offer("LED燈", each("0", "1000000"), each("1", "50000"))).lamps.size == 1
+}
+
+test "lamps that make no sense are refused" {
+  listed = each(
+    offer("斗燈", price: "-1"),
+    offer("斗燈", price: "1000001"),
+    offer("斗燈", price: "0.5"),
+    offer("斗燈", places: "0"),
+    offer("斗燈", places: "50001"),
+    offer(""),
+    offer("斗 燈"),
+    offer("斗\u{3000}燈"),
+    offer("斗燈\u{fdfa}"),  // The dialogue would hear this character as four words.
+    "{offer("斗燈")}, {offer("光明燈")}, {offer("斗燈", price: "1")}",
+    "{offer("LED燈")}, {offer("ｌｅｄ燈")}",
+  )
+  expect with_lamps(listed) fails json.Error { .. }
+}

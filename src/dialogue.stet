@@ -12,6 +12,7 @@ import ./mistake { Mistake }
 import ./register { HouseholdNumber, Opened }
 import ./sheet { Sheet, UnusableDate }
 import ./temple { Temple }
+import ./typing { fold }
 import ./zodiac
 
 // What answers are judged by.
@@ -134,8 +135,6 @@ pub fn hear(desk: Desk, stage: Stage, line: Str) -> Step {
     :entering(draft, question) => :ask(hear_about_household(desk, draft, question, answer))
   }
 }
-
-fn fold(text: Str) -> Text { unicode.nfkc(text).lower_ascii() }
 
 fn hear_at_counter(desk: Desk, answer: Answer) -> Step {
   words = answer.folded.words().list()

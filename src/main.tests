@@ -119,6 +119,7 @@ test "the server doesn't start if the temple's files have a slip" {
   (months, customs, complaint) = each(
     (months_file.replace("2027-02-06", "2027-02-07"), copy customs_file, "months.txt, line 124"),
     (copy months_file, customs_file.replace("spring", "autumn"), "zodiac_year_begins"),
+    (copy months_file, customs_file.replace("文昌燈", "斗燈"), "a lamp's name twice"),
   )
   files = [("temple/months.txt", months[..]), ("temple/customs.json", customs[..])]
   scenarios.run(main, autostart: false, files: files, () => {

@@ -1,0 +1,25 @@
+// The lamps that a temple offers.
+import ./household
+import ./typing { fold }
+
+pub type Price = Int where 0 <= it <= 1_000_000  // in whole 元
+pub type Place = Int where 1 <= it <= 50_000
+
+type OneWord = Text where is_one_word(it), "has to be one printable word"
+
+// A lamp's places are numbered from 1 to `places`, afresh each year.
+pub data Offer { name: OneWord, price: Price, places: Place }
+
+// They're in the temple's order.
+pub type Offers = List<Offer> where has_distinct_keys(it), "can't list a lamp's name twice"
+
+// A lamp is known by its name as the dialogue hears it.
+pub fn Offer.key(self) -> Text { fold(@name) }
+
+fn is_one_word(name: Str) -> Bool {
+  household.is_printable(name) and fold(name).char_list().all(c => not c.is_space())
+}
+
+fn has_distinct_keys(offers: [Offer]) -> Bool {
+  Set.of(offers.map(offer => offer.key())).size == offers.size
+}
