@@ -1,9 +1,11 @@
-// The lamps that a temple offers.
+// The lamps that a temple offers, and those that people have or want.
 import ./household
 import ./typing { fold }
 
+pub const max_places = 50_000
+
 pub type Price = Int where 0 <= it <= 1_000_000  // in whole 元
-pub type Place = Int where 1 <= it <= 50_000
+pub type Place = Int where 1 <= it <= max_places
 
 type OneWord = Text where is_one_word(it), "has to be one printable word"
 
@@ -13,8 +15,15 @@ pub data Offer { name: OneWord, price: Price, places: Place }
 // They're in the temple's order.
 pub type Offers = List<Offer> where has_distinct_keys(it), "can't list a lamp's name twice"
 
+// One person's lamp for one year. It has no place until it's confirmed.
+pub data Lamp { key: Text, name: Text, price: Price, place: Place? }
+
 // A lamp is known by its name as the dialogue hears it.
 pub fn Offer.key(self) -> Text { fold(@name) }
+
+pub fn Offer.unplaced(self) -> Lamp {
+  Lamp { key: @key(), name: @name, price: @price, place: none }
+}
 
 fn is_one_word(name: Str) -> Bool {
   household.is_printable(name) and fold(name).char_list().all(c => not c.is_space())

@@ -23,3 +23,6 @@ pub table Mistake   | chinese: Str                              | english: Str {
   not_saved         | "未能存檔，請再確認一次。"                | "It wasn't saved. Confirm again."
   maybe_saved       | "不確定是否已存檔，請再確認一次。"        | "It may not have been saved. Confirm again."
 }
+
+// The reasons that have something to name.
+pub type LampMistake = lamps_full(lamp: Text, free: Int)

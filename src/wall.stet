@@ -1,0 +1,93 @@
+// The saved places on the wall, and whose lamp is in each.
+import server/store
+import ./household { Name }
+import ./lamps { Lamp, Offer, Place, Price }
+import ./mistake { LampMistake }
+import ./register { HouseholdNumber }
+
+// Tells one household's people apart, whatever their names, details and order.
+pub type PersonId = Int
+
+// One place of one lamp in one year. `lamp` is the lamp's key.
+pub data Spot is Ordered { lamp: Text, year: Int, place: Place }
+
+// A lamp that has been confirmed. It has all that's needed to show it, since the temple may drop
+// the lamp, and the family may remove the person.
+pub data Light {
+  household: HouseholdNumber,
+  person: PersonId,
+  person_name: Name,
+  lamp_name: Text,
+  price: Price,
+}
+
+data LightIndexes { household: store.Index<HouseholdNumber> }
+
+LightIndexes is store.Indexes<Spot, Light> {
+  fn add_keys(edit self, _spot: Spot, light: Light) { @household.add(light.household) }
+}
+
+// A spot is a key, so it can't have two lights.
+pub type Wall { lights: store.Table<Spot, Light, store.InMemory, LightIndexes> = store.Table() }
+
+pub Wall is store.Tables
+
+pub fn Wall.new() -> Wall { Wall {} }
+
+// A household's lights for every year, including those of people who have been removed.
+pub fn Wall.lights_of(self, number: HouseholdNumber) -> List<(Spot, Light)> {
+  @lights.all_with_key(it => it.household, number).to_list()
+}
+
+// Refuses the `wanted` lamps unless each will find a place, once `given_up` has been freed.
+pub fn Wall.check_room(self, offers: [Offer], year: Int, wanted: [Lamp], given_up: [Spot]) {
+  for offer in offers {
+    key = offer.key()
+    count = wanted.count(lamp => lamp.key == key)
+    if count == 0 { continue }
+
+    freed = given_up.count(spot => spot.lamp == key and spot.place <= offer.places)
+    free = @free_count(offer, year) + freed
+    if count > free { fail LampMistake.lamps_full(offer.name, free) }
+  }
+}
+
+pub fn Wall.give_up(edit self, spots: [Spot]) {
+  for spot in spots { @lights.remove(spot) }
+}
+
+// Puts a light in the lowest free place, which `check_room` has to have found room for.
+pub fn Wall.light(edit self, key: Str, year: Int, take light: Light) {
+  @lights.insert(Spot { lamp: key, year, place: @lowest_free(key, year) }, light)
+}
+
+// Gives a household's lights, for every year, the names of those who are still in it.
+pub fn Wall.rename(edit self, number: HouseholdNumber, people: [PersonId], names: [Name]) {
+  for (spot, light) in @lights_of(number) {
+    index = people.find(light.person) else continue
+    if light.person_name != names[index] {
+      @lights.put(spot, Light { ..light, person_name: names[index] })
+    }
+  }
+}
+
+// A light that's beyond today's last place takes none of today's places.
+fn Wall.free_count(self, offer: Offer, year: Int) -> Int {
+  offer.places - @taken_count(offer.key(), year, offer.places)
+}
+
+// The store counts rows without visiting them, so this is quick even on a wall that's nearly full.
+fn Wall.lowest_free(self, key: Str, year: Int) -> Place {
+  var low: Place = 1, high: Place = lamps.max_places
+  while low < high {
+    middle = (low + high) / 2
+    if @taken_count(key, year, middle) == middle { low = middle + 1 } else { high = middle }
+  }
+
+  low
+}
+
+fn Wall.taken_count(self, key: Str, year: Int, last: Place) -> Int {
+  first = Spot { lamp: key, year, place: 1 }
+  @lights.all().from(first).through(Spot { ..first, place: last }).count()
+}
