@@ -8,6 +8,7 @@ import ./calendar { LunarDate }
 import ./dates { CalendarKind, TypedDate }
 import ./hours
 import ./household { Address, Household, Member, Name }
+import ./lamps { Holder }
 import ./mistake { Mistake }
 import ./register { HouseholdNumber, Opened }
 import ./sheet { Sheet, UnusableDate }
@@ -22,7 +23,8 @@ pub data Desk { temple: read Temple, today: Date }
 pub data Draft {
   family: Household,
   year: Int,
-  opened: Opened? = none,  // This is none for a new household.
+  holders: List<Holder> = [],  // There's one for each member, in the same order.
+  opened: Opened? = none,      // This is none for a new household.
 }
 
 // Who is being asked about. A newcomer's index is just past the last member's.
@@ -159,7 +161,8 @@ pub fn reopen(desk: Desk, opened: Opened) -> Stage {
       and is_open_year(desk, draft.year)
   }
 
-  read_back(desk, Draft { family: opened.family, year: desk.usual_year(), opened })
+  holders = List.filled_by(opened.family.members.size, origin => Holder { origin })
+  read_back(desk, Draft { family: opened.family, year: desk.usual_year(), holders, opened })
 }
 
 fn hear_about_household(desk: Desk, draft: Draft, question: Question, answer: Answer) -> Stage {
@@ -209,6 +212,7 @@ fn hear_about_household(desk: Desk, draft: Draft, question: Question, answer: An
 
       var next = draft
       next.family.members.push(member)
+      next.holders.push(Holder {})
       :entering(next, :next_name)
     }
     :read_back(sheet) => hear_correction(desk, draft, sheet, answer)
@@ -251,7 +255,8 @@ fn hear_correction(desk: Desk, draft: Draft, shown: Sheet, answer: Answer) -> St
     ["remove", number] => leave_out(desk, draft, draft.index_of(number))
     ["order", ..] => {
       order = words[1..].map(number => draft.index_of(number))
-      read_back(desk, Draft { ..draft, family: draft.family.reordered(order) })
+      family = draft.family.reordered(order)
+      read_back(desk, Draft { ..draft, family, holders: order.map(index => draft.holders[index]) })
     }
     ["year", word] => {
       year = dates.read_year(word) else fail Mistake.bad_year
@@ -264,7 +269,10 @@ fn hear_correction(desk: Desk, draft: Draft, shown: Sheet, answer: Answer) -> St
 
 fn leave_out(desk: Desk, draft: Draft, index: Size) -> Stage {
   if draft.family.members.size == 1 { fail Mistake.nobody }
-  correct(desk, draft, family => { _ = family.members.remove(index) })
+  var next = draft
+  _ = next.family.members.remove(index)
+  _ = next.holders.remove(index)
+  read_back(desk, next)
 }
 
 // Every correction is followed by a new read-back.

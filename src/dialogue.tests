@@ -147,7 +147,8 @@ test "a date that the table can't place is asked for again, and nothing is read 
     hour: none,
   }
 
-  draft = Draft { family: Household { address: "府前路1號", members: [member] }, year: 2027 }
+  family = Household { address: "府前路1號", members: [member] }
+  draft = Draft { family, year: 2027, holders: [Holder {}] }
   desk = Desk { temple: site, today: solar(2027, 1, 9) }
   stage = read_back(desk, draft)
   expect stage is :entering(_, :replacement_date(Person { index: 0, .. }))
@@ -215,6 +216,7 @@ test "nobody's saved details are changed or dropped before the counter has been 
     number: 1,
     family: Household { address: "府前路1號", members },
     years: [2027],
+    people: [0, 1, 2],
   })
 
   var seen = shown(stage)
@@ -232,3 +234,29 @@ test "nobody's saved details are changed or dropped before the counter has been 
     seen.add(shown(stage))
   }
 }
+
+// ## Who is who
+
+// The draft after these answers about household 1, whose three people are alike in every detail.
+fn triplets_after(answers: [Str]) -> Draft {
+  site = sample_temple()
+  desk = Desk { temple: site, today: solar(2027, 1, 9) }
+  members = List.filled(3, Member { name: "甲", born: :solar(solar(1952, 3, 8)), hour: none })
+  family = Household { address: "府前路1號", members }
+  var stage = reopen(desk, Opened { number: 1, family, years: [2027], people: [0, 1, 2] })
+  for answer in answers {
+    :ask(next) = hear(desk, stage, answer) else panic("{answer} ended the dialogue")
+    stage = next
+  }
+
+  :entering(draft, _) = stage else panic("nobody canceled")
+  draft
+}
+
+fn origins(answers: [Str]) -> Text {
+  triplets_after(answers).holders.map(it => "{it.origin else -1}").join(" ")
+}
+
+expect origins(["name 1", "乙", "birth 2", "solar 2000-1-1", "?", "hour 3", "辰"]) == "0 1 2"
+expect origins(["order 3 1 2", "remove 2", "year 115"]) == "2 1"
+expect origins(["remove 3", "add", "甲", "solar 1952-3-8", "?", "", "order 3 1 2"]) == "-1 0 1"

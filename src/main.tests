@@ -548,9 +548,7 @@ const one_year_register: [(Str, [u8])] = embed "../test/one_year_register/"
 
 test "a register that kept just one year for each household opens with that year" {
   with_server(() => {
-    send_sigterm()
-    for (name, contents) in one_year_register { scenarios.write_file("data/{name}", contents) }
-    start([])
+    restart_with_register(one_year_register)
     expect found_line() == "第1戶 陳金水 共1人 {address} 上次登記民國116年"
     expect years_line() == "第1戶 已登記民國116年"
     expect say("a", ["open 1", "year 115", "yes"]).contains(slip_for(115))
@@ -561,6 +559,45 @@ test "a register that kept just one year for each household opens with that year
     expect found_line() == "第1戶 陳金水 共1人 {address} 上次登記民國116年"
     expect years_line() == "第1戶 已登記民國115、116年"
     register_for(116)  // Retyping it still finds its number.
+  })
+}
+
+// The last build without lamps wrote this, when that household was confirmed for 115 and 116, and
+// its slips were as below.
+const lampless_register: [(Str, [u8])] = embed "../test/lampless_register/"
+
+const lampless_slip = """
+  已登記 Registered as household 1.
+
+  ================================================
+  臺南示範宮 點燈祈福疏
+  民國116年 歲次丁未 第1戶 第1張 共1張
+  地址 臺南市中西區府前路一段1號
+
+  信眾 陳金水
+       農曆民國41年閏五月十三 時辰不詳
+       壬辰 肖龍 76歲 光明燈
+  信眾 陳林美玉
+       農曆民國44年正月初九 辰時
+       甲午 肖馬 73歲 光明燈
+
+  伏願　闔家平安　元辰光彩
+  ================================================
+  ? counter
+  """
+
+fn restart_with_register(files: [(Str, [u8])]) {
+  send_sigterm()
+  for (name, contents) in files { scenarios.write_file("data/{name}", contents) }
+  start([])
+}
+
+test "a register from before there were lamps opens with all its years, and the same slips" {
+  with_server(() => {
+    restart_with_register(lampless_register)
+    expect years_line() == "第1戶 已登記民國115、116年"
+    _ = say("a", ["open 1"])
+    expect say("a", ["yes"]).starts_with(lampless_slip)
   })
 }
 

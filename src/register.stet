@@ -5,7 +5,9 @@ import unicode
 import server/saved_state
 import server/store
 import ./household { Household }
+import ./lamps { Holder }
 import ./mistake { Mistake }
+import ./wall { PersonId }
 
 const max_households = 200_000
 const max_matches = 100
@@ -16,12 +18,26 @@ pub type HouseholdNumber = Int
 // At least one year, each once, from the earliest.
 pub type Years = List<Int> where it.size > 0 and every i in 1..it.size { it[i - 1] < it[i] }
 
-// A household as it was last confirmed, and every year that it has been confirmed for.
-pub data Record { family: Household, years: Years }
+// A household as it was last confirmed, and every year that it has been confirmed for. `people` has
+// each member's id, which isn't one of the details that households are compared by.
+pub data Record { family: Household, years: Years, people: List<PersonId> }
+  where people.size == family.members.size
 
 pub Record is store.Row {
+  version = 3
+  fn upgrade(take old: RecordV2) -> Record {
+    Record { people: first_ids(old.family), family: old.family, years: old.years }
+  }
+}
+
+fn first_ids(family: Household) -> List<PersonId> { List.filled_by(family.members.size, i => i) }
+
+// Registers from before there were lamps have no ids.
+data RecordV2 { family: Household, years: Years }
+
+pub RecordV2 is store.Row {
   version = 2
-  fn upgrade(take old: RecordV1) -> Record { Record { family: old.family, years: [old.year] } }
+  fn upgrade(take old: RecordV1) -> RecordV2 { RecordV2 { family: old.family, years: [old.year] } }
 }
 
 // Older registers have just the year of the latest slips.
@@ -36,7 +52,22 @@ pub fn Record.greatest_year(self) -> Int {
 }
 
 // What a counter saw when it opened a household.
-pub data Opened { number: HouseholdNumber, family: Household, years: Years }
+pub data Opened { number: HouseholdNumber, family: Household, years: Years, people: List<PersonId> }
+
+// The ids of the people that a counter is saving, now that the household stands like this. It fails
+// if another counter has changed the household, unless it made the very same change.
+fn Opened.ids_for(self, seen: Opened, family: Household, holders: [Holder]) -> List<PersonId> {
+  if @family == seen.family {
+    unused = (@people.max() else 0) + 1
+    return List.filled_by(holders.size, i => match holders[i].origin {
+      some(origin) => @people[origin]
+      none => unused + i
+    })
+  }
+
+  if @family != family { fail Mistake.changed_elsewhere }
+  @people
+}
 
 data RecordIndexes { fingerprint: store.Index<[u8; 32]>, name: store.Index<Text> }
 
@@ -79,11 +110,12 @@ pub fn Register.open(self, number: HouseholdNumber) -> Opened {
   claim succeeds == (@households.row(number) is not none)
   claim if succeeds {
     result.number == number
-      and @households.row(number) == Record { family: result.family, years: result.years }
+      and @households.row(number)
+        == Record { family: result.family, years: result.years, people: result.people }
   }
 
   record = @households.get(number) else fail Mistake.no_such_household
-  Opened { number, family: record.family, years: record.years }
+  Opened { number, family: record.family, years: record.years, people: record.people }
 }
 
 // `count` includes the households that there wasn't room to list.
@@ -104,7 +136,9 @@ pub fn Register.confirm(
   opened: Opened?,
   family: Household,
   year: Int,
+  holders: [Holder],
 ) -> HouseholdNumber {
+  require holders.size == family.members.size
   claim if succeeds {
     @holds(result, family, year) and @households.differs_only_at(old @households, result)
   }
@@ -125,17 +159,18 @@ pub fn Register.confirm(
   claim @keeps_years(old self)
   claim if succeeds { @adds_only(old self, result, year) } else { (old self).keeps_years(self) }
 
-  number = match opened {
-    some(seen) => {
-      current = @open(seen.number).family
-      if current != seen.family and current != family { fail Mistake.changed_elsewhere }
-      seen.number
-    }
-    none => @number_of(family) else return @add(Record { family, years: [year] })
+  number = opened?.number
+    else @number_of(family)
+    else return @add(Record { family, years: [year], people: first_ids(family) })
+  current = @open(number)
+  people = if opened is some(seen) {
+    current.ids_for(seen, family, holders)
+  } else {
+    current.people
   }
 
   // The years come from the register as it stands, since another counter may have added one.
-  @households.put(number, Record { family, years: with_year(@open(number).years, year) })
+  @households.put(number, Record { family, years: with_year(current.years, year), people })
   number
 }
 

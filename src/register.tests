@@ -7,6 +7,18 @@ fn family_of(address: Address, names: [Name]) -> Household {
   Household { address, members }
 }
 
+// Confirms a household whose people haven't been reordered.
+fn Register.save(edit self, opened: Opened?, family: Household, year: Int) -> HouseholdNumber {
+  known = opened?.people.size else 0
+  holders = List.filled_by(family.members.size, i => if i < known {
+    Holder { origin: i }
+  } else {
+    Holder {}
+  })
+
+  @confirm(opened, family, year, holders)
+}
+
 test "a search overlooks how a name was typed, and the record keeps it" {
   (stored, sought) = each(
     ("\u{f9f4}美", "林美"),
@@ -16,15 +28,15 @@ test "a search overlooks how a name was typed, and the record keeps it" {
   )
   var register = Register {}
   family = family_of("府前路1號", [stored, stored])
-  expect register.confirm(none, family, 2027) == 1
+  expect register.save(none, family, 2027) == 1
   expect register.find(sought)
-    == Matches { listed: [(1, Record { family, years: [2027] })], count: 1 }
+    == Matches { listed: [(1, Record { family, years: [2027], people: [0, 1] })], count: 1 }
 }
 
 test "a very common name is counted in full, though not listed in full" {
   var register = Register {}
   for i in 1..=101 {
-    expect register.confirm(none, family_of("府前路{i}號", ["陳怡君"]), 2027) == i
+    expect register.save(none, family_of("府前路{i}號", ["陳怡君"]), 2027) == i
   }
 
   found = register.find("陳怡君")
@@ -33,25 +45,29 @@ test "a very common name is counted in full, though not listed in full" {
 
 test "a change that's confirmed twice isn't taken for another counter's" {
   var register = Register {}
-  opened = register.open(register.confirm(none, family_of("府前路1號", ["甲"]), 2027))
+  opened = register.open(register.save(none, family_of("府前路1號", ["甲"]), 2027))
   for _ in 0..2 {
-    expect register.confirm(opened, family_of("府前路1號", ["乙"]), 2027) == 1
+    expect register.save(opened, family_of("府前路1號", ["乙"]), 2027) == 1
   }
 
-  expect register.confirm(opened, family_of("府前路1號", ["丙"]), 2027) fails :changed_elsewhere
+  expect register.save(opened, family_of("府前路1號", ["丙"]), 2027) fails :changed_elsewhere
 }
 
 test "a full register refuses a new household, and still serves the ones that it has" {
   set_time_limit(120s)
   var register = Register {}
   for i in 1..=200_000 {
-    register.households.insert(i, Record { family: Household { address: "{i}" }, years: [2027] })
+    register.households.insert(i, Record {
+      family: Household { address: "{i}" },
+      years: [2027],
+      people: [],
+    })
   }
 
   family = family_of("府前路1號", ["甲"])
-  expect register.confirm(none, family, 2027) fails :register_full
-  expect register.confirm(register.open(200_000), family, 2027) == 200_000
-  expect register.confirm(none, family, 2027) == 200_000
+  expect register.save(none, family, 2027) fails :register_full
+  expect register.save(register.open(200_000), family, 2027) == 200_000
+  expect register.save(none, family, 2027) == 200_000
 }
 
 // A scan of the earlier households at each save would take minutes.
@@ -59,7 +75,7 @@ test "many households at one address don't slow a save" {
   set_time_limit(30s)
   var register = Register {}
   for i in 1..=40_000 {
-    expect register.confirm(none, family_of("不詳", ["陳{i}"]), 2027) == i
+    expect register.save(none, family_of("不詳", ["陳{i}"]), 2027) == i
   }
 }
 
@@ -88,7 +104,20 @@ test "however alike households are, each is quickly given its own number, and ke
   var register = Register {}
   for _ in 0..2 {
     for index in 0..20_000 {
-      expect register.confirm(none, alike(detail, index), 2027) == index + 1
+      expect register.save(none, alike(detail, index), 2027) == index + 1
     }
   }
+}
+
+test "namesakes keep their own ids, and a newcomer doesn't get the id of someone they replace" {
+  var register = Register {}
+  family = family_of("府前路1號", ["甲", "甲", "甲"])
+  opened = register.open(register.save(none, family, 2027))
+  _ = register.confirm(opened, family, 2027, [
+    Holder { origin: 1 },
+    Holder { origin: 0 },
+    Holder {},
+  ])
+  people = register.open(1).people
+  expect people[..2] == [1, 0] and not opened.people.has(people[2])
 }

@@ -169,13 +169,16 @@ fn respond(site: Temple, stage: Stage, line: Str) -> Reply {
 fn save(draft: Draft) -> HouseholdNumber {
   // The one change that's made saves this household and year, under the number that's returned.
   claim saved_state.Database.change.calls.size <= 1
-  claim before Register.confirm(_, opened, family, year) {
-    opened == draft.opened and family == draft.family and year == draft.year
+  claim before Register.confirm(_, opened, family, year, holders) {
+    opened == draft.opened
+      and family == draft.family
+      and year == draft.year
+      and holders == draft.holders
   }
 
   claim if succeeds {
     saved_state.Database<Register>.change<HouseholdNumber>(_, _) returned result
-      and Register.confirm(_, draft.opened, draft.family, draft.year) returned result
+      and Register.confirm(_, draft.opened, draft.family, draft.year, draft.holders) returned result
   }
 
   database.change(rules.no_caller(), (state, _) => {
@@ -185,7 +188,7 @@ fn save(draft: Draft) -> HouseholdNumber {
     claim state.keeps_years(old state)
     claim if succeeds { state.adds_only(old state, result, draft.year) }
 
-    state.confirm(draft.opened, draft.family, draft.year)
+    state.confirm(draft.opened, draft.family, draft.year, draft.holders)
   }) catch error.Error(failure) {
     Log.line("can't save a household: {failure}")
     fail if failure.had_no_effect() { Mistake.not_saved } else { Mistake.maybe_saved }

@@ -1,0 +1,2 @@
+
+3443267429 2069 7 2 1687
