@@ -18,9 +18,9 @@ pub type Offers = List<Offer> where has_distinct_keys(it), "can't list a lamp's 
 // One person's lamp for one year. It has no place until it's confirmed.
 pub data Lamp { key: Text, name: Text, price: Price, place: Place? }
 
-// One member of a household that's being entered. `origin` is the index that they had when it was
-// opened, and is none for a newcomer.
-pub data Holder { origin: Size? = none }
+// One member of a household that's being entered, and their lamps for its year. `origin` is the
+// index that they had when it was opened, and is none for a newcomer.
+pub data Holder { origin: Size? = none, lamps: List<Lamp> = [] }
 
 // A lamp is known by its name as the dialogue hears it.
 pub fn Offer.key(self) -> Text { fold(@name) }

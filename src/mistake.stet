@@ -25,4 +25,4 @@ pub table Mistake   | chinese: Str                              | english: Str {
 }
 
 // The reasons that have something to name.
-pub type LampMistake = lamps_full(lamp: Text, free: Int)
+pub type LampMistake = lamps_full(lamp: Text, free: Int) | has_lamps(household: Int)

@@ -5,9 +5,9 @@ import unicode
 import server/saved_state
 import server/store
 import ./household { Household }
-import ./lamps { Holder }
-import ./mistake { Mistake }
-import ./wall { PersonId }
+import ./lamps { Holder, Lamp, Offer, Price }
+import ./mistake { LampMistake, Mistake }
+import ./wall { Light, PersonId, Spot, Wall }
 
 const max_households = 200_000
 const max_matches = 100
@@ -52,21 +52,80 @@ pub fn Record.greatest_year(self) -> Int {
 }
 
 // What a counter saw when it opened a household.
-pub data Opened { number: HouseholdNumber, family: Household, years: Years, people: List<PersonId> }
+pub data Opened {
+  number: HouseholdNumber,
+  family: Household,
+  years: Years,
+  people: List<PersonId>,
+  lights: List<(Spot, Light)> = [],  // for every year
+}
+
+pub fn Opened.has_lamps(self, year: Int) -> Bool { @lights.any(((spot, _)) => spot.year == year) }
+
+// The confirmed lamps of the member at this index.
+pub fn Opened.lamps_of(self, index: Size, year: Int) -> List<Lamp> {
+  @lights
+    .filter(((spot, light)) => spot.year == year and light.person == @people[index])
+    .map(((spot, light)) => Lamp {
+      key: spot.lamp,
+      name: light.lamp_name,
+      price: light.price,
+      place: spot.place,
+    })
+}
+
+// The members' lamps for this year that `holders` no longer have. Someone who had been removed
+// already keeps theirs, since the family wasn't shown them.
+fn Opened.given_up(self, year: Int, holders: [Holder]) -> List<Spot> {
+  @lights
+    .filter(
+      ((spot, light)) => spot.year == year
+        and @people.has(light.person)
+        and not holders.any(holder => @is_kept(holder, light.person, spot))
+    )
+    .map(((spot, _)) => spot)
+}
+
+fn Opened.is_kept(self, holder: Holder, person: PersonId, spot: Spot) -> Bool {
+  @id_of(holder) == person
+    and holder.lamps.any(lamp => lamp.key == spot.lamp and lamp.place == spot.place)
+}
+
+fn Opened.id_of(self, holder: Holder) -> PersonId? { @people[try holder.origin] }
+
+// Who has which place in this year, and at what price. A corrected name doesn't change it.
+fn Opened.holdings(self, year: Int) -> List<(Spot, PersonId, Price)> {
+  @lights
+    .filter(((spot, _)) => spot.year == year)
+    .map(((spot, light)) => (spot, light.person, light.price))
+}
 
 // The ids of the people that a counter is saving, now that the household stands like this. It fails
 // if another counter has changed the household, unless it made the very same change.
 fn Opened.ids_for(self, seen: Opened, family: Household, holders: [Holder]) -> List<PersonId> {
-  if @family == seen.family {
-    unused = (@people.max() else 0) + 1
-    return List.filled_by(holders.size, i => match holders[i].origin {
-      some(origin) => @people[origin]
-      none => unused + i
-    })
+  // Only lamps make it matter which of two people who are alike in every detail is which.
+  has_no_lamps = @lights.is_empty()
+  if @family == seen.family and (has_no_lamps or @people == seen.people) {
+    unused = @unused_id()
+    return List.filled_by(holders.size, i => @id_of(holders[i]) else (unused + i))
   }
 
-  if @family != family { fail Mistake.changed_elsewhere }
-  @people
+  if @family == family and (has_no_lamps or seen.has_become(@people, holders)) { return @people }
+  fail Mistake.changed_elsewhere
+}
+
+// Whether these are the ids that saving `holders` would have led to.
+fn Opened.has_become(self, people: [PersonId], holders: [Holder]) -> Bool {
+  for index, person in people {
+    if @people.find(person) != holders[index].origin { return false }
+  }
+
+  true
+}
+
+// Neither this id nor a greater one is a member's, or on a lamp that a removed person still has.
+fn Opened.unused_id(self) -> PersonId {
+  ((@people + @lights.map(((_, light)) => light.person)).max() else 0) + 1
 }
 
 data RecordIndexes { fingerprint: store.Index<[u8; 32]>, name: store.Index<Text> }
@@ -96,6 +155,7 @@ fn search_key(name: Str) -> Text {
 pub type Register {
   households: store.Table<HouseholdNumber, Record, store.InMemory, RecordIndexes> =
     store.Table(max_rows: max_households),
+  wall: Wall = Wall(),
 }
 
 pub Register is store.Tables
@@ -115,7 +175,13 @@ pub fn Register.open(self, number: HouseholdNumber) -> Opened {
   }
 
   record = @households.get(number) else fail Mistake.no_such_household
-  Opened { number, family: record.family, years: record.years, people: record.people }
+  Opened {
+    number,
+    family: record.family,
+    years: record.years,
+    people: record.people,
+    lights: @wall.lights_of(number),
+  }
 }
 
 // `count` includes the households that there wasn't room to list.
@@ -130,13 +196,15 @@ pub fn Register.find(self, name: Str) -> Matches {
   }
 }
 
-// Saves a household. Doing it twice is harmless, so a volunteer who got no answer can try again.
+// Saves a household and its lamps for one year. Doing it twice is harmless, so a volunteer who got
+// no answer can try again.
 pub fn Register.confirm(
   edit self,
   opened: Opened?,
   family: Household,
   year: Int,
   holders: [Holder],
+  offers: [Offer],
 ) -> HouseholdNumber {
   require holders.size == family.members.size
   claim if succeeds {
@@ -159,18 +227,46 @@ pub fn Register.confirm(
   claim @keeps_years(old self)
   claim if succeeds { @adds_only(old self, result, year) } else { (old self).keeps_years(self) }
 
-  number = opened?.number
-    else @number_of(family)
-    else return @add(Record { family, years: [year], people: first_ids(family) })
-  current = @open(number)
-  people = if opened is some(seen) {
-    current.ids_for(seen, family, holders)
-  } else {
-    current.people
+  current = if opened is some(seen) { some(@open(seen.number)) } else { @match_for(family, year) }
+  var people = current?.people else first_ids(family), given_up = List<Spot>()
+  if opened is some(seen) and current is some(standing) {
+    if standing.holdings(year) != seen.holdings(year) { fail Mistake.changed_elsewhere }
+    people = standing.ids_for(seen, family, holders)
+    given_up = seen.given_up(year, holders)
   }
 
+  wanted = holders.flat_map(holder => holder.lamps.filter(lamp => lamp.place is none))
+  @wall.check_room(offers, year, wanted, given_up)
+
   // The years come from the register as it stands, since another counter may have added one.
-  @households.put(number, Record { family, years: with_year(current.years, year), people })
+  number = match current {
+    some(standing) => {
+      @households.put(standing.number, Record {
+        family,
+        years: with_year(standing.years, year),
+        people,
+      })
+
+      standing.number
+    }
+    none => @add(Record { family, years: [year], people })
+  }
+
+  @wall.give_up(given_up)
+  @wall.rename(number, people, family.members.map(member => member.name))
+  for index, holder in holders {
+    for lamp in holder.lamps {
+      if lamp.place is not none { continue }
+      @wall.light(lamp.key, year, Light {
+        household: number,
+        person: people[index],
+        person_name: family.members[index].name,
+        lamp_name: lamp.name,
+        price: lamp.price,
+      })
+    }
+  }
+
   number
 }
 
@@ -220,13 +316,18 @@ pub spec fn Register.adds_only(
   }
 }
 
-// Finds a household that's the same in every detail.
-fn Register.number_of(self, family: Household) -> HouseholdNumber? {
+// Finds the first household that's the same in every detail as a new one. If any has lamps for the
+// year, the family has to be shown them, so that it isn't charged twice.
+fn Register.match_for(self, family: Household, year: Int) -> Opened? {
+  var first: Opened? = none
   for row in @households.all_with_key(it => it.fingerprint, fingerprint(family)) {
-    if row.value().family == family { return row.key() }
+    saved = @open(row.key())
+    if saved.family != family { continue }
+    if saved.has_lamps(year) { fail LampMistake.has_lamps(saved.number) }
+    if first is none { first = saved }
   }
 
-  none
+  first
 }
 
 fn Register.add(edit self, record: Record) -> HouseholdNumber {

@@ -4,7 +4,7 @@ import ./dates
 import ./dialogue { Draft, Question, Stage }
 import ./hours
 import ./household { Member }
-import ./mistake { Mistake }
+import ./mistake { LampMistake, Mistake }
 import ./register { HouseholdNumber, Matches, Opened }
 import ./sheet { Entry, Sheet }
 
@@ -89,6 +89,14 @@ pub fn matches(found: Matches) -> Text {
 
 pub fn refusal(mistake: Mistake) -> Text {
   "! {mistake.name}: {mistake.chinese} {mistake.english}\n"
+}
+
+pub fn lamp_refusal(mistake: LampMistake) -> Text {
+  match mistake {
+    :lamps_full(lamp, free) => "! lamps_full: {lamp} 尚餘{free}位，請更正。 {lamp} has {free.with_noun("place", "places")} free.\n"
+    :has_lamps(number) => "! has_lamps: 第{number}戶該年已有燈，請 /cancel 後 open {number}。"
+      + " It matches household {number}, which has lamps that year. /cancel and open {number}.\n"
+  }
 }
 
 fn read_back(sheet: Sheet) -> Text {

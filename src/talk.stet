@@ -5,7 +5,8 @@ import server/listener
 import server/rules
 import server/saved_state
 import ./dialogue { Desk, Draft, Stage }
-import ./mistake { Mistake }
+import ./lamps { Offer }
+import ./mistake { LampMistake, Mistake }
 import ./register { database, HouseholdNumber, Register }
 import ./screen
 import ./sheet
@@ -47,8 +48,13 @@ pub fn handle_connection(edit connection: listener.Connection, site: Temple) {
 
     connection.send(screen.question(stage))
     connection.mark_idle()  // A shutdown doesn't wait for a volunteer's answer.
-    reply = respond(site, stage, read_answer(edit connection)) catch Mistake(mistake) {
-      connection.send(screen.refusal(mistake))
+    reply = respond(site, stage, read_answer(edit connection)) catch failure {
+      connection.send(match failure {
+        Mistake(mistake) => screen.refusal(mistake)
+        LampMistake(mistake) => screen.lamp_refusal(mistake)
+        listener.EndReason(reason) => fail reason
+      })
+
       continue
     }
 
@@ -76,8 +82,8 @@ fn respond(site: Temple, stage: Stage, line: Str) -> Reply {
   // Every line reaches the dialogue. What it accepts isn't refused here, and a "yes" isn't dropped.
   claim dialogue.hear(_, stage, line) called
   claim if dialogue.hear(_, _, _) returned :ask(_) { succeeds }
-  claim after dialogue.hear(_, _, _) returned :confirm(draft, _) { save(draft) called }
-  claim if save(_) returned _ { succeeds }
+  claim after dialogue.hear(_, _, _) returned :confirm(draft, _) { save(draft, _) called }
+  claim if save(_, _) returned _ { succeeds }
 
   // The counter goes on to just the stage that the dialogue called for.
   claim if succeeds {
@@ -117,7 +123,7 @@ fn respond(site: Temple, stage: Stage, line: Str) -> Reply {
   }
 
   // Nothing is saved without a "yes" to its read-back.
-  claim before save(draft) {
+  claim before save(draft, _) {
     dialogue.hear(_, stage, line) returned :confirm(_, _)
       and stage is :entering(confirmed, :read_back(_))
       and draft == confirmed
@@ -131,12 +137,12 @@ fn respond(site: Temple, stage: Stage, line: Str) -> Reply {
       and customs == site.customs
       and sheet.shows(site, printed, draft.family, draft.year)
       and dialogue.hear(_, stage, line) returned :confirm(_, _)
-      and save(draft) returned number
+      and save(draft, _) returned number
   }
 
   // A household that's been saved gets its slips.
   claim if succeeds {
-    after save(_) returned _ {
+    after save(_, _) returned _ {
       result is :next(reply, :counter)
         and any slips.print(_, _, _) returned text { reply.ends_with(text) }
     }
@@ -158,7 +164,7 @@ fn respond(site: Temple, stage: Stage, line: Str) -> Reply {
     }
     :find(name) => :next(screen.matches(database.state().find(name)), :counter)
     :confirm(draft, confirmed) => {
-      number = save(draft)
+      number = save(draft, site.customs.lamps)
       :next(screen.registered(number) + slips.print(site.customs, number, confirmed), :counter)
     }
     :quit => :goodbye
@@ -166,10 +172,10 @@ fn respond(site: Temple, stage: Stage, line: Str) -> Reply {
 }
 
 // Returns once the household is on disk.
-fn save(draft: Draft) -> HouseholdNumber {
+fn save(draft: Draft, offers: [Offer]) -> HouseholdNumber {
   // The one change that's made saves this household and year, under the number that's returned.
   claim saved_state.Database.change.calls.size <= 1
-  claim before Register.confirm(_, opened, family, year, holders) {
+  claim before Register.confirm(_, opened, family, year, holders, _) {
     opened == draft.opened
       and family == draft.family
       and year == draft.year
@@ -178,7 +184,9 @@ fn save(draft: Draft) -> HouseholdNumber {
 
   claim if succeeds {
     saved_state.Database<Register>.change<HouseholdNumber>(_, _) returned result
-      and Register.confirm(_, draft.opened, draft.family, draft.year, draft.holders) returned result
+      and Register.confirm(
+        _, draft.opened, draft.family, draft.year, draft.holders, offers,
+      ) returned result
   }
 
   database.change(rules.no_caller(), (state, _) => {
@@ -188,7 +196,7 @@ fn save(draft: Draft) -> HouseholdNumber {
     claim state.keeps_years(old state)
     claim if succeeds { state.adds_only(old state, result, draft.year) }
 
-    state.confirm(draft.opened, draft.family, draft.year, draft.holders)
+    state.confirm(draft.opened, draft.family, draft.year, draft.holders, offers)
   }) catch error.Error(failure) {
     Log.line("can't save a household: {failure}")
     fail if failure.had_no_effect() { Mistake.not_saved } else { Mistake.maybe_saved }
