@@ -1,5 +1,5 @@
 // The counter's dialogue: where each answer leads. Nothing here waits or saves.
-part dialogue_rules
+part choosing, dialogue_rules
 
 import time { Date }
 import unicode
@@ -8,7 +8,7 @@ import ./calendar { LunarDate }
 import ./dates { CalendarKind, TypedDate }
 import ./hours
 import ./household { Address, Household, Member, Name }
-import ./lamps { Holder }
+import ./lamps { Bill, Holder, Lamp, Offer }
 import ./mistake { Mistake }
 import ./register { HouseholdNumber, Opened }
 import ./sheet { Sheet, UnusableDate }
@@ -162,7 +162,8 @@ pub fn reopen(desk: Desk, opened: Opened) -> Stage {
   }
 
   holders = List.filled_by(opened.family.members.size, origin => Holder { origin })
-  read_back(desk, Draft { family: opened.family, year: desk.usual_year(), holders, opened })
+  draft = Draft { family: opened.family, year: desk.usual_year(), holders, opened }
+  read_back(desk, draft.starting(desk.offers(), draft.year))
 }
 
 fn hear_about_household(desk: Desk, draft: Draft, question: Question, answer: Answer) -> Stage {
@@ -261,8 +262,10 @@ fn hear_correction(desk: Desk, draft: Draft, shown: Sheet, answer: Answer) -> St
     ["year", word] => {
       year = dates.read_year(word) else fail Mistake.bad_year
       if not (0 <= year - desk.lunar_today().month.year <= 1) { fail Mistake.bad_year }
-      read_back(desk, Draft { ..draft, year })
+      read_back(desk, if year == draft.year { draft } else { draft.starting(desk.offers(), year) })
     }
+    ["light", who, lamp] => read_back(desk, draft.with_lamp(desk.offers(), who, lamp))
+    ["unlight", who, lamp] => read_back(desk, draft.without_lamp(desk.offers(), who, lamp))
     else => fail Mistake.not_a_choice
   }
 }
@@ -341,7 +344,7 @@ fn read_back(desk: Desk, draft: Draft) -> Stage {
     return :entering(draft, :replacement_date(draft.person(index)))
   }
 
-  :entering(draft, :read_back(prepared))
+  :entering(draft, :read_back(prepared.with_lamps(draft.holders, draft.bill())))
 }
 
 // The read-back numbers people from 1.
@@ -354,6 +357,8 @@ fn Draft.index_of(self, word: Str) -> Size {
 fn Draft.person(self, index: Size) -> Person { Person { index, name: @family.members[index].name } }
 
 fn Draft.has_member(self, person: Person) -> Bool { person.index < @family.members.size }
+
+fn Desk.offers(self) -> [Offer] { @temple.customs.lamps }
 
 fn Desk.usual_year(self) -> Int { @temple.customs.usual_year(@lunar_today()) }
 

@@ -1,5 +1,6 @@
 import ./samples { leap, lunar, sample_temple, solar }
 import ./screen
+import ./wall { Light, Spot }
 
 // Gives the answers in turn, from the counter's first question, on 2027-01-09.
 fn after(answers: [Str]) -> Stage {
@@ -14,7 +15,7 @@ fn after(answers: [Str]) -> Stage {
   stage
 }
 
-fn shown(stage: Stage) -> Text { screen.introduction(stage) + screen.question(stage) }
+fn shown(stage: Stage) -> Text { screen.introduction(stage) + screen.question([], stage) }
 
 // What's on the screen after these answers about a household's first member.
 fn after_name(answers: [Str]) -> Text { shown(after(["new", "府前路1號", "陳金水"] + answers)) }
@@ -125,7 +126,7 @@ test "each question names the right person, and puts the right words beside each
     ),
   ]
   for (answers, wording) in cases {
-    expect screen.question(after(three_people + answers)).starts_with("? {wording}")
+    expect screen.question([], after(three_people + answers)).starts_with("? {wording}")
   }
 }
 
@@ -237,26 +238,118 @@ test "nobody's saved details are changed or dropped before the counter has been 
 
 // ## Who is who
 
-// The draft after these answers about household 1, whose three people are alike in every detail.
-fn triplets_after(answers: [Str]) -> Draft {
+// Household 1 has three people who are alike in every detail. For 116, the first has 光明燈 at an
+// old price, and the second has a lamp that the temple has dropped. For 115, the third has 斗燈.
+fn triplets() -> Opened {
+  members = List.filled(3, Member { name: "甲", born: :solar(solar(1952, 3, 8)), hour: none })
+  Opened {
+    number: 1,
+    family: Household { address: "府前路1號", members },
+    years: [2026, 2027],
+    people: [0, 1, 2],
+    lights: [lit(0, "光明燈", 2027, 500), lit(1, "七星燈", 2027, 70), lit(2, "斗燈", 2026, 3600)],
+  }
+}
+
+fn lit(person: Int, lamp: Str, year: Int, price: lamps.Price) -> (Spot, Light) {
+  (
+    Spot { lamp, year, place: 9 },
+    Light { household: 1, person, person_name: "甲", lamp_name: lamp, price },
+  )
+}
+
+fn triplets_after(answers: [Str]) -> Stage {
   site = sample_temple()
   desk = Desk { temple: site, today: solar(2027, 1, 9) }
-  members = List.filled(3, Member { name: "甲", born: :solar(solar(1952, 3, 8)), hour: none })
-  family = Household { address: "府前路1號", members }
-  var stage = reopen(desk, Opened { number: 1, family, years: [2027], people: [0, 1, 2] })
+  var stage = reopen(desk, triplets())
   for answer in answers {
     :ask(next) = hear(desk, stage, answer) else panic("{answer} ended the dialogue")
     stage = next
   }
 
-  :entering(draft, _) = stage else panic("nobody canceled")
-  draft
+  stage
 }
 
 fn origins(answers: [Str]) -> Text {
-  triplets_after(answers).holders.map(it => "{it.origin else -1}").join(" ")
+  :entering(draft, _) = triplets_after(answers) else panic("nobody canceled")
+  draft.holders.map(it => "{it.origin else -1}").join(" ")
 }
 
 expect origins(["name 1", "乙", "birth 2", "solar 2000-1-1", "?", "hour 3", "辰"]) == "0 1 2"
 expect origins(["order 3 1 2", "remove 2", "year 115"]) == "2 1"
 expect origins(["remove 3", "add", "甲", "solar 1952-3-8", "?", "", "order 3 1 2"]) == "-1 0 1"
+
+// ## Choosing lamps
+
+// The read-back's lines about lamps and money, and the number of each person.
+fn chosen(answers: [Str]) -> Text {
+  lines = screen.introduction(triplets_after(answers)).lines()
+  lines
+    .filter(line => line.starts_with("   點燈 ") or line.starts_with("燈金 ") or line[0].is_digit())
+    .map(line => line.trim().trim_suffix(" 甲"))
+    .join(" ")
+}
+
+const as_confirmed = "1. 點燈 光明燈第9號 2. 點燈 七星燈第9號 3. 燈金 合計570元 本次應收0元"
+
+expect chosen([]) == as_confirmed
+
+test "a person's lamps come last under them, and the bill comes after the last person" {
+  expect after_name(["lunar 41-5-13", "leap", "?", "", "light 1 斗燈", "light 1 光明燈"])
+    .contains("""
+         壬辰 肖龍 76歲 光明燈
+         點燈 光明燈待配 斗燈待配
+      燈金 合計4200元 本次應收4200元
+      更正
+      """)
+}
+
+test "a lamp that's confirmed keeps its price, and a dropped one comes last" {
+  expect chosen(["light all 光明燈"])
+    == "1. 點燈 光明燈第9號 2. 點燈 光明燈待配 七星燈第9號 3. 點燈 光明燈待配 燈金 合計1770元 本次應收1200元"
+}
+
+test "repeating a choice changes nothing" {
+  choice = each("light 3 斗燈", "light all 文昌燈", "unlight 1 光明燈", "unlight all 七星燈")
+  expect triplets_after([choice, choice]) == triplets_after([choice])
+  expect chosen([each("light 1 光明燈", "light 2 七星燈", "unlight 3 七星燈", "unlight all 斗燈")])
+    == as_confirmed
+}
+
+test "a lamp that's given up and lit again keeps its place and price, but not for someone else" {
+  expect chosen(["unlight all 光明燈", "unlight all 七星燈"])
+    == "1. 2. 3. 燈金 合計0元 本次應退570元"
+  expect chosen(["unlight all 光明燈", "unlight 2 七星燈", "light 2 七星燈", "light 1 光明燈"])
+    == as_confirmed
+  expect chosen(["unlight 1 光明燈", "order 3 2 1", "light 1 光明燈"])
+    == "1. 點燈 光明燈待配 2. 點燈 七星燈第9號 3. 燈金 合計670元 本次應收100元"
+}
+
+test "lamps stay with their person through corrections, and go when they're removed" {
+  expect chosen(["birth 1", "solar 2000-1-1", "?", "hour 2", "辰", "address", "民生路2號"])
+    == as_confirmed
+  expect chosen(["light 3 斗燈", "order 3 1 2", "remove 2", "add", "甲", "solar 1952-3-8", "?", ""])
+    == "1. 點燈 斗燈待配 2. 點燈 七星燈第9號 3. 燈金 合計3670元 本次應收3100元"
+}
+
+test "changing the year drops the choices, and naming the same year doesn't" {
+  choices: List<Str> = ["light 1 文昌燈", "unlight 1 光明燈"]
+  expect chosen(choices + ["year 115"]) == "1. 2. 3. 點燈 斗燈第9號 燈金 合計3600元 本次應收0元"
+  expect chosen(choices + ["year 115", "year 116"]) == as_confirmed
+  expect chosen(choices + ["year 116"]) == chosen(choices)
+  expect chosen(["remove 3", "year 115"]) == "1. 2. 燈金 合計0元 本次應退3600元"
+}
+
+expect chosen([
+  each("light 1 平安燈", "unlight all 平安燈", "light 1 七星燈", "light all 七星燈"),
+]) fails :no_such_lamp
+
+expect chosen([each("light 4 斗燈", "unlight 0 斗燈", "light 斗燈 1")]) fails :bad_number
+expect chosen([each("light", "light 1", "unlight 1 斗燈 光明燈")]) fails :not_a_choice
+expect chosen(["ＬＩＧＨＴ　ＡＬＬ　斗燈"]) == chosen(["light all 斗燈"])
+
+test "the question names the commands, the lamps and their prices" {
+  expect screen.question(sample_temple().customs.lamps, after(three_people)).ends_with(
+    "| light N LAMP 加燈 | unlight N LAMP 退燈 (N 可為 all) | 光明燈 600元 | 文昌燈 800元 | 斗燈 3600元\n"
+  )
+}

@@ -22,6 +22,18 @@ pub data Lamp { key: Text, name: Text, price: Price, place: Place? }
 // index that they had when it was opened, and is none for a newcomer.
 pub data Holder { origin: Size? = none, lamps: List<Lamp> = [] }
 
+// `total` covers the lamps that are shown. `due` is its rise since they were last confirmed, so
+// it's negative for a refund.
+pub data Bill { total: Int, due: Int }
+
+pub fn find(offers: [Offer], key: Str) -> Offer? { offers.first_where(offer => offer.key() == key) }
+
+// Lamps that the temple has dropped come after those that it lists.
+pub fn in_order(offers: [Offer], lamps: [Lamp]) -> List<Lamp> {
+  keys = offers.map(offer => offer.key())
+  lamps.sorted_by(lamp => (keys.find(lamp.key) else keys.size, lamp.key[..]))
+}
+
 // A lamp is known by its name as the dialogue hears it.
 pub fn Offer.key(self) -> Text { fold(@name) }
 

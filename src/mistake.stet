@@ -18,6 +18,7 @@ pub table Mistake   | chinese: Str                              | english: Str {
   nobody            | "一戶至少要有一人。"                      | "A household needs at least one person."
   household_full    | "這一戶人數已滿。"                        | "This household has no room for more."
   no_such_household | "沒有這個戶號。"                          | "No household has that number."
+  no_such_lamp      | "本廟沒有這種燈。"                        | "The temple has no such lamp."
   changed_elsewhere | "別的櫃檯改過這一戶，請 /cancel 後重開。" | "Another counter changed it. /cancel and reopen."
   register_full     | "登記簿已滿。"                            | "The register is full."
   not_saved         | "未能存檔，請再確認一次。"                | "It wasn't saved. Confirm again."

@@ -74,6 +74,13 @@ pub fn Opened.lamps_of(self, index: Size, year: Int) -> List<Lamp> {
     })
 }
 
+// What the members' lamps for this year came to.
+pub fn Opened.charged(self, year: Int) -> Int {
+  @lights
+    .filter(((spot, light)) => spot.year == year and @people.has(light.person))
+    .sum(((_, light)) => light.price)
+}
+
 // The members' lamps for this year that `holders` no longer have. Someone who had been removed
 // already keeps theirs, since the family wasn't shown them.
 fn Opened.given_up(self, year: Int, holders: [Holder]) -> List<Spot> {

@@ -4,6 +4,7 @@ import ./dates
 import ./dialogue { Draft, Question, Stage }
 import ./hours
 import ./household { Member }
+import ./lamps { Offer }
 import ./mistake { LampMistake, Mistake }
 import ./register { HouseholdNumber, Matches, Opened }
 import ./sheet { Entry, Sheet }
@@ -37,17 +38,17 @@ fn on_record(member: Member) -> Text {
   "原有資料 On record: {member.name} {date} {hours.text(member.hour)}\n"
 }
 
-pub fn question(stage: Stage) -> Text {
+pub fn question(offers: [Offer], stage: Stage) -> Text {
   wording: Text = match stage {
     :counter => "counter: new 新戶 | find NAME 依姓名查詢 | open N 依戶號開啟 | quit 離開"
     :new_address(_) => "address: 地址 The household's address"
-    :entering(draft, asked) => about_household(draft, asked)
+    :entering(draft, asked) => about_household(offers, draft, asked)
   }
 
   "? {wording}\n"
 }
 
-fn about_household(draft: Draft, asked: Question) -> Text {
+fn about_household(offers: [Offer], draft: Draft, asked: Question) -> Text {
   match asked {
     :next_name =>
       "name: 第{draft.family.members.size + 1}位姓名，空行結束 Next name, or a blank line to finish"
@@ -59,6 +60,8 @@ fn about_household(draft: Draft, asked: Question) -> Text {
         + " | leap 閏月 ({dates.month_text(leap.month)})"
     :birth_hour(_, _, _) => "hour: 時辰 Birth hour, as 辰 or 07:30, or ? 不詳 if unknown"
     :read_back(_) => "confirm: yes 確認，或輸入更正 or type a correction"
+      + " | light N LAMP 加燈 | unlight N LAMP 退燈 (N 可為 all)"
+      + offers.map(offer => " | {offer.name} {offer.price}元").join("")
     :corrected_name(index) =>
       "name: 第{index + 1}位的正確姓名 The right name for number {index + 1}"
     :corrected_address => "address: 正確地址 The right address"
@@ -111,9 +114,10 @@ fn read_back(sheet: Sheet) -> Text {
     text.add("{index + 1}. {entry.name}\n")
     text.add("   {entry.birth_text()} ({dates.solar_text(entry.born.solar)})\n")
     text.add("   {entry.standing_text()}\n")
+    text.add(entry.lamps_line("   "))
   }
 
-  text + corrections
+  text + sheet.bill_line() + corrections
 }
 
 const corrections = """

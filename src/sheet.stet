@@ -4,6 +4,7 @@ import ./births { BirthDate, Birthday }
 import ./dates
 import ./hours { Hour }
 import ./household { Address, Household, Member, Name }
+import ./lamps { Bill, Holder, Lamp }
 import ./temple { Temple }
 import ./zodiac
 
@@ -14,9 +15,10 @@ pub data Entry {
   zodiac_year: Int,
   age: Int,
   observances: List<Text>,
+  lamps: List<Lamp> = [],
 }
 
-pub data Sheet { year: Int, address: Address, entries: List<Entry> }
+pub data Sheet { year: Int, address: Address, entries: List<Entry>, bill: Bill? = none }
 
 // The member at this index has a birth date that the table lacks, or that's after the year.
 pub data UnusableDate { index: Size }
@@ -35,6 +37,12 @@ pub fn prepare(temple: Temple, family: Household, year: Int) -> Sheet fails Unus
   }
 
   Sheet { year, address: family.address, entries }
+}
+
+// `holders` has one for each entry.
+pub fn Sheet.with_lamps(self, holders: [Holder], bill: Bill?) -> Sheet {
+  entries = List.filled_by(@entries.size, i => Entry { ..@entries[i], lamps: holders[i].lamps })
+  Sheet { ..self, entries, bill }
 }
 
 // The sheet is this household's for this year, with an entry for each member, in their order.
@@ -102,6 +110,28 @@ pub fn Entry.standing_text(self) -> Text {
   for name in @observances { text.add(" {name}") }
 
   text
+}
+
+// This is a whole line, or nothing for someone who has no lamps.
+pub fn Entry.lamps_line(self, indent: Str) -> Text {
+  if @lamps.is_empty() { return "" }
+
+  var text = "{indent}點燈"
+  for lamp in @lamps {
+    text.add(if lamp.place is some(place) { " {lamp.name}第{place}號" } else { " {lamp.name}待配" })
+  }
+
+  text + "\n"
+}
+
+// This is a whole line, or nothing if there's no bill.
+pub fn Sheet.bill_line(self) -> Text {
+  Bill { total, due } = @bill else return ""
+  if due < 0 {
+    "燈金 合計{total}元 本次應退{-due}元\n"
+  } else {
+    "燈金 合計{total}元 本次應收{due}元\n"
+  }
 }
 
 pub spec fn Sheet.year_words(self) -> [u8] {

@@ -28,16 +28,16 @@ type Reply = next(text: Text, stage: Stage) | goodbye
 pub fn handle_connection(edit connection: listener.Connection, site: Temple) {
   // Each answer is the line that was last read, and is taken as the answer to the last question.
   claim before respond(_, asked, line) {
-    last read_answer(_) returned line and last screen.question(asked) returned _
+    last read_answer(_) returned line and last screen.question(_, asked) returned _
   }
 
   // The next question is the one that the last reply called for.
-  claim before screen.question(asked) {
+  claim before screen.question(_, asked) {
     if last respond(_, _, _) returned :next(_, next) { asked == next }
   }
 
   // Each question and each reply is handed whole to the connection.
-  claim after screen.question(_) returned text { listener.Connection.send(_, text) called }
+  claim after screen.question(_, _) returned text { listener.Connection.send(_, text) called }
   claim after respond(_, _, _) returned :next(text, _) { listener.Connection.send(_, text) called }
 
   var stage = Stage.counter
@@ -46,7 +46,7 @@ pub fn handle_connection(edit connection: listener.Connection, site: Temple) {
     // Whatever has been answered or refused so far, the question fits its household.
     invariant dialogue.is_sound(site, stage)
 
-    connection.send(screen.question(stage))
+    connection.send(screen.question(site.customs.lamps, stage))
     connection.mark_idle()  // A shutdown doesn't wait for a volunteer's answer.
     reply = respond(site, stage, read_answer(edit connection)) catch failure {
       connection.send(match failure {
