@@ -161,9 +161,9 @@ pub fn reopen(desk: Desk, opened: Opened) -> Stage {
       and is_open_year(desk, draft.year)
   }
 
-  holders = List.filled_by(opened.family.members.size, origin => Holder { origin })
-  draft = Draft { family: opened.family, year: desk.usual_year(), holders, opened }
-  read_back(desk, draft.starting(desk.offers(), draft.year))
+  year = desk.usual_year()
+  holders = opened.holders(desk.offers(), year)
+  read_back(desk, Draft { family: opened.family, year, holders, opened })
 }
 
 fn hear_about_household(desk: Desk, draft: Draft, question: Question, answer: Answer) -> Stage {

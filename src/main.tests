@@ -872,3 +872,29 @@ test "a birth whose 立春 isn't in the table is refused at once, and the entry 
     expect say("a", ["/back", "", "yes"]).contains("信眾 陳金水\n")
   })
 }
+
+// ## Lamps
+
+test "the reply to yes repeats the bill, and the slip has the places that were taken" {
+  with_server(() => {
+    _ = enter_at("a", address)
+    expect say("a", ["light 1 斗燈", "light 1 光明燈"])
+      .contains("\n燈金 合計4200元 本次應收4200元\n")
+    expect say("a", ["yes"]).starts_with("""
+      已登記 Registered as household 1.
+      燈金 合計4200元 本次應收4200元
+
+      ================================================
+      臺南示範宮 點燈祈福疏
+      民國116年 歲次丁未 第1戶 第1張 共1張
+      地址 臺南市中西區府前路一段1號
+
+      信眾 陳金水
+           農曆民國41年閏五月十三 時辰不詳
+           壬辰 肖龍 76歲 光明燈
+           點燈 光明燈第1號 斗燈第1號
+
+      伏願　闔家平安　元辰光彩
+      """)
+  })
+}

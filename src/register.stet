@@ -74,6 +74,14 @@ pub fn Opened.lamps_of(self, index: Size, year: Int) -> List<Lamp> {
     })
 }
 
+// Each member, with their confirmed lamps in the temple's order.
+pub fn Opened.holders(self, offers: [Offer], year: Int) -> List<Holder> {
+  List.filled_by(@family.members.size, i => Holder {
+    origin: i,
+    lamps: lamps.in_order(offers, @lamps_of(i, year)),
+  })
+}
+
 // What the members' lamps for this year came to.
 pub fn Opened.charged(self, year: Int) -> Int {
   @lights

@@ -28,6 +28,7 @@ fn Line.text(self) -> Text {
 
   match self {
     :person(entry) => "信眾 {entry.name}\n     {entry.birth_text()}\n     {entry.standing_text()}\n"
+      + entry.lamps_line("     ")
     :wording(words) => "{words}\n"
   }
 }

@@ -7,7 +7,7 @@ import server/saved_state
 import ./dialogue { Desk, Draft, Stage }
 import ./lamps { Offer }
 import ./mistake { LampMistake, Mistake }
-import ./register { database, HouseholdNumber, Register }
+import ./register { database, Opened, Register }
 import ./screen
 import ./sheet
 import ./slips
@@ -133,11 +133,13 @@ fn respond(site: Temple, stage: Stage, line: Str) -> Reply {
   // sheet shows the very household and year that were saved.
   claim before slips.print(customs, number, printed) {
     stage is :entering(draft, :read_back(confirmed))
-      and printed == confirmed
+      and last save(draft, _) returned saved
+      and printed
+        == confirmed.with_lamps(saved.holders(site.customs.lamps, draft.year), confirmed.bill)
       and customs == site.customs
       and sheet.shows(site, printed, draft.family, draft.year)
       and dialogue.hear(_, stage, line) returned :confirm(_, _)
-      and save(draft, _) returned number
+      and saved.number == number
   }
 
   // A household that's been saved gets its slips.
@@ -164,15 +166,17 @@ fn respond(site: Temple, stage: Stage, line: Str) -> Reply {
     }
     :find(name) => :next(screen.matches(database.state().find(name)), :counter)
     :confirm(draft, confirmed) => {
-      number = save(draft, site.customs.lamps)
-      :next(screen.registered(number) + slips.print(site.customs, number, confirmed), :counter)
+      saved = save(draft, site.customs.lamps)
+      placed = confirmed.with_lamps(saved.holders(site.customs.lamps, draft.year), confirmed.bill)
+      receipt = screen.registered(saved.number) + confirmed.bill_line()
+      :next(receipt + slips.print(site.customs, saved.number, placed), :counter)
     }
     :quit => :goodbye
   }
 }
 
-// Returns once the household is on disk.
-fn save(draft: Draft, offers: [Offer]) -> HouseholdNumber {
+// Returns the household as it was saved, once it's on disk.
+fn save(draft: Draft, offers: [Offer]) -> Opened {
   // The one change that's made saves this household and year, under the number that's returned.
   claim saved_state.Database.change.calls.size <= 1
   claim before Register.confirm(_, opened, family, year, holders, _) {
@@ -183,20 +187,21 @@ fn save(draft: Draft, offers: [Offer]) -> HouseholdNumber {
   }
 
   claim if succeeds {
-    saved_state.Database<Register>.change<HouseholdNumber>(_, _) returned result
+    saved_state.Database<Register>.change<Opened>(_, _) returned result
       and Register.confirm(
         _, draft.opened, draft.family, draft.year, draft.holders, offers,
-      ) returned result
+      ) returned result.number
   }
 
   database.change(rules.no_caller(), (state, _) => {
     // These are about the state that the store then writes.
-    claim if succeeds { state.holds(result, draft.family, draft.year) }
+    claim if succeeds { state.holds(result.number, draft.family, draft.year) }
     claim state.overwrites_only(old state, draft.opened)
     claim state.keeps_years(old state)
-    claim if succeeds { state.adds_only(old state, result, draft.year) }
+    claim if succeeds { state.adds_only(old state, result.number, draft.year) }
 
-    state.confirm(draft.opened, draft.family, draft.year, draft.holders, offers)
+    number = state.confirm(draft.opened, draft.family, draft.year, draft.holders, offers)
+    state.open(number)
   }) catch error.Error(failure) {
     Log.line("can't save a household: {failure}")
     fail if failure.had_no_effect() { Mistake.not_saved } else { Mistake.maybe_saved }
