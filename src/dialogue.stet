@@ -9,7 +9,7 @@ import ./dates { CalendarKind, TypedDate }
 import ./hours
 import ./household { Address, Household, Member, Name }
 import ./lamps { Bill, Holder, Lamp, Offer }
-import ./mistake { Mistake }
+import ./mistake { LampMistake, Mistake }
 import ./register { HouseholdNumber, Opened }
 import ./sheet { Sheet, UnusableDate }
 import ./temple { Temple }
@@ -44,7 +44,13 @@ pub type Question =
 pub type Stage = counter | new_address(year: Int) | entering(Draft, Question)
 
 // What an answer calls for.
-pub type Step = ask(Stage) | open(HouseholdNumber) | find(name: Text) | confirm(Draft, Sheet) | quit
+pub type Step =
+  | ask(Stage)
+  | open(HouseholdNumber)
+  | find(name: Text)
+  | roll(lamp: Text, year: Int)
+  | confirm(Draft, Sheet)
+  | quit
 
 // An answer in two forms. Chinese keyboards often type full-width letters and digits, which are
 // plain in `folded`. Names and addresses come from `exact`.
@@ -144,6 +150,8 @@ fn hear_at_counter(desk: Desk, answer: Answer) -> Step {
     ["new"] => :ask(:new_address(desk.usual_year()))
     ["open", number] => :open(number.parse_digits(10) else fail Mistake.no_such_household)
     ["find", _, ..] => :find(words[1..].join(" "))
+    ["roll", lamp] => :roll(lamp, desk.usual_year())
+    ["roll", lamp, year] => :roll(lamp, dates.read_year(year) else fail LampMistake.bad_roll_year)
     ["quit"] => :quit
     else => fail Mistake.not_a_choice
   }

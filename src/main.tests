@@ -898,3 +898,59 @@ test "the reply to yes repeats the bill, and the slip has the places that were t
       """)
   })
 }
+
+// All that comes back for a command at a fresh counter, apart from the next question.
+fn answer_to(command: Str) -> Text {
+  _ = say("visitor", [])  // the greeting
+  reply = say("visitor", [command])
+  scenarios.close("visitor")
+  reply.cut_text("? counter").0
+}
+
+fn restart_with_customs(customs: [u8]) {
+  send_sigterm()
+  scenarios.write_file("temple/customs.json", customs)
+  start([])
+}
+
+test "a roll is for the usual year unless another is given, however it's written" {
+  with_server(() => {
+    _ = enter_at("a", address)
+    _ = say("a", ["year 115", "light 1 斗燈", "yes"])
+    expect answer_to("roll 斗燈") == "民國116年 斗燈 已點0盞 尚餘2位 燈金0元\n"
+    expect answer_to(each("roll 斗燈 115", "ＲＯＬＬ　斗燈　２０２６"))
+      == "民國115年 斗燈 已點1盞 尚餘1位 燈金3600元\n第1號 陳金水 第1戶\n"
+    expect answer_to("roll 斗燈 去年").starts_with("! bad_year")
+    expect answer_to("roll").starts_with("! not_a_choice")
+    expect say("a", [""]).contains("roll LAMP")
+  })
+}
+
+test "a lamp that the temple drops is still shown, rolled and given up" {
+  with_server(() => {
+    _ = enter_at("a", address)
+    _ = say("a", ["light 1 斗燈", "yes"])
+    restart_with_customs(concat([customs_file.cut_bytes(",\n  \"lamps\"").0, "}"]))
+
+    expect answer_to("roll 斗燈")
+      == "民國116年 斗燈 已點1盞 尚餘0位 燈金3600元\n第1號 陳金水 第1戶\n"
+    expect answer_to("roll 斗燈 115") == "民國115年 斗燈 已點0盞 尚餘0位 燈金0元\n"
+    expect answer_to("roll 光明燈").starts_with("! no_such_lamp")
+    expect say("b", ["open 1", "yes"]).contains("\n     點燈 斗燈第1號\n")
+    expect say("b", ["open 1", "unlight 1 斗燈", "yes"])
+      .contains("household 1.\n燈金 合計0元 本次應退3600元\n")
+    expect answer_to("roll 斗燈").starts_with("! no_such_lamp")
+  })
+}
+
+test "a lamp's name is matched whatever its case or width, and shown as the temple wrote it" {
+  with_server(() => {
+    restart_with_customs(customs_file.replace("斗燈", "LED燈"))
+    _ = enter_at("a", address)
+    expect say("a", ["light 1 LED燈", "light 1 ｌｅｄ燈", "yes"])
+      .contains("\n     點燈 LED燈第1號\n")
+
+    restart_with_customs(customs_file.replace("斗燈", "Ｌｅｄ燈"))
+    expect answer_to("roll LED燈").starts_with("民國116年 Ｌｅｄ燈 已點1盞 尚餘1位")
+  })
+}

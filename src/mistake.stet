@@ -25,5 +25,5 @@ pub table Mistake   | chinese: Str                              | english: Str {
   maybe_saved       | "不確定是否已存檔，請再確認一次。"        | "It may not have been saved. Confirm again."
 }
 
-// The reasons that have something to name.
-pub type LampMistake = lamps_full(lamp: Text, free: Int) | has_lamps(household: Int)
+// The reasons about lamps that need wording of their own.
+pub type LampMistake = lamps_full(lamp: Text, free: Int) | has_lamps(household: Int) | bad_roll_year

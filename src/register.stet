@@ -7,7 +7,7 @@ import server/store
 import ./household { Household }
 import ./lamps { Holder, Lamp, Offer, Price }
 import ./mistake { LampMistake, Mistake }
-import ./wall { Light, PersonId, Spot, Wall }
+import ./wall { Light, PersonId, Roll, Spot, Wall }
 
 const max_households = 200_000
 const max_matches = 100
@@ -209,6 +209,10 @@ pub fn Register.find(self, name: Str) -> Matches {
     listed: @households.all_with_key(it => it.name, key).limit(max_matches).to_list(),
     count: @households.count_by(it => it.name, key),
   }
+}
+
+pub fn Register.roll(self, offers: [Offer], key: Str, year: Int) -> Roll {
+  @wall.roll(offers, key, year)
 }
 
 // Saves a household and its lamps for one year. Doing it twice is harmless, so a volunteer who got

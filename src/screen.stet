@@ -8,6 +8,7 @@ import ./lamps { Offer }
 import ./mistake { LampMistake, Mistake }
 import ./register { HouseholdNumber, Matches, Opened }
 import ./sheet { Entry, Sheet }
+import ./wall { Roll }
 
 pub fn greeting(temple_name: Str) -> Text {
   "{temple_name} 點燈登記 Blessing register\n/back 上一步 go back | /cancel 放棄 drop the entry\n"
@@ -40,7 +41,8 @@ fn on_record(member: Member) -> Text {
 
 pub fn question(offers: [Offer], stage: Stage) -> Text {
   wording: Text = match stage {
-    :counter => "counter: new 新戶 | find NAME 依姓名查詢 | open N 依戶號開啟 | quit 離開"
+    :counter => "counter: new 新戶 | find NAME 依姓名查詢 | open N 依戶號開啟"
+      + " | roll LAMP [YEAR] 燈位名冊 | quit 離開"
     :new_address(_) => "address: 地址 The household's address"
     :entering(draft, asked) => about_household(offers, draft, asked)
   }
@@ -90,6 +92,17 @@ pub fn matches(found: Matches) -> Text {
   text
 }
 
+pub fn roll(listed: Roll) -> Text {
+  Roll { lamp_name, year, free, taken } = listed
+  money = taken.sum(((_, light)) => light.price)
+  var text = "{dates.year_text(year)} {lamp_name} 已點{taken.size}盞 尚餘{free}位 燈金{money}元\n"
+  for (spot, light) in taken {
+    text.add("第{spot.place}號 {light.person_name} 第{light.household}戶\n")
+  }
+
+  text
+}
+
 pub fn refusal(mistake: Mistake) -> Text {
   "! {mistake.name}: {mistake.chinese} {mistake.english}\n"
 }
@@ -99,6 +112,7 @@ pub fn lamp_refusal(mistake: LampMistake) -> Text {
     :lamps_full(lamp, free) => "! lamps_full: {lamp} 尚餘{free}位，請更正。 {lamp} has {free.with_noun("place", "places")} free.\n"
     :has_lamps(number) => "! has_lamps: 第{number}戶該年已有燈，請 /cancel 後 open {number}。"
       + " It matches household {number}, which has lamps that year. /cancel and open {number}.\n"
+    :bad_roll_year => "! bad_year: 請輸入年份，如 115。 Give a year, such as 115.\n"
   }
 }
 

@@ -165,6 +165,8 @@ fn respond(site: Temple, stage: Stage, line: Str) -> Reply {
       :next(screen.years_on_record(opened) + screen.introduction(next), next)
     }
     :find(name) => :next(screen.matches(database.state().find(name)), :counter)
+    :roll(lamp, year) =>
+      :next(screen.roll(database.state().roll(site.customs.lamps, lamp, year)), :counter)
     :confirm(draft, confirmed) => {
       saved = save(draft, site.customs.lamps)
       placed = confirmed.with_lamps(saved.holders(site.customs.lamps, draft.year), confirmed.bill)

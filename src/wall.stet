@@ -2,7 +2,7 @@
 import server/store
 import ./household { Name }
 import ./lamps { Lamp, Offer, Place, Price }
-import ./mistake { LampMistake }
+import ./mistake { LampMistake, Mistake }
 import ./register { HouseholdNumber }
 
 // Tells one household's people apart, whatever their names, details and order.
@@ -37,6 +37,27 @@ pub fn Wall.new() -> Wall { Wall {} }
 // A household's lights for every year, including those of people who have been removed.
 pub fn Wall.lights_of(self, number: HouseholdNumber) -> List<(Spot, Light)> {
   @lights.all_with_key(it => it.household, number).to_list()
+}
+
+// One lamp's taken places in one year, from the lowest.
+pub data Roll { lamp_name: Text, year: Int, free: Int, taken: List<(Spot, Light)> }
+
+// A lamp that the temple has dropped has a roll for as long as anyone has it, in any year.
+pub fn Wall.roll(self, offers: [Offer], key: Str, year: Int) -> Roll {
+  first = Spot { lamp: key, year, place: 1 }
+  taken = @lights.all().from(first).through(Spot { ..first, place: lamps.max_places }).to_list()
+  if lamps.find(offers, key) is some(offer) {
+    return Roll { lamp_name: offer.name, year, free: @free_count(offer, year), taken }
+  }
+
+  earliest = Spot { ..first, year: Int.min_value() }
+  for row in @lights.all().from(earliest).limit(1) {
+    if row.key().lamp == key {
+      return Roll { lamp_name: row.value().lamp_name, year, free: 0, taken }
+    }
+  }
+
+  fail Mistake.no_such_lamp
 }
 
 // Refuses the `wanted` lamps unless each will find a place, once `given_up` has been freed.
