@@ -954,3 +954,187 @@ test "a lamp's name is matched whatever its case or width, and shown as the temp
     expect answer_to("roll LED燈").starts_with("民國116年 Ｌｅｄ燈 已點1盞 尚餘1位")
   })
 }
+
+// ## One day's lamps
+//
+// Each of these scenes goes on from the one before it, on the same register.
+
+// A read-back's or a slip's names, lamps and bill, without their indents.
+fn lamp_lines(reply: Str) -> List<Text> {
+  reply.lines()
+    .map(line => line.trim())
+    .filter(
+      line => line.starts_with("點燈 ")
+        or line.starts_with("燈金 ")
+        or line.starts_with("信眾 ")
+        or line.cut_text(". ").0.parse_digits(10) is not none
+    )
+    .map(line => "{line}")
+}
+
+// What the last of these answers gets, once those before it have been accepted.
+fn reply_after(counter: Str, answers: [Str]) -> Text {
+  expect not say(counter, answers[..answers.size - 1]).lines().any(line => line.starts_with("! "))
+  say(counter, answers[answers.size - 1..])
+}
+
+fn light_a_new_household() {
+  _ = say("a", [
+    "new",
+    address,
+    "陳金水",
+    "農曆41年閏五月十三",
+    "?",
+    "陳林美玉",
+    "國曆1955-02-01",
+    "辰",
+    "陳志明",
+    "國曆1979-07-15",
+    "?",
+    "",
+  ])
+  expect lamp_lines(reply_after("a", ["light 2 斗燈", "light all 光明燈", "light 1 光明燈"])) == [
+    "1. 陳金水",
+    "點燈 光明燈待配",
+    "2. 陳林美玉",
+    "點燈 光明燈待配 斗燈待配",
+    "3. 陳志明",
+    "點燈 光明燈待配",
+    "燈金 合計5400元 本次應收5400元",
+  ]
+  expect lamp_lines(say("a", ["yes"])) == [
+    "燈金 合計5400元 本次應收5400元",
+    "信眾 陳金水",
+    "點燈 光明燈第1號",
+    "信眾 陳林美玉",
+    "點燈 光明燈第2號 斗燈第1號",
+    "信眾 陳志明",
+    "點燈 光明燈第3號",
+  ]
+  expect answer_to("roll 光明燈") == """
+    民國116年 光明燈 已點3盞 尚餘2997位 燈金1800元
+    第1號 陳金水 第1戶
+    第2號 陳林美玉 第1戶
+    第3號 陳志明 第1戶
+
+    """
+}
+
+fn reorder_and_rename() {
+  expected: List<Text> = [
+    "1. 陳誌明",
+    "點燈 光明燈第3號",
+    "2. 陳林美玉",
+    "點燈 光明燈第2號 斗燈第1號",
+    "3. 陳金水",
+    "點燈 光明燈第1號",
+    "燈金 合計5400元 本次應收0元",
+  ]
+  expect lamp_lines(reply_after("a", [
+    "open 1", "order 3 2 1", "name 1", "陳誌明", "unlight 2 光明燈", "light 2 光明燈",
+  ])) == expected
+  expect say("a", ["yes"]).contains("Registered")
+
+  send_sigterm()
+  start([])
+  scenarios.close("a")
+  expect lamp_lines(answer_to("open 1")) == expected
+  expect answer_to("roll 光明燈").ends_with("\n第3號 陳誌明 第1戶\n")
+}
+
+fn enter_second_household(counter: Str, home: Str, is_reversed: Bool) {
+  wife: List<Str> = ["林淑芬", "國曆1980-05-05", "?"]
+  husband: List<Str> = ["林大川", "國曆1978-10-10", "?"]
+  _ = say(counter, ["new", home])
+  _ = say(counter, if is_reversed { husband + wife } else { wife + husband })
+  expect asked(say(counter, [""])) == "confirm"
+}
+
+fn reuse_a_freed_place() {
+  expect reply_after("a", ["open 1", "unlight 2 光明燈"])
+    .contains("\n燈金 合計4800元 本次應退600元\n")
+  expect say("a", ["yes"]).contains("\n燈金 合計4800元 本次應退600元\n")
+
+  enter_second_household("a", "臺南市安平區安北路2號", false)
+  reply = reply_after("a", ["light all 光明燈", "yes"])
+  expect reply.contains("household 2.")
+  expect lamp_lines(reply)[1..]
+    == ["信眾 林淑芬", "點燈 光明燈第2號", "信眾 林大川", "點燈 光明燈第4號"]
+}
+
+fn run_out_of_places() {
+  refusal =
+    reply_after("a", ["open 2", "address", "臺南市安平區安北路3號", "light all 斗燈", "yes"])
+  expect refusal.starts_with(
+    "! lamps_full: 斗燈 尚餘1位，請更正。 斗燈 has 1 place free.\n? confirm"
+  )
+  expect answer_to("find 林淑芬").contains("臺南市安平區安北路2號")
+  expect answer_to("roll 斗燈").starts_with("民國116年 斗燈 已點1盞 尚餘1位 燈金3600元\n")
+  expect lamp_lines(reply_after("a", ["unlight 2 斗燈", "yes"]))[..3]
+    == ["燈金 合計4800元 本次應收3600元", "信眾 林淑芬", "點燈 光明燈第2號 斗燈第2號"]
+}
+
+fn change_years_and_remove() {
+  for_115 = reply_after("a", ["open 1", "light 1 文昌燈", "year 115"])
+  expect not for_115.contains("點燈") and not for_115.contains("燈金")
+  expect not lamp_lines(say("a", ["year 116"])).any(line => line.contains("文昌燈"))
+  expect lamp_lines(reply_after("a", ["year 115", "light 3 光明燈", "yes"]))[3..]
+    == ["信眾 陳金水", "點燈 光明燈第1號"]
+
+  expect reply_after("a", ["open 1", "remove 3"]).contains("\n燈金 合計4200元 本次應退600元\n")
+  expect say("a", ["yes"]).contains("Registered")
+  expect answer_to("roll 光明燈").lines()[1..]
+    == ["第2號 林淑芬 第2戶", "第3號 陳誌明 第1戶", "第4號 林大川 第2戶"]
+  expect answer_to("roll 光明燈 115").ends_with("\n第1號 陳金水 第1戶\n")
+}
+
+fn collide_at_three_counters() {
+  for counter in ["a", "b", "c"] { _ = say(counter, ["open 2"]) }
+  expect reply_after("a", ["light 1 文昌燈", "yes"]).contains(" 文昌燈第1號 ")
+  expect reply_after("b", ["light 1 文昌燈", "yes"]).starts_with("! changed_elsewhere")
+  expect lamp_lines(reply_after("c", ["year 115", "order 2 1", "yes"]))
+    == ["信眾 林大川", "信眾 林淑芬"]
+  expect lamp_lines(answer_to("open 2"))[2..4]
+    == ["2. 林淑芬", "點燈 光明燈第2號 文昌燈第1號 斗燈第2號"]
+
+  enter_second_household("c", "臺南市安平區安北路3號", true)
+  refusal = say("c", ["yes"])
+  expect refusal.starts_with("! has_lamps: 第2戶") and refusal.contains("open 2.\n? confirm")
+}
+
+fn change_the_price_and_places() {
+  restart_with_customs(
+    customs_file.replace(`"price": 600, "places": 3000`, `"price": 700, "places": 3`)
+  )
+  listed = answer_to("roll 光明燈")
+  expect listed.starts_with("民國116年 光明燈 已點3盞 尚餘1位 燈金1800元\n")
+  expect listed.ends_with("\n第4號 林大川 第2戶\n")
+  expect reply_after("d", ["open 1", "light 2 光明燈"])
+    .contains("\n燈金 合計4900元 本次應收700元\n")
+  expect lamp_lines(say("d", ["yes"]))[3..] == ["信眾 陳林美玉", "點燈 光明燈第1號 斗燈第1號"]
+}
+
+fn name_what_is_not_there() {
+  expect reply_after("d", ["open 1", "light 1 平安燈"]).starts_with("! no_such_lamp")
+  expect say("d", ["light 9 光明燈"]).starts_with("! bad_number")
+  expect answer_to("roll 平安燈").starts_with("! no_such_lamp")
+  expect answer_to("roll 文昌燈 114") == "民國114年 文昌燈 已點0盞 尚餘500位 燈金0元\n"
+}
+
+test "two families' lamps are lit, corrected, given up and rolled" {
+  with_server(() => {
+    light_a_new_household()
+    reorder_and_rename()
+    reuse_a_freed_place()
+    run_out_of_places()
+    change_years_and_remove()
+    collide_at_three_counters()
+    change_the_price_and_places()
+    name_what_is_not_there()
+
+    // The lamp of someone who was removed isn't shown, and so a yes doesn't give it up.
+    expect lamp_lines(reply_after("d", ["year 115", "yes"]))
+      == ["燈金 合計0元 本次應收0元", "信眾 陳誌明", "信眾 陳林美玉"]
+    expect answer_to("roll 光明燈 115").ends_with("\n第1號 陳金水 第1戶\n")
+  })
+}
