@@ -1138,3 +1138,398 @@ test "two families' lamps are lit, corrected, given up and rolled" {
     expect answer_to("roll 光明燈 115").ends_with("\n第1號 陳金水 第1戶\n")
   })
 }
+
+// ## Lamps, at once and through failures
+
+test "when three families want the last two places at once, two get one each" {
+  with_server(() => {
+    for i in 0..3 {
+      _ = enter("counter-{i}", "陳{i}")
+      _ = say("counter-{i}", ["light 1 斗燈"])
+    }
+
+    replies = simulate(only: [], () => tasks.map_index(3, i => say("counter-{i}", ["yes"])))
+    expect replies.count(it => it.starts_with("! lamps_full: 斗燈 尚餘0位")) == 1
+    for place in 1..=2 {
+      winner =
+        replies.find_where(it => it.contains("點燈 斗燈第{place}號\n")) else panic("nobody has it")
+      expect answer_to("roll 斗燈").contains("\n第{place}號 陳{winner} ")
+    }
+
+    expect answer_to("open 3").starts_with("! no_such_household")
+  })
+}
+
+test "when two counters light or give up the same lamp at once, the money changes hands once" {
+  (choice, bill, count) =
+    each(("light 1 光明燈", "應收600元", 1), ("unlight 1 斗燈", "應退3600元", 0))
+  with_server(() => {
+    _ = enter("first", "陳金水")
+    _ = say("first", ["light 1 斗燈", "yes"])
+    for counter in ["a", "b"] { _ = say(counter, ["open 1", choice]) }
+    replies = simulate(only: [], () => tasks.map(["a", "b"], counter => say(counter, ["yes"])))
+
+    expect replies.count(it => it.contains(bill)) == 1
+    expect replies.count(it => it.starts_with("! changed_elsewhere")) == 1
+    expect answer_to("roll {choice.cut_last(' ').1 else panic("no lamp")}")
+      .contains("已點{count}盞")
+  })
+}
+
+const one_lit = "民國116年 光明燈 已點1盞 尚餘2999位 燈金600元\n第1號 陳金水 第1戶\n"
+
+// Reads back one person with a new 光明燈, in a new household or in household 1.
+fn choose_one_lamp(counter: Str, is_new: Bool) {
+  _ = if is_new { enter(counter, "陳金水") } else { say(counter, ["open 1"]) }
+  _ = say(counter, ["light 1 光明燈"])
+}
+
+test "confirming again after a save that failed takes one place, and charges for it" {
+  is_new = each(true, false)
+  (fault, refusal) =
+    each((scenarios.DiskFault.error, "! maybe_saved"), (scenarios.DiskFault.full, "! not_saved"))
+  with_server(() => {
+    if not is_new { register_one("陳金水") }
+    choose_one_lamp("a", is_new)
+    scenarios.set_disk_fault(fault)
+    expect say("a", ["yes"]).starts_with(refusal)
+
+    scenarios.set_disk_fault(:ok)
+    expect lamp_lines(say("a", ["yes"]))
+      == ["燈金 合計600元 本次應收600元", "信眾 陳金水", "點燈 光明燈第1號"]
+    power_loss()
+    start([])
+    expect answer_to("roll 光明燈") == one_lit
+  })
+}
+
+test "whatever fails, trying again takes no second place, and nobody is charged twice" {
+  is_new = each(true, false)
+  with_server(() => {
+    if not is_new { register_one("陳金水") }
+    choose_one_lamp("a", is_new)
+    replies = simulate(() => say("a", ["yes"]) + say("a", ["yes"]))
+
+    power_loss()
+    start([])
+    if replies.contains("信眾") { expect answer_to("roll 光明燈") == one_lit }
+    choose_one_lamp("b", is_new)
+    expect (replies + say("b", ["yes"])).count("本次應收600元") <= 1
+    expect answer_to("roll 光明燈") == one_lit
+  })
+}
+
+// ## A plain version of the lamps
+
+type Nth = Int where 0 <= it < 3
+
+table Kind | word: Str {
+  bright   | "光明燈"
+  dipper   | "斗燈"
+}
+
+type Act =
+  | light(Nth, Kind)
+  | light_all(Kind)
+  | unlight(Nth, Kind)
+  | rotate
+  | rename(Nth)
+  | remove(Nth)
+  | add
+  | other_year
+  | other_household
+
+data Turn { counter: Counter, act: Act, says_yes: Bool }
+
+// The temple changes its customs between the two.
+type Turns = List<Turn> where it.size <= 12
+
+// A tag is never changed or used again.
+data Relative { tag: Int, name: Text }
+
+data Entered { house: Size, year: Int, kind: Kind, place: Int, tag: Int, price: Int }
+
+// `chosen` has the tag and the kind of each lamp that's shown.
+data Paper {
+  house: Size,
+  year: Int,
+  people: List<Relative>,
+  chosen: List<(Int, Kind)>,
+  seen_people: List<Relative>,
+  seen: List<Entered>,
+}
+
+data Ledger {
+  houses: List<List<Relative>>,
+  entered: List<Entered>,
+  last_names: Map<Int, Text> = Map(),
+  is_cut: Bool = false,  // 光明燈 has a new price and fewer places, and 斗燈 has been dropped.
+}
+
+fn Ledger.places(self, kind: Kind) -> Int {
+  match kind {
+    :bright => if @is_cut { 2 } else { 4 }
+    :dipper => if @is_cut { 0 } else { 2 }
+  }
+}
+
+fn Ledger.price(self, kind: Kind) -> Int {
+  if kind is :dipper { 3600 } else if @is_cut { 700 } else { 600 }
+}
+
+fn Ledger.customs(self) -> List<u8> {
+  bright = "\"price\": {@price(:bright)}, \"places\": {@places(:bright)} "
+  changed = customs_file.replace(`"price": 600, "places": 3000 `, bright)
+  if @is_cut { changed.replace("斗燈", "七星燈") } else { changed }
+}
+
+fn Ledger.free(self, year: Int, kind: Kind) -> List<Int> {
+  List
+    .filled_by(@places(kind), i => i + 1)
+    .filter(
+      place => not @entered.any(it => it.year == year and it.kind == kind and it.place == place)
+    )
+}
+
+fn Ledger.open(self, house: Size, year: Int) -> Paper {
+  people = @houses[house]
+  var paper = Paper {
+    house,
+    year,
+    people,
+    chosen: [],
+    seen_people: people,
+    seen: @entered.filter(it => it.house == house),
+  }
+
+  paper.chosen = paper.confirmed().map(it => (it.tag, it.kind))
+  paper
+}
+
+fn Paper.confirmed(self) -> List<Entered> {
+  @seen.filter(it => it.year == @year and @seen_people.any(person => person.tag == it.tag))
+}
+
+fn Paper.had(self, tag: Int, kind: Kind) -> Entered? {
+  @confirmed().first_where(it => it.tag == tag and it.kind == kind)
+}
+
+// The lines about lamps that the read-back should have, in the form that `lamp_lines` gives.
+fn Ledger.read_back(self, paper: Paper) -> List<Text> {
+  var lines = List<Text>(), total = 0
+  for index, person in paper.people {
+    lines.push("{index + 1}. {person.name}")
+    var line = "點燈"
+    for kind in Kind.all.filter(kind => paper.chosen.has((person.tag, kind))) {
+      had = paper.had(person.tag, kind)
+      line.add(if had is some(it) { " {kind.word}第{it.place}號" } else { " {kind.word}待配" })
+      total += had?.price else @price(kind)
+    }
+
+    if line != "點燈" { lines.push(line) }
+  }
+
+  if total > 0 or paper.seen.any(it => it.year == paper.year) {
+    rise = total - paper.confirmed().sum(it => it.price)
+    lines.push("燈金 合計{total}元 本次應{if rise < 0 { "退" } else { "收" }}{rise.abs()}元")
+  }
+
+  lines
+}
+
+// Does to the paper what the volunteer is about to do, and returns what they type.
+fn Ledger.act(self, edit paper: Paper, act: Act, step: Int) -> List<Text> {
+  count = paper.people.size
+  match act {
+    :light(nth, kind) => {
+      @choose(edit paper, [paper.people[nth % count].tag], kind)
+      ["light {nth % count + 1} {kind.word}"]
+    }
+    :light_all(kind) => {
+      @choose(edit paper, paper.people.map(it => it.tag), kind)
+      ["light all {kind.word}"]
+    }
+    :unlight(nth, kind) => {
+      tag = paper.people[nth % count].tag
+      paper.chosen.retain(it => it != (tag, kind))
+      ["unlight {nth % count + 1} {kind.word}"]
+    }
+    :rotate => {
+      first = paper.people.remove(0)
+      paper.people.push(first)
+      ["order {List.filled_by(count, i => "{(i + 1) % count + 1}").join(" ")}"]
+    }
+    :rename(nth) => {
+      paper.people[nth % count].name = "乙{step}"
+      ["name {nth % count + 1}", "乙{step}"]
+    }
+    :remove(nth) => {
+      if count > 1 { _ = paper.people.remove(nth % count) }
+      ["remove {nth % count + 1}"]
+    }
+    :add => {
+      paper.people.push(Relative { tag: 100 + step, name: "丙{step}" })
+      ["add", "丙{step}", "solar 1952-3-8", "辰", ""]
+    }
+    :other_year => {
+      paper.year = 115 + 116 - paper.year
+      paper.chosen = paper.confirmed().map(it => (it.tag, it.kind))
+      ["year {paper.year}"]
+    }
+    :other_household => {
+      paper = @open(1 - paper.house, 116)
+      ["/cancel", "open {paper.house + 1}"]
+    }
+  }
+}
+
+fn Ledger.choose(self, edit paper: Paper, tags: [Int], kind: Kind) {
+  if @places(kind) == 0 and tags.any(tag => paper.had(tag, kind) is none) { return }
+  for tag in tags { paper.chosen.push_unique((tag, kind)) }
+}
+
+// Returns how the reply to yes should begin.
+fn Ledger.confirm(edit self, paper: Paper) -> Text {
+  now = @entered.filter(it => it.house == paper.house and it.year == paper.year)
+  seen = paper.seen.filter(it => it.year == paper.year)
+  people = @houses[paper.house]
+  if now.size != seen.size
+      or now.any(it => not seen.has(it))
+      or (people != paper.seen_people and people != paper.people) {
+    return "! changed_elsewhere"
+  }
+
+  var next = self
+  for had in paper.confirmed() {
+    if not (paper.people.any(it => it.tag == had.tag) and paper.chosen.has((had.tag, had.kind))) {
+      next.entered.retain(it => it != had)
+    }
+  }
+
+  for kind in Kind.all {
+    wanting = paper.people.filter(
+      it => paper.chosen.has((it.tag, kind)) and paper.had(it.tag, kind) is none
+    )
+    free = next.free(paper.year, kind)
+    if wanting.size > free.size { return "! lamps_full: {kind.word} 尚餘{free.size}位" }
+    for i, person in wanting {
+      next.entered.push(Entered {
+        house: paper.house,
+        year: paper.year,
+        kind,
+        place: free[i],
+        tag: person.tag,
+        price: @price(kind),
+      })
+    }
+  }
+
+  next.houses[paper.house] = paper.people
+  for person in paper.people { next.last_names[person.tag] = person.name }
+  self = next
+  "已登記 Registered as household {paper.house + 1}."
+}
+
+fn Ledger.roll(self, year: Int, kind: Kind) -> Text {
+  if @places(kind) == 0 and not @entered.any(it => it.kind == kind) { return "! no_such_lamp" }
+
+  taken = @entered.filter(it => it.year == year and it.kind == kind).sorted_by(it => it.place)
+  var text = "民國{year}年 {kind.word} 已點{taken.size}盞 尚餘{@free(year, kind).size}位 燈金{taken.sum(it => it.price)}元\n"
+  for it in taken {
+    text.add("第{it.place}號 {@last_names.get(it.tag) else "甲"} 第{it.house + 1}戶\n")
+  }
+
+  text + "? counter"
+}
+
+// Registers two households of two, who are all alike. Each has a lamp for 114, which can no longer
+// be changed, and the first has more for 116.
+fn first_ledger() -> Ledger {
+  var ledger = Ledger { houses: [], entered: [] }
+  restart_with_customs(ledger.customs())
+  set_clock(solar(2026, 1, 9).start_of_day())
+  twin: List<Str> = ["甲", "solar 1952-3-8", "辰"]
+  for house in 0..2 {
+    _ = say("first", ["new", "府前路{house}號"])
+    _ = say("first", twin + twin + ["", "year 114", "light 2 光明燈", "yes"])
+    ledger.houses.push(List.filled_by(2, i => Relative { tag: 2 * house + i, name: "甲" }))
+    ledger.entered.push(Entered {
+      house,
+      year: 114,
+      kind: :bright,
+      place: house + 1,
+      tag: 2 * house + 1,
+      price: 600,
+    })
+  }
+
+  set_clock(solar(2027, 1, 9).start_of_day())
+  _ = say("first", ["open 1", "light all 光明燈", "light 1 斗燈", "yes"])
+  var paper = ledger.open(0, 116)
+  paper.chosen = [(0, :bright), (1, :bright), (0, :dipper)]
+  _ = ledger.confirm(paper)
+  ledger
+}
+
+// What a reply tells the volunteer to put in the till.
+fn money_taken(reply: Str) -> Int {
+  rest = reply.cut_text("本次應").1 else return 0
+  amount = rest.cut_text("元").0.replace("收", "").replace("退", "-")
+  amount.to_int() else panic("no amount")
+}
+
+// Says yes, and returns the money that's taken.
+fn expect_confirmation(edit ledger: Ledger, counter: Str, paper: Paper) -> Int {
+  bill = ledger.read_back(paper).filter(line => line.starts_with("燈金"))
+  reply = say(counter, ["yes"])
+  expect reply.starts_with(ledger.confirm(paper))
+  if reply.starts_with("已登記") {
+    placed = ledger.read_back(ledger.open(paper.house, paper.year))
+      .filter(line => not line.starts_with("燈金"))
+    expect lamp_lines(reply)
+      == bill
+        + placed.map(line => if line.cut_text(". ").1 is some(name) { "信眾 {name}" } else { line })
+  }
+
+  for kind in Kind.all {
+    for year in 114..=116 {
+      expect say(counter + "-reader", ["roll {kind.word} {year}"]).contains(ledger.roll(year, kind))
+    }
+  }
+
+  money_taken(reply)
+}
+
+test "read-backs, slips, rolls and the till agree with a plain ledger" (
+  before: Turns,
+  after: Turns,
+) {
+  set_time_limit(120s)
+  with_server(() => {
+    var ledger = first_ledger()
+    var till = ledger.entered.sum(it => it.price), step = 0
+    for day, turns in [before, after] {
+      if day == 1 {
+        ledger.is_cut = true
+        restart_with_customs(ledger.customs())
+      }
+
+      // Both counters begin with the first household, so that their changes often collide.
+      var papers = List.filled(2, ledger.open(0, 116))
+      for counter in Counter.all { _ = say("{counter.name}{day}", ["open 1"]) }
+      for turn in turns {
+        step += 1
+        counter = "{turn.counter.name}{day}"
+        edit paper = papers[Int(turn.counter)]
+        for answer in ledger.act(edit paper, turn.act, step) { _ = say(counter, [answer]) }
+        expect lamp_lines(say(counter, [""])) == ledger.read_back(paper)
+        if not turn.says_yes { continue }
+
+        till += expect_confirmation(edit ledger, counter, paper)
+        expect till == ledger.entered.sum(it => it.price)
+        paper = ledger.open(paper.house, paper.year)
+        _ = say(counter, ["/cancel", "open {paper.house + 1}", "year {paper.year}"])
+      }
+    }
+  })
+}
