@@ -1,4 +1,5 @@
 // These tests run the real main on a simulated network, disk and clock.
+import random
 import tasks
 import server/scenarios {
   checkpoint, power_loss, send_sigterm, start, wait, write_bytes, move_clock,
@@ -1241,7 +1242,6 @@ type Act =
 
 data Turn { counter: Counter, act: Act, says_yes: Bool }
 
-// The temple changes its customs between the two.
 type Turns = List<Turn> where it.size <= 12
 
 // A tag is never changed or used again.
@@ -1500,11 +1500,8 @@ fn expect_confirmation(edit ledger: Ledger, counter: Str, paper: Paper) -> Int {
   money_taken(reply)
 }
 
-test "read-backs, slips, rolls and the till agree with a plain ledger" (
-  before: Turns,
-  after: Turns,
-) {
-  set_time_limit(120s)
+// The temple changes its customs between `before` and `after`.
+fn play_with_ledger(before: [Turn], after: [Turn]) {
   with_server(() => {
     var ledger = first_ledger()
     var till = ledger.entered.sum(it => it.price), step = 0
@@ -1532,4 +1529,45 @@ test "read-backs, slips, rolls and the till agree with a plain ledger" (
       }
     }
   })
+}
+
+test "read-backs, slips, rolls and the till agree with a plain ledger" (
+  before: Turns,
+  after: Turns,
+) {
+  play_with_ledger(before, after)
+}
+
+fn random_turn(edit rng: random.Rng) -> Turn {
+  nth = Nth(rng.below(3))
+  kind = Kind.all[rng.below(2)]
+  acts: List<Act> = [
+    :light(nth, kind),
+    :light(nth, kind),
+    :light(nth, kind),
+    :light_all(kind),
+    :unlight(nth, kind),
+    :unlight(nth, kind),
+    :unlight(nth, kind),
+    :rotate,
+    :rename(nth),
+    :remove(nth),
+    :add,
+    :other_year,
+    :other_year,
+    :other_household,
+  ]
+  Turn {
+    counter: Counter.all[rng.below(2)],
+    act: acts[rng.below(acts.size)],
+    says_yes: rng.below(2) == 0,
+  }
+}
+
+// Generated runs are too short to fill the wall, or to leave a removed person's lamp on it.
+test "they agree with the ledger through long days too" {
+  set_time_limit(120s)
+  var rng = random.new(each(0..30))
+  turns = List.filled_by(100, _ => random_turn(edit rng))
+  play_with_ledger(turns[..60], turns[60..])
 }
