@@ -1,4 +1,5 @@
-// Runs the built server on real sockets, with many counters at once and the largest households.
+// Runs the built server on real sockets, with many counters at once, the largest households and the
+// largest wall.
 import exec
 import io
 import net
@@ -43,12 +44,41 @@ fn register_largest(port: net.Port, house: Int) {
   }
 }
 
+// Fills 光明燈's 50,000 places from ten counters at once, with the longest names, and rolls it.
+fn fill_the_wall(port: net.Port) {
+  var people = List<Text>()
+  for index in 0..100 { people += [longest_name(index), "solar 1952-3-8", "?"] }
+
+  replies = tasks.map_index(501, max_tasks: 10, house => {
+    reply =
+      visit(port, ["new", "民生路{house}號"] + people + ["", "light all 光明燈", "yes", "/cancel"])
+    reply.contains("! lamps_full: 光明燈 尚餘0位")
+  })
+
+  if replies.count(is_refused => is_refused) != 1 {
+    panic("the wall didn't take just 500 households")
+  }
+
+  roll = visit(port, ["roll 光明燈"])
+  if not roll.contains(" 已點50000盞 尚餘0位 燈金50000000000元\n") {
+    panic("the roll doesn't add up")
+  }
+
+  places = roll.lines()
+    .filter_map(line => line.strip_prefix("第"))
+    .map(line => line.cut_text("號").0.to_int() else panic("no place"))
+  if places != List.filled_by(50_000, i => i + 1) { panic("the roll doesn't have each place once") }
+}
+
 fn main() {
   program = Env.get("PROGRAM") else panic("PROGRAM isn't set")
   port = settings.port("PORT") else panic("PORT isn't set")
   io.make_folders("temple")
   io.save("temple/months.txt", months_file)
-  io.save("temple/customs.json", customs_file)
+  io.save(
+    "temple/customs.json",
+    customs_file.replace(`600, "places": 3000`, `1000000, "places": 50000`),
+  )
 
   command = exec.any_program(program, ["--listen", "127.0.0.1:{port}"])
   :started(server) = exec.start(command, exec.Start { output: :pipe, error: :inherit })
@@ -76,5 +106,6 @@ fn main() {
     panic("the largest households weren't found and reopened")
   }
 
+  fill_the_wall(port)
   if exec.stop(server, :term, 10s) is not :exited(0) { panic("the server didn't stop cleanly") }
 }
