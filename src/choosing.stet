@@ -4,34 +4,62 @@ part of dialogue
 
 // `who` is a person's number, or "all". `key` is the lamp's name as it was heard.
 fn Draft.with_lamp(self, offers: [Offer], who: Str, key: Str) -> Draft {
-  var holders = @holders
-  for index in @indexes_of(who) {
-    holder = @holders[index]
-    if holder.lamps.any(lamp => lamp.key == key) { continue }
-
-    // A lamp that was only just given up comes back with its place and price.
-    lamp = @confirmed_lamps(holder.origin, @year).first_where(it => it.key == key)
-      else lamps.find(offers, key)?.unplaced()
-      else fail Mistake.no_such_lamp
-    holders[index].lamps = lamps.in_order(offers, holder.lamps + [lamp])
+  claim if succeeds {
+    lights(offers, self, who, key, result) and result.has_household_of(self)
   }
+
+  named = @named_by(who)
+  holders = List.filled_by(@holders.size, i => if named.has(i) {
+    @lit(offers, @holders[i], key)
+  } else {
+    @holders[i]
+  })
 
   Draft { ..self, holders }
 }
 
+fn Draft.lit(self, offers: [Offer], holder: Holder, key: Str) -> Holder {
+  claim if succeeds {
+    result.origin == holder.origin and gains(offers, self, holder, key, result.lamps)
+  }
+
+  if holder.lamps.any(lamp => lamp.key == key) { return holder }
+
+  // A lamp that was only just given up comes back with its place and price.
+  lamp = @confirmed_lamps(holder.origin, @year).first_where(it => it.key == key)
+    else lamps.find(offers, key)?.unplaced()
+    else fail Mistake.no_such_lamp
+  Holder { ..holder, lamps: lamps.in_order(offers, holder.lamps + [lamp]) }
+}
+
 fn Draft.without_lamp(self, offers: [Offer], who: Str, key: Str) -> Draft {
-  var holders = @holders
-  for index in @indexes_of(who) { holders[index].lamps.retain(lamp => lamp.key != key) }
+  claim if succeeds {
+    unlights(self, who, key, result) and result.has_household_of(self)
+  }
+
+  named = @named_by(who)
 
   // The temple may have dropped a lamp that the family still has.
-  was_confirmed = @opened is some(seen)
+  is_held = @opened is some(seen)
     and seen.lights.any(((spot, _)) => spot.lamp == key and spot.year == @year)
-  if not was_confirmed and lamps.find(offers, key) is none { fail Mistake.no_such_lamp }
+  if not is_held and lamps.find(offers, key) is none { fail Mistake.no_such_lamp }
+
+  holders = List.filled_by(@holders.size, i => {
+    holder = @holders[i]
+    if named.has(i) {
+      Holder { ..holder, lamps: holder.lamps.filter(lamp => lamp.key != key) }
+    } else {
+      holder
+    }
+  })
+
   Draft { ..self, holders }
 }
 
 // Everyone starts a year with just the lamps that were confirmed for it.
 fn Draft.starting(self, offers: [Offer], year: Int) -> Draft {
+  claim drops_choices(self, result) and result.year == year and result.has_household_of(self)
+
   holders = @holders.map(holder => Holder {
     ..holder,
     lamps: lamps.in_order(offers, @confirmed_lamps(holder.origin, year)),
@@ -42,17 +70,31 @@ fn Draft.starting(self, offers: [Offer], year: Int) -> Draft {
 
 // This is none if the household has no lamps for the year, and wants none.
 fn Draft.bill(self) -> Bill? {
-  shown = @holders.flat_map(holder => holder.lamps)
-  if shown.is_empty() and @opened?.has_lamps(@year) != true { return none }
+  claim is_bill_for(self, result)
 
-  total = shown.sum(lamp => lamp.price)
+  has_lamps = @opened is some(seen) and seen.has_lamps(@year)
+  if not has_lamps and @holders.all(holder => holder.lamps.is_empty()) { return none }
+
+  total = @holders.sum(holder => holder.lamps.sum(lamp => lamp.price))
   Bill { total, due: total - (@opened?.charged(@year) else 0) }
 }
 
 fn Draft.confirmed_lamps(self, origin: Size?, year: Int) -> List<Lamp> {
+  claim every lamp: Lamp {
+    result.has(lamp) == was_confirmed(@opened, origin, year, lamp)
+  }
+
   if @opened is some(seen) and origin is some(index) { seen.lamps_of(index, year) } else { [] }
 }
 
-fn Draft.indexes_of(self, who: Str) -> List<Size> {
-  if who == "all" { List.filled_by(@holders.size, index => Size(index)) } else { [@index_of(who)] }
+fn Draft.named_by(self, who: Str) -> List<Int> {
+  claim if succeeds {
+    every i in 0..@holders.size { result.has(i) == is_named(who, i) }
+  }
+
+  if who == "all" { List.filled_by(@holders.size, index => index) } else { [@index_of(who)] }
+}
+
+spec fn Draft.has_household_of(self, before: Draft) -> Bool {
+  @family == before.family and @opened == before.opened and @holders.size == before.holders.size
 }

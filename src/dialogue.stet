@@ -169,6 +169,11 @@ pub fn reopen(desk: Desk, opened: Opened) -> Stage {
       and is_open_year(desk, draft.year)
   }
 
+  // Everyone starts as themselves, with their own lamps.
+  claim if succeeds and result is :entering(draft, _) {
+    has_just_confirmed(draft) and every i in 0..draft.holders.size { draft.holders[i].origin == i }
+  }
+
   year = desk.usual_year()
   holders = opened.holders(desk.offers(), year)
   read_back(desk, Draft { family: opened.family, year, holders, opened })
@@ -345,6 +350,7 @@ fn ask_hour(desk: Desk, person: Person, given: BirthDate) -> Question {
 }
 
 fn read_back(desk: Desk, draft: Draft) -> Stage {
+  require draft.holders.size == draft.family.members.size
   claim is_sound(desk.temple, result)
   claim result is :entering(same, next) and same == draft and is_review(next)
 

@@ -5,14 +5,15 @@ part of dialogue
 pub spec fn is_sound(temple: Temple, stage: Stage) -> Bool {
   :entering(draft, question) = stage else return true
   members = draft.family.members
-  match question {
+  draft.holders.size == members.size and match question {
     :next_name | :corrected_address => true
     :birth_date(person) | :which_calendar(person, _) => belongs(person, members)
     :which_month(person, ordinary, leap) =>
       belongs(person, members) and births.are_twins(ordinary, leap)
     :birth_hour(person, given, day) =>
       belongs(person, members) and births.birthday(temple.almanac.calendar, given) == day
-    :read_back(read) => sheet.shows(temple, read, draft.family, draft.year)
+    :read_back(read) =>
+      sheet.shows(temple, read, draft.family, draft.year) and shows_lamps(read, draft)
     :replacement_date(person) => person.index < members.size
       and belongs(person, members)
       and not sheet.is_usable(temple, members[person.index].born, draft.year)
@@ -57,14 +58,18 @@ spec fn changes_as_asked(
       and now.size == max(were.size, person.index + 1)
       and now[person.index] == Member { name: person.name, born, hour }
       and others_stay(were, now, person.index)
+      and after.holders == before.holders + if person.index < were.size { [] } else { [Holder {}] }
     :corrected_name(index) => only_members_differ(before, after)
       and now.size == were.size
       and now[index].name == exact
       and now[index].born == were[index].born
       and now[index].hour == were[index].hour
       and others_stay(were, now, index)
-    :corrected_address =>
-      after.family.address == exact and now == were and after.year == before.year
+      and after.holders == before.holders
+    :corrected_address => after.family.address == exact
+      and now == were
+      and after.year == before.year
+      and after.holders == before.holders
     :replacement_date(person) => if said == "remove" {
       leaves_out(before, after, person.index)
     } else {
@@ -81,14 +86,20 @@ spec fn corrects_as_asked(desk: Desk, before: Draft, words: [Str], after: Draft)
     ["remove", word] => place(word, were) is some(index) and leaves_out(before, after, index)
     ["order", ..] => only_members_differ(before, after)
       and now.size == were.size
+      and after.holders.size == were.size
       and words.size == were.size + 1
       and (every i in 0..now.size {
-        place(words[i + 1], were) is some(index) and now[i] == were[index]
+        place(words[i + 1], were) is some(index)
+          and now[i] == were[index]
+          and after.holders[i] == before.holders[index]
       })
       and every member in were { now.has(member) }
     ["year", word] => after.family == before.family
       and dates.read_year(word) == after.year
       and is_open_year(desk, after.year)
+      and if after.year == before.year { after == before } else { drops_choices(before, after) }
+    ["light", who, key] => lights(desk.temple.customs.lamps, before, who, key, after)
+    ["unlight", who, key] => unlights(before, who, key, after)
     else => after == before
   }
 }
@@ -106,6 +117,7 @@ spec fn others_stay(were: [Member], now: [Member], index: Int) -> Bool {
 spec fn leaves_out(before: Draft, after: Draft, index: Int) -> Bool {
   only_members_differ(before, after)
     and after.family.members == before.family.members.without(index)
+    and after.holders == before.holders.without(index)
     and after.family.members.size > 0
 }
 
@@ -113,6 +125,99 @@ spec fn leaves_out(before: Draft, after: Draft, index: Int) -> Bool {
 spec fn place(word: Str, members: [Member]) -> Int? {
   number = try word.parse_digits(10)
   if 1 <= number <= members.size { number - 1 } else { none }
+}
+
+// ## Lamps
+
+// Each person is read back with their own lamps, and the bill is for those.
+pub spec fn shows_lamps(read: Sheet, draft: Draft) -> Bool {
+  read.entries.size == draft.holders.size
+    and (every i in 0..draft.holders.size { read.entries[i].lamps == draft.holders[i].lamps })
+    and is_bill_for(draft, read.bill)
+}
+
+// There's no bill only if there's nothing to pay or refund.
+spec fn is_bill_for(draft: Draft, bill: Bill?) -> Bool {
+  opaque
+  shown = draft.holders.sum(holder => holder.lamps.sum(lamp => lamp.price))
+  paid = if draft.opened is some(seen) { seen.paid_for(draft.year) } else { 0 }
+  match bill {
+    some(stated) => stated.total == shown and stated.due == shown - paid
+    none => paid == 0 and every holder in draft.holders { holder.lamps.is_empty() }
+  }
+}
+
+// The register had this lamp, at this place and price, for the person who was opened at `origin`.
+spec fn was_confirmed(opened: Opened?, origin: Size?, year: Int, lamp: Lamp) -> Bool {
+  opened is some(seen) and origin is some(index) and seen.has_lamp(index, year, lamp)
+}
+
+// Everyone has all the lamps that were confirmed for them, and no others.
+spec fn has_just_confirmed(draft: Draft) -> Bool {
+  every holder in draft.holders {
+    every lamp: Lamp {
+      holder.lamps.has(lamp) == was_confirmed(draft.opened, holder.origin, draft.year, lamp)
+    }
+  }
+}
+
+spec fn drops_choices(before: Draft, after: Draft) -> Bool {
+  opaque
+  has_same_people(before, after) and has_just_confirmed(after)
+}
+
+spec fn has_same_people(before: Draft, after: Draft) -> Bool {
+  after.family == before.family
+    and after.holders.size == before.holders.size
+    and every i in 0..before.holders.size { after.holders[i].origin == before.holders[i].origin }
+}
+
+spec fn is_named(who: Str, index: Int) -> Bool { who == "all" or who.parse_digits(10) == index + 1 }
+
+// Each person who is named gains this one lamp, unless they have it already.
+spec fn lights(offers: [Offer], before: Draft, who: Str, key: Str, after: Draft) -> Bool {
+  opaque
+  has_same_people(before, after)
+    and after.year == before.year
+    and every i in 0..before.holders.size {
+      if is_named(who, i) {
+        gains(offers, before, before.holders[i], key, after.holders[i].lamps)
+      } else {
+        after.holders[i].lamps == before.holders[i].lamps
+      }
+    }
+}
+
+// It's the lamp that was confirmed for them if there is one, and otherwise a new one at today's
+// price.
+spec fn gains(offers: [Offer], draft: Draft, holder: Holder, key: Str, now: [Lamp]) -> Bool {
+  opaque
+  if holder.lamps.any(lamp => lamp.key == key) { return now == holder.lamps }
+
+  now.size == holder.lamps.size + 1
+    and (every lamp in holder.lamps { now.has(lamp) })
+    and any lamp in now {
+      lamp.key == key
+        and (was_confirmed(draft.opened, holder.origin, draft.year, lamp)
+          or (lamp.place is none
+            and (any offer in offers {
+              offer.key() == key and offer.name == lamp.name and offer.price == lamp.price
+            })
+            and every other: Lamp {
+              if was_confirmed(draft.opened, holder.origin, draft.year, other) { other.key != key }
+            }))
+    }
+}
+
+spec fn unlights(before: Draft, who: Str, key: Str, after: Draft) -> Bool {
+  opaque
+  has_same_people(before, after)
+    and after.year == before.year
+    and every i in 0..before.holders.size {
+      had = before.holders[i].lamps
+      after.holders[i].lamps
+        == if is_named(who, i) { had.filter(lamp => lamp.key != key) } else { had }
+    }
 }
 
 // ## What's asked next

@@ -26,10 +26,24 @@ pub data Holder { origin: Size? = none, lamps: List<Lamp> = [] }
 // it's negative for a refund.
 pub data Bill { total: Int, due: Int }
 
+pub fn unplaced(holders: [Holder]) -> List<Lamp> {
+  claim if not wants_any(holders) { result.is_empty() }
+
+  holders.flat_map(holder => holder.lamps.filter(lamp => lamp.place is none))
+}
+
+pub spec fn wants_any(holders: [Holder]) -> Bool {
+  any holder in holders {
+    any lamp in holder.lamps { lamp.place is none }
+  }
+}
+
 pub fn find(offers: [Offer], key: Str) -> Offer? { offers.first_where(offer => offer.key() == key) }
 
 // Lamps that the temple has dropped come after those that it lists.
 pub fn in_order(offers: [Offer], lamps: [Lamp]) -> List<Lamp> {
+  claim result.size == lamps.size and every lamp: Lamp { result.has(lamp) == lamps.has(lamp) }
+
   keys = offers.map(offer => offer.key())
   lamps.sorted_by(lamp => (keys.find(lamp.key) else keys.size, lamp.key[..]))
 }

@@ -64,6 +64,8 @@ pub fn Opened.has_lamps(self, year: Int) -> Bool { @lights.any(((spot, _)) => sp
 
 // The confirmed lamps of the member at this index.
 pub fn Opened.lamps_of(self, index: Size, year: Int) -> List<Lamp> {
+  claim every lamp: Lamp { result.has(lamp) == @has_lamp(index, year, lamp) }
+
   @lights
     .filter(((spot, light)) => spot.year == year and light.person == @people[index])
     .map(((spot, light)) => Lamp {
@@ -76,6 +78,11 @@ pub fn Opened.lamps_of(self, index: Size, year: Int) -> List<Lamp> {
 
 // Each member, with their confirmed lamps in the temple's order.
 pub fn Opened.holders(self, offers: [Offer], year: Int) -> List<Holder> {
+  claim result.size == @family.members.size and every i in 0..result.size {
+    result[i].origin == i
+      and every lamp: Lamp { result[i].lamps.has(lamp) == @has_lamp(i, year, lamp) }
+  }
+
   List.filled_by(@family.members.size, i => Holder {
     origin: i,
     lamps: lamps.in_order(offers, @lamps_of(i, year)),
@@ -84,6 +91,8 @@ pub fn Opened.holders(self, offers: [Offer], year: Int) -> List<Holder> {
 
 // What the members' lamps for this year came to.
 pub fn Opened.charged(self, year: Int) -> Int {
+  claim result == @paid_for(year)
+
   @lights
     .filter(((spot, light)) => spot.year == year and @people.has(light.person))
     .sum(((_, light)) => light.price)
@@ -232,12 +241,20 @@ pub fn Register.confirm(
 
   claim if succeeds and opened is some(seen) { result == seen.number }
 
-  // A counter that's up to date is never refused, and nor is a new household while there's room.
-  claim if opened is some(seen) and (old @households).row(seen.number)?.family == seen.family {
-    succeeds
+  // A counter that's up to date is only refused for want of places. So is a new household while
+  // there's room, unless it matches one that has lamps.
+  claim if opened is some(seen) and (old self).is_up_to_date(seen, year) {
+    succeeds or (fails LampMistake.lamps_full(_, _) and lamps.wants_any(holders))
   }
 
-  claim if opened is none and (old @households).size() < max_households { succeeds }
+  claim if opened is none and (old @households).size() < max_households {
+    succeeds
+      or (fails LampMistake.lamps_full(_, _) and lamps.wants_any(holders))
+      or (fails LampMistake.has_lamps(number)
+        and (old self).open(number) returns twin
+        and twin.family == family
+        and twin.has_lamps(year))
+  }
 
   // A saved household only changes for a counter that opened it, and saw it as it now stands.
   claim @overwrites_only(old self, opened)
@@ -246,53 +263,106 @@ pub fn Register.confirm(
   claim @keeps_years(old self)
   claim if succeeds { @adds_only(old self, result, year) } else { (old self).keeps_years(self) }
 
-  current = if opened is some(seen) { some(@open(seen.number)) } else { @match_for(family, year) }
-  var people = current?.people else first_ids(family), given_up = List<Spot>()
-  if opened is some(seen) and current is some(standing) {
-    if standing.holdings(year) != seen.holdings(year) { fail Mistake.changed_elsewhere }
-    people = standing.ids_for(seen, family, holders)
-    given_up = seen.given_up(year, holders)
-  }
+  Plan { standing, people, given_up } = @plan(opened, family, year, holders)
+  @wall.check_room(offers, year, lamps.unplaced(holders), given_up)
 
-  wanted = holders.flat_map(holder => holder.lamps.filter(lamp => lamp.place is none))
-  @wall.check_room(offers, year, wanted, given_up)
-
-  // The years come from the register as it stands, since another counter may have added one.
-  number = match current {
-    some(standing) => {
-      @households.put(standing.number, Record {
-        family,
-        years: with_year(standing.years, year),
-        people,
-      })
-
-      standing.number
-    }
-    none => @add(Record { family, years: [year], people })
-  }
-
+  number = @put_household(standing, family, year, people)
   @wall.give_up(given_up)
   @wall.rename(number, people, family.members.map(member => member.name))
+  @wall.light_all(year, new_lights(number, family, people, holders))
+  number
+}
+
+// `standing` is the household as the register has it, and is none if it's not there yet.
+data Plan { standing: Opened?, people: List<PersonId>, given_up: List<Spot> = [] }
+
+fn Register.plan(self, opened: Opened?, family: Household, year: Int, holders: [Holder]) -> Plan {
+  seen = opened else {
+    twin = @match_for(family, year)
+    return Plan { standing: twin, people: twin?.people else first_ids(family) }
+  }
+
+  standing = @open(seen.number)
+  if standing.holdings(year) != seen.holdings(year) { fail Mistake.changed_elsewhere }
+  Plan {
+    standing,
+    people: standing.ids_for(seen, family, holders),
+    given_up: seen.given_up(year, holders),
+  }
+}
+
+fn Register.put_household(
+  edit self,
+  standing: Opened?,
+  family: Household,
+  year: Int,
+  people: List<PersonId>,
+) -> HouseholdNumber {
+  number = standing?.number else return @add(Record { family, years: [year], people })
+
+  // The years come from the register as it stands, since another counter may have added one.
+  @households.put(number, Record { family, years: with_year(@open(number).years, year), people })
+  number
+}
+
+// The lamps that have no place yet, each with its key, in the family's order.
+fn new_lights(
+  number: HouseholdNumber,
+  family: Household,
+  people: [PersonId],
+  holders: [Holder],
+) -> List<(Text, Light)> {
+  var wanted = List<(Text, Light)>()
   for index, holder in holders {
     for lamp in holder.lamps {
       if lamp.place is not none { continue }
-      @wall.light(lamp.key, year, Light {
-        household: number,
-        person: people[index],
-        person_name: family.members[index].name,
-        lamp_name: lamp.name,
-        price: lamp.price,
-      })
+      wanted.push(
+        (
+          lamp.key,
+          Light {
+            household: number,
+            person: people[index],
+            person_name: family.members[index].name,
+            lamp_name: lamp.name,
+            price: lamp.price,
+          },
+        )
+      )
     }
   }
 
-  number
+  wanted
 }
 
 fn with_year(years: Years, year: Int) -> Years {
   var all = (years + [year]).sorted()
   all.dedup()
   all
+}
+
+pub spec fn Opened.has_lamp(self, index: Int, year: Int, lamp: Lamp) -> Bool {
+  any (spot, light) in @lights {
+    spot.year == year
+      and @people.get(index) == light.person
+      and lamp
+        == Lamp { key: spot.lamp, name: light.lamp_name, price: light.price, place: spot.place }
+  }
+}
+
+pub spec fn Opened.paid_for(self, year: Int) -> Int {
+  @lights.sum(((spot, light)) => if spot.year == year and @people.has(light.person) {
+    light.price
+  } else {
+    0
+  })
+}
+
+// Other years' lamps may have changed. It only matters who is who if there are any lamps.
+spec fn Register.is_up_to_date(self, seen: Opened, year: Int) -> Bool {
+  @open(seen.number) returns standing
+    and standing.family == seen.family
+    and standing.holdings(year) == seen.holdings(year)
+    and (standing.lights.is_empty() or standing.people == seen.people)
 }
 
 pub spec fn Register.holds(self, number: HouseholdNumber, family: Household, year: Int) -> Bool {
@@ -338,6 +408,14 @@ pub spec fn Register.adds_only(
 // Finds the first household that's the same in every detail as a new one. If any has lamps for the
 // year, the family has to be shown them, so that it isn't charged twice.
 fn Register.match_for(self, family: Household, year: Int) -> Opened? {
+  claim if succeeds and result is some(twin) { @households.row(twin.number)?.family == family }
+  claim if fails {
+    fails LampMistake.has_lamps(number)
+      and @open(number) returns twin
+      and twin.family == family
+      and twin.has_lamps(year)
+  }
+
   var first: Opened? = none
   for row in @households.all_with_key(it => it.fingerprint, fingerprint(family)) {
     saved = @open(row.key())

@@ -148,6 +148,7 @@ pub spec fn read_back_words(sheet: Sheet) -> [u8] {
     + sheet.year_words()
     + "\n地址 {sheet.address}\n".bytes
     + numbered(sheet.entries)
+    + sheet.bill_line().bytes
     + corrections.bytes
 }
 
@@ -163,4 +164,5 @@ spec fn entry_words(number: Int, entry: Entry) -> [u8] {
     + " ({dates.solar_text(entry.born.solar)})\n   ".bytes
     + entry.standing_words()
     + "\n".bytes
+    + entry.lamps_line("   ").bytes
 }

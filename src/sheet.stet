@@ -41,6 +41,11 @@ pub fn prepare(temple: Temple, family: Household, year: Int) -> Sheet fails Unus
 
 // `holders` has one for each entry.
 pub fn Sheet.with_lamps(self, holders: [Holder], bill: Bill?) -> Sheet {
+  claim result.year == @year and result.address == @address and result.bill == bill
+  claim result.entries.size == @entries.size and every i in 0..@entries.size {
+    result.entries[i] == Entry { ..@entries[i], lamps: holders[i].lamps }
+  }
+
   entries = List.filled_by(@entries.size, i => Entry { ..@entries[i], lamps: holders[i].lamps })
   Sheet { ..self, entries, bill }
 }

@@ -89,7 +89,7 @@ spec fn spelling(line: Line) -> [u8] {
   }
 }
 
-// Under each name come that person's own birth date, hour, zodiac year, age and observances.
+// Under each name come that person's own birth date, hour, zodiac year, age, observances and lamps.
 spec fn person_lines(entry: Entry) -> [u8] {
   opaque
   "信眾 {entry.name}\n     ".bytes
@@ -97,6 +97,7 @@ spec fn person_lines(entry: Entry) -> [u8] {
     + "\n     ".bytes
     + entry.standing_words()
     + "\n".bytes
+    + entry.lamps_line("     ").bytes
 }
 
 spec fn heading_words(customs: Customs, number: HouseholdNumber, sheet: Sheet, page: Int) -> [u8] {

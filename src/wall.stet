@@ -62,6 +62,8 @@ pub fn Wall.roll(self, offers: [Offer], key: Str, year: Int) -> Roll {
 
 // Refuses the `wanted` lamps unless each will find a place, once `given_up` has been freed.
 pub fn Wall.check_room(self, offers: [Offer], year: Int, wanted: [Lamp], given_up: [Spot]) {
+  claim if fails { fails LampMistake.lamps_full(_, _) and not wanted.is_empty() }
+
   for offer in offers {
     key = offer.key()
     count = wanted.count(lamp => lamp.key == key)
@@ -77,8 +79,12 @@ pub fn Wall.give_up(edit self, spots: [Spot]) {
   for spot in spots { @lights.remove(spot) }
 }
 
-// Puts a light in the lowest free place, which `check_room` has to have found room for.
-pub fn Wall.light(edit self, key: Str, year: Int, take light: Light) {
+// Each light comes with its lamp's key. `check_room` has to have found room for them.
+pub fn Wall.light_all(edit self, year: Int, wanted: [(Text, Light)]) {
+  for (key, light) in wanted { @light(key, year, light) }
+}
+
+fn Wall.light(edit self, key: Str, year: Int, take light: Light) {
   @lights.insert(Spot { lamp: key, year, place: @lowest_free(key, year) }, light)
 }
 
