@@ -1,4 +1,6 @@
 // The saved register of households.
+part register_rules
+
 import bytes
 import sha256
 import unicode
@@ -98,14 +100,20 @@ pub fn Opened.charged(self, year: Int) -> Int {
     .sum(((_, light)) => light.price)
 }
 
-// The members' lamps for this year that `holders` no longer have. Someone who had been removed
-// already keeps theirs, since the family wasn't shown them.
-fn Opened.given_up(self, year: Int, holders: [Holder]) -> List<Spot> {
+// The lamps for this year that a counter saw a member with, and that `holders` no longer have.
+// Someone who had been removed already keeps theirs, since the family wasn't shown them.
+fn Opened.given_up(self, seen: Opened, year: Int, holders: [Holder]) -> List<Spot> {
+  claim every spot: Spot {
+    result.has(spot) == any (held, light) in @lights {
+      held == spot and seen.gives_up(year, holders, spot, light.person)
+    }
+  }
+
   @lights
     .filter(
       ((spot, light)) => spot.year == year
-        and @people.has(light.person)
-        and not holders.any(holder => @is_kept(holder, light.person, spot))
+        and seen.people.has(light.person)
+        and not holders.any(holder => seen.is_kept(holder, light.person, spot))
     )
     .map(((spot, _)) => spot)
 }
@@ -198,6 +206,8 @@ pub fn Register.open(self, number: HouseholdNumber) -> Opened {
         == Record { family: result.family, years: result.years, people: result.people }
   }
 
+  claim if succeeds { @has_just_lights_of(result) }
+
   record = @households.get(number) else fail Mistake.no_such_household
   Opened {
     number,
@@ -251,9 +261,9 @@ pub fn Register.confirm(
     succeeds
       or (fails LampMistake.lamps_full(_, _) and lamps.wants_any(holders))
       or (fails LampMistake.has_lamps(number)
-        and (old self).open(number) returns twin
-        and twin.family == family
-        and twin.has_lamps(year))
+        and (old self).open(number) returns alike
+        and alike.family == family
+        and alike.has_lamps(year))
   }
 
   // A saved household only changes for a counter that opened it, and saw it as it now stands.
@@ -262,6 +272,28 @@ pub fn Register.confirm(
   // No year is ever forgotten, and the only one that's added is the one that was confirmed.
   claim @keeps_years(old self)
   claim if succeeds { @adds_only(old self, result, year) } else { (old self).keeps_years(self) }
+
+  // A lamp keeps its place, its person and its price until its own family gives it up.
+  claim @keeps_places(old self, opened, year, holders)
+
+  // The bill was worked out from the lamps that the counter saw, so those have to be the present
+  // ones.
+  claim if succeeds and opened is some(seen) {
+    (old self).open(seen.number) returns before and before.holdings(year) == seen.holdings(year)
+  }
+
+  // Each lamp that was chosen gets a place, at the price that was read back, and no other does.
+  claim if succeeds { @lights_as_chosen(old self, opened, result, year, holders) }
+  claim if fails {
+    every spot: Spot { @wall.at(spot) == (old @wall).at(spot) }
+  }
+
+  // Once a household has lamps, its members keep their ids, and so their lamps for every year.
+  claim if succeeds and opened is some(seen) and (old self).has_any_light(seen.number) {
+    every i in 0..holders.size {
+      if holders[i].origin is some(origin) { @id_at(result, i) == seen.people.get(origin) }
+    }
+  }
 
   Plan { standing, people, given_up } = @plan(opened, family, year, holders)
   @wall.check_room(offers, year, lamps.unplaced(holders), given_up)
@@ -277,9 +309,18 @@ pub fn Register.confirm(
 data Plan { standing: Opened?, people: List<PersonId>, given_up: List<Spot> = [] }
 
 fn Register.plan(self, opened: Opened?, family: Household, year: Int, holders: [Holder]) -> Plan {
+  claim if succeeds
+      and opened is some(seen)
+      and @has_any_light(seen.number)
+      and result.people.size == holders.size {
+    every i in 0..holders.size {
+      if holders[i].origin is some(origin) { seen.people.get(origin) == result.people[i] }
+    }
+  }
+
   seen = opened else {
-    twin = @match_for(family, year)
-    return Plan { standing: twin, people: twin?.people else first_ids(family) }
+    alike = @match_for(family, year)
+    return Plan { standing: alike, people: alike?.people else first_ids(family) }
   }
 
   standing = @open(seen.number)
@@ -287,7 +328,7 @@ fn Register.plan(self, opened: Opened?, family: Household, year: Int, holders: [
   Plan {
     standing,
     people: standing.ids_for(seen, family, holders),
-    given_up: seen.given_up(year, holders),
+    given_up: standing.given_up(seen, year, holders),
   }
 }
 
@@ -312,22 +353,38 @@ fn new_lights(
   people: [PersonId],
   holders: [Holder],
 ) -> List<(Text, Light)> {
+  claim every (key, light) in result {
+    light.household == number and any i in 0..holders.size {
+      people.get(i) == light.person and wants(holders[i], key, light.price)
+    }
+  }
+
+  claim every i in 0..holders.size {
+    every lamp in holders[i].lamps {
+      if lamp.place is none {
+        any (key, light) in result {
+          key == lamp.key
+            and light.household == number
+            and people.get(i) == light.person
+            and light.price == lamp.price
+        }
+      }
+    }
+  }
+
   var wanted = List<(Text, Light)>()
   for index, holder in holders {
     for lamp in holder.lamps {
       if lamp.place is not none { continue }
-      wanted.push(
-        (
-          lamp.key,
-          Light {
-            household: number,
-            person: people[index],
-            person_name: family.members[index].name,
-            lamp_name: lamp.name,
-            price: lamp.price,
-          },
-        )
-      )
+      light = Light {
+        household: number,
+        person: people[index],
+        person_name: family.members[index].name,
+        lamp_name: lamp.name,
+        price: lamp.price,
+      }
+
+      wanted.push((lamp.key, light))
     }
   }
 
@@ -338,31 +395,6 @@ fn with_year(years: Years, year: Int) -> Years {
   var all = (years + [year]).sorted()
   all.dedup()
   all
-}
-
-pub spec fn Opened.has_lamp(self, index: Int, year: Int, lamp: Lamp) -> Bool {
-  any (spot, light) in @lights {
-    spot.year == year
-      and @people.get(index) == light.person
-      and lamp
-        == Lamp { key: spot.lamp, name: light.lamp_name, price: light.price, place: spot.place }
-  }
-}
-
-pub spec fn Opened.paid_for(self, year: Int) -> Int {
-  @lights.sum(((spot, light)) => if spot.year == year and @people.has(light.person) {
-    light.price
-  } else {
-    0
-  })
-}
-
-// Other years' lamps may have changed. It only matters who is who if there are any lamps.
-spec fn Register.is_up_to_date(self, seen: Opened, year: Int) -> Bool {
-  @open(seen.number) returns standing
-    and standing.family == seen.family
-    and standing.holdings(year) == seen.holdings(year)
-    and (standing.lights.is_empty() or standing.people == seen.people)
 }
 
 pub spec fn Register.holds(self, number: HouseholdNumber, family: Household, year: Int) -> Bool {
@@ -408,12 +440,12 @@ pub spec fn Register.adds_only(
 // Finds the first household that's the same in every detail as a new one. If any has lamps for the
 // year, the family has to be shown them, so that it isn't charged twice.
 fn Register.match_for(self, family: Household, year: Int) -> Opened? {
-  claim if succeeds and result is some(twin) { @households.row(twin.number)?.family == family }
+  claim if succeeds and result is some(alike) { @households.row(alike.number)?.family == family }
   claim if fails {
     fails LampMistake.has_lamps(number)
-      and @open(number) returns twin
-      and twin.family == family
-      and twin.has_lamps(year)
+      and @open(number) returns alike
+      and alike.family == family
+      and alike.has_lamps(year)
   }
 
   var first: Opened? = none

@@ -150,6 +150,14 @@ fn respond(site: Temple, stage: Stage, line: Str) -> Reply {
     }
   }
 
+  // They come right after the very bill that was read back.
+  claim if succeeds and stage is :entering(_, :read_back(confirmed)) {
+    every slips.print(_, number, _) returned text {
+      result is :next(reply, _)
+        and reply == screen.registered(number).bytes + confirmed.bill_line().bytes + text.bytes
+    }
+  }
+
   // What a counter is taken to have seen is what the register had under the number that it gave.
   claim before dialogue.reopen(_, opened) {
     dialogue.hear(_, stage, line) returned :open(opened.number)
@@ -201,6 +209,11 @@ fn save(draft: Draft, offers: [Offer]) -> Opened {
     claim state.overwrites_only(old state, draft.opened)
     claim state.keeps_years(old state)
     claim if succeeds { state.adds_only(old state, result.number, draft.year) }
+    claim if succeeds { state.has_just_lights_of(result) }
+    claim state.keeps_places(old state, draft.opened, draft.year, draft.holders)
+    claim if succeeds {
+      state.lights_as_chosen(old state, draft.opened, result.number, draft.year, draft.holders)
+    }
 
     number = state.confirm(draft.opened, draft.family, draft.year, draft.holders, offers)
     state.open(number)

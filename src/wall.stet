@@ -36,6 +36,11 @@ pub fn Wall.new() -> Wall { Wall {} }
 
 // A household's lights for every year, including those of people who have been removed.
 pub fn Wall.lights_of(self, number: HouseholdNumber) -> List<(Spot, Light)> {
+  claim every (spot, light) in result { @at(spot) == light and light.household == number }
+  claim every spot: Spot {
+    if @at(spot) is some(light) and light.household == number { result.has((spot, light)) }
+  }
+
   @lights.all_with_key(it => it.household, number).to_list()
 }
 
@@ -76,11 +81,31 @@ pub fn Wall.check_room(self, offers: [Offer], year: Int, wanted: [Lamp], given_u
 }
 
 pub fn Wall.give_up(edit self, spots: [Spot]) {
+  claim every spot: Spot {
+    @at(spot) == if spots.has(spot) { none } else { (old self).at(spot) }
+  }
+
   for spot in spots { @lights.remove(spot) }
 }
 
 // Each light comes with its lamp's key. `check_room` has to have found room for them.
 pub fn Wall.light_all(edit self, year: Int, wanted: [(Text, Light)]) {
+  // They take one spot each, and only spots that were free.
+  claim @lights.size() == (old @lights).size() + wanted.size
+  claim every (key, light) in wanted {
+    any spot: Spot {
+      spot.lamp == key and spot.year == year and (old self).at(spot) is none and @at(spot) == light
+    }
+  }
+
+  claim every spot: Spot {
+    @at(spot) == (old self).at(spot)
+      or ((old self).at(spot) is none
+        and spot.year == year
+        and @at(spot) is some(light)
+        and wanted.has((spot.lamp, light)))
+  }
+
   for (key, light) in wanted { @light(key, year, light) }
 }
 
@@ -90,6 +115,8 @@ fn Wall.light(edit self, key: Str, year: Int, take light: Light) {
 
 // Gives a household's lights, for every year, the names of those who are still in it.
 pub fn Wall.rename(edit self, number: HouseholdNumber, people: [PersonId], names: [Name]) {
+  claim every spot: Spot { is_same_holding(@at(spot), (old self).at(spot)) }
+
   for (spot, light) in @lights_of(number) {
     index = people.find(light.person) else continue
     if light.person_name != names[index] {
@@ -117,4 +144,13 @@ fn Wall.lowest_free(self, key: Str, year: Int) -> Place {
 fn Wall.taken_count(self, key: Str, year: Int, last: Place) -> Int {
   first = Spot { lamp: key, year, place: 1 }
   @lights.all().from(first).through(Spot { ..first, place: last }).count()
+}
+
+// ## What the claims mean
+
+pub spec fn Wall.at(self, spot: Spot) -> Light? { @lights.row(spot) }
+
+// They're the same person's at the same price, or else neither is there.
+pub spec fn is_same_holding(a: Light?, b: Light?) -> Bool {
+  a?.household == b?.household and a?.person == b?.person and a?.price == b?.price
 }

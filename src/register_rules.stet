@@ -1,0 +1,118 @@
+// What the register's claims about lamps mean. None of this runs.
+part of register
+
+pub spec fn Register.has_just_lights_of(self, opened: Opened) -> Bool {
+  every spot: Spot, light: Light {
+    opened.lights.has((spot, light))
+      == (@wall.at(spot) == light and light.household == opened.number)
+  }
+}
+
+pub spec fn Opened.has_lamp(self, index: Int, year: Int, lamp: Lamp) -> Bool {
+  any (spot, light) in @lights {
+    spot.year == year
+      and @people.get(index) == light.person
+      and lamp
+        == Lamp { key: spot.lamp, name: light.lamp_name, price: light.price, place: spot.place }
+  }
+}
+
+pub spec fn Opened.paid_for(self, year: Int) -> Int {
+  @lights.sum(((spot, light)) => if spot.year == year and @people.has(light.person) {
+    light.price
+  } else {
+    0
+  })
+}
+
+// The counter saw this person in the household, and they no longer have the lamp in this spot.
+spec fn Opened.gives_up(self, year: Int, holders: [Holder], spot: Spot, person: PersonId) -> Bool {
+  spot.year == year and @people.has(person) and every holder in holders {
+    if holder.origin is some(origin) and @people.get(origin) == person {
+      every lamp in holder.lamps { lamp.key != spot.lamp or lamp.place != spot.place }
+    }
+  }
+}
+
+spec fn is_given_up(
+  opened: Opened?,
+  year: Int,
+  holders: [Holder],
+  spot: Spot,
+  light: Light,
+) -> Bool {
+  opened is some(seen)
+    and light.household == seen.number
+    and seen.gives_up(year, holders, spot, light.person)
+}
+
+pub spec fn Register.keeps_places(
+  self,
+  earlier: Register,
+  opened: Opened?,
+  year: Int,
+  holders: [Holder],
+) -> Bool {
+  every spot: Spot {
+    if earlier.wall.at(spot) is some(light)
+        and not is_given_up(opened, year, holders, spot, light) {
+      wall.is_same_holding(@wall.at(spot), light)
+    }
+  }
+}
+
+// Every light is one that was kept or one that was chosen, and every lamp that was chosen is lit.
+pub spec fn Register.lights_as_chosen(
+  self,
+  earlier: Register,
+  opened: Opened?,
+  number: HouseholdNumber,
+  year: Int,
+  holders: [Holder],
+) -> Bool {
+  (every spot: Spot {
+    if @wall.at(spot) is some(light) {
+      (wall.is_same_holding(earlier.wall.at(spot), light)
+          and not is_given_up(opened, year, holders, spot, light))
+        or (light.household == number and spot.year == year and any i in 0..holders.size {
+          @id_at(number, i) == light.person and wants(holders[i], spot.lamp, light.price)
+        })
+    }
+  })
+    and every i in 0..holders.size {
+      every lamp in holders[i].lamps {
+        if lamp.place is none {
+          any spot: Spot {
+            spot.lamp == lamp.key
+              and spot.year == year
+              and @wall.at(spot) is some(light)
+              and light.household == number
+              and @id_at(number, i) == light.person
+              and light.price == lamp.price
+          }
+        }
+      }
+    }
+}
+
+spec fn wants(holder: Holder, key: Str, price: Int) -> Bool {
+  any lamp in holder.lamps {
+    lamp.place is none and lamp.key == key and lamp.price == price
+  }
+}
+
+spec fn Register.id_at(self, number: HouseholdNumber, index: Int) -> PersonId? {
+  (try @households.row(number)).people.get(index)
+}
+
+spec fn Register.has_any_light(self, number: HouseholdNumber) -> Bool {
+  any spot: Spot { @wall.at(spot)?.household == number }
+}
+
+// Other years' lamps may have changed. It only matters who is who if there are any lamps.
+spec fn Register.is_up_to_date(self, seen: Opened, year: Int) -> Bool {
+  @open(seen.number) returns standing
+    and standing.family == seen.family
+    and standing.holdings(year) == seen.holdings(year)
+    and (standing.lights.is_empty() or standing.people == seen.people)
+}
