@@ -42,5 +42,5 @@
 - `lamps_full` names the first lamp that's short, in the temple's order. Its count includes the places that this `yes` would free.
 - `find` needs a whole name, overlooks spaces, case and variation marks, and lists the first 100 households. A later one is found by another relative's name, or opened by its number.
 - A household is never deleted, and its number is never given to another. People can be removed from it, but not the last one.
-- A household may have 100 people, a name 200 bytes, an address 600, and the register 200,000 households. It's held in memory: 200,000 households of four take under 100 MB, but each of the largest that's allowed takes 270 KB.
+- A household may have 100 people, a name 200 bytes, an address 600, and the register 200,000 households. It's held in memory: 200,000 households of four take under 100 MB, but each of the largest that's allowed takes 270 KB. Each lamp adds about 100 bytes, or more for a long name.
 - What isn't confirmed is dropped when a connection ends, as it does after an hour of silence.

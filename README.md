@@ -117,7 +117,7 @@ These hold for any table and any customs. Each says where its proof stops.
 **Lamps**
 - A confirmed lamp keeps its place, its person and its price through every save, unless its own household confirms that year without it. So nobody else is given its place. The register has just one entry for each place of each lamp in each year, and slips are made from those entries.
 - After a save, each newly chosen lamp has a place for that year, for the person who chose it and at the price that was read back. No other lamp is added, those that were given up are gone, and a refusal changes no place. That a lamp gets just one place, the lowest free one within the temple's number, is only tested.
-- A household is opened with each person's own confirmed lamps. `light` and `unlight` change just the named lamp of the named people, and a lamp that's lit again is the confirmed one, with its place and price. Another year starts from that year's confirmed lamps. Every other correction leaves each person's lamps with them, and a save keeps who is who. That a newcomer doesn't inherit a removed person's lamp is only tested.
+- A household is opened with each person's own confirmed lamps. `light` and `unlight` change just the named lamp of the named people, and a lamp that's lit again is the confirmed one, with its place and price. Another year starts from that year's confirmed lamps. Every other correction leaves each person's lamps with them, and so does saving an opened household. That a newcomer gets nobody else's lamps, and that a retyped household keeps its other years' lamps with the right people, is only tested.
 - 合計 is the sum of the prices of the lamps that are read back, and the amount due is that less the prices of the members' confirmed lamps. An opened household is saved only if that year's lamps are still those that the bill was worked out from, and the reply repeats that bill. That the amounts taken over many visits add up to the rolls is only tested.
 
 ## What's only tested

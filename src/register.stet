@@ -62,7 +62,11 @@ pub data Opened {
   lights: List<(Spot, Light)> = [],  // for every year
 }
 
-pub fn Opened.has_lamps(self, year: Int) -> Bool { @lights.any(((spot, _)) => spot.year == year) }
+pub fn Opened.has_lamps(self, year: Int) -> Bool {
+  claim result == any (spot, _) in @lights { spot.year == year }
+
+  @lights.any(((spot, _)) => spot.year == year)
+}
 
 // The confirmed lamps of the member at this index.
 pub fn Opened.lamps_of(self, index: Size, year: Int) -> List<Lamp> {
@@ -127,6 +131,13 @@ fn Opened.id_of(self, holder: Holder) -> PersonId? { @people[try holder.origin] 
 
 // Who has which place in this year, and at what price. A corrected name doesn't change it.
 fn Opened.holdings(self, year: Int) -> List<(Spot, PersonId, Price)> {
+  claim every spot: Spot, person: PersonId, price: Price {
+    result.has((spot, person, price))
+      == (spot.year == year and any (held, light) in @lights {
+        held == spot and light.person == person and light.price == price
+      })
+  }
+
   @lights
     .filter(((spot, _)) => spot.year == year)
     .map(((spot, light)) => (spot, light.person, light.price))
