@@ -1,8 +1,7 @@
 # Notes
 
 ## Open questions
-1. How does a family give up a lamp that a removed person still has for another year? The ticket keeps it on the roll, and gives no way back to it. For now it stays for good: no later `yes` frees or refunds it, and 合計 leaves it out. It still counts as the household's, for `has_lamps` and for whether there's a 燈金 line. So unlight that year's lamps before removing the person.
-2. Should the register record that money was taken? It knows only what was confirmed. If the server stops between a save and its reply, the household reopens with its lamps and 本次應收0元, and only the volunteer knows whether the family has paid.
+1. What should happen when last year's number is someone else's this year? The ticket says that the `yes` gives a 續 its number, but nothing holds a number for its old owner, and rules 10 and 11 forbid sharing or taking it. For now the other person keeps it, and the lamp gets the lowest free place, like a 待配. The read-back still says 續第4號, and only the slip shows the number that was given. Should that `yes` be refused instead, or should numbers be held for returning families?
 
 ## Rules that must always hold
 1. My birthday, converted and converted back, is the same day. A leap month is never mixed up with the ordinary month.
@@ -17,6 +16,8 @@
 10. No place is ever held by two people in the same year.
 11. Once my lamp is confirmed, its place stays mine until my family gives it up.
 12. We're charged once for each lamp, at the price that was read back.
+13. `again` gives me only lamps that I myself had last year, and takes none away.
+14. Last year's places and prices stay as they were when we confirm this year's.
 
 ## Other rules
 - A year below 1000 with no era is a year of the Republic (民國). A lunar date's year is the one in which that lunar year began.
@@ -38,6 +39,10 @@
 - A lamp's name is matched whatever its case or width, so `LED燈` and `ｌｅｄ燈` are one lamp, and customs can't list both. A lamp that's given any other new name is a new lamp, and the old one is dropped.
 - A dropped lamp is shown after the listed ones. Nobody new can light it, so `light all` is refused with `no_such_lamp` unless everyone had it. It can be rolled as long as anyone has it in any year.
 - A lamp that's given up is refunded at the price that it was confirmed at. Someone who is removed and added again is a new person, with none of their old lamps.
+- A removed person's lamp for another year still counts as the household's, for `has_lamps` and for whether there's a 燈金 line, but 合計 leaves it out.
+- A `yes` gives every 續 its number before any other lamp takes the lowest free place, so a relative's 待配 can't take it. A number that the same `yes` gives up counts as free.
+- `again` goes by last year's lamps as they were when the household was opened. A `new` household has none, even if it matches a saved one.
+- `again` leaves out a dropped lamp even if it's confirmed for this year, so only `light` brings that back after `unlight`.
 - `year N` for the year that's already being read back keeps the lamp choices.
 - `lamps_full` names the first lamp that's short, in the temple's order. Its count includes the places that this `yes` would free.
 - `find` needs a whole name, overlooks spaces, case and variation marks, and lists the first 100 households. A later one is found by another relative's name, or opened by its number.
