@@ -15,8 +15,9 @@ pub data Offer { name: OneWord, price: Price, places: Place }
 // They're in the temple's order.
 pub type Offers = List<Offer> where has_distinct_keys(it), "can't list a lamp's name twice"
 
-// One person's lamp for one year. It has no place until it's confirmed.
-pub data Lamp { key: Text, name: Text, price: Price, place: Place? }
+// One person's lamp for one year. It has no place until it's confirmed, and until then `wish` is
+// the number that it asks for, if any.
+pub data Lamp { key: Text, name: Text, price: Price, place: Place?, wish: Place? = none }
 
 // One member of a household that's being entered, and their lamps for its year. `origin` is the
 // index that they had when it was opened, and is none for a newcomer.

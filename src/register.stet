@@ -9,7 +9,7 @@ import server/store
 import ./household { Household }
 import ./lamps { Holder, Lamp, Offer, Price }
 import ./mistake { LampMistake, Mistake }
-import ./wall { Light, PersonId, Roll, Spot, Wall }
+import ./wall { Light, PersonId, Request, Roll, Spot, Wall }
 
 const max_households = 200_000
 const max_matches = 100
@@ -357,33 +357,33 @@ fn Register.put_household(
   number
 }
 
-// The lamps that have no place yet, each with its key, in the family's order.
+// The lamps that have no place yet, in the family's order.
 fn new_lights(
   number: HouseholdNumber,
   family: Household,
   people: [PersonId],
   holders: [Holder],
-) -> List<(Text, Light)> {
-  claim every (key, light) in result {
-    light.household == number and any i in 0..holders.size {
-      people.get(i) == light.person and wants(holders[i], key, light.price)
+) -> List<Request> {
+  claim every request in result {
+    request.light.household == number and any i in 0..holders.size {
+      people.get(i) == request.light.person and wants(holders[i], request.key, request.light.price)
     }
   }
 
   claim every i in 0..holders.size {
     every lamp in holders[i].lamps {
       if lamp.place is none {
-        any (key, light) in result {
-          key == lamp.key
-            and light.household == number
-            and people.get(i) == light.person
-            and light.price == lamp.price
+        any request in result {
+          request.key == lamp.key
+            and request.light.household == number
+            and people.get(i) == request.light.person
+            and request.light.price == lamp.price
         }
       }
     }
   }
 
-  var wanted = List<(Text, Light)>()
+  var wanted = List<Request>()
   for index, holder in holders {
     for lamp in holder.lamps {
       if lamp.place is not none { continue }
@@ -395,7 +395,7 @@ fn new_lights(
         price: lamp.price,
       }
 
-      wanted.push((lamp.key, light))
+      wanted.push(Request { key: lamp.key, wish: lamp.wish, light })
     }
   }
 

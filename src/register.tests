@@ -260,3 +260,36 @@ test "a new household is refused if any household that it matches has lamps, and
   expect register.save(none, family, 2027) fails :has_lamps(2)
   expect register.save(none, family, 2026) == 1
 }
+
+// ## Lamps that ask for a number
+
+fn wishing(origin: Size?, wish: lamps.Place) -> Holder {
+  Holder { origin, lamps: [Lamp { ..dipper.unplaced(), wish }] }
+}
+
+test "a lamp gets the number that it asks for, and an earlier relative's lamp doesn't take it" {
+  (first, second, expected) = each(
+    (Holder {}, wishing(none, 2), "2027#2乙2"),
+    (lighting(none), wishing(none, 1), "2027#1乙2 2027#2甲1"),
+  )
+  var register = Register {}
+  register.save_as(none, ["甲", "乙"], 2027, [first, second])
+  expect register.summary() == expected
+}
+
+test "a number that someone has stays theirs, unless the same save gives it up" {
+  var register = twins()
+  opened = register.open(1)
+  (first, expected) =
+    each((opened.kept(0, 2026), "2026#1甲1 2026#2乙2"), (Holder { origin: 0 }, "2026#1乙2"))
+  register.save_as(opened, ["甲", "乙"], 2026, [first, wishing(1, 1)])
+  expect register.summary() == expected
+}
+
+test "lamps that ask for numbers need room like any others" {
+  var register = twins()
+  opened = register.open(1)
+  holders = [opened.kept(0, 2026), wishing(1, 1), wishing(none, 2)]
+  expect register.save_as(opened, ["甲", "乙", "丙"], 2026, holders) fails :lamps_full("斗燈", 1)
+  expect register.open(1) == opened
+}

@@ -88,13 +88,19 @@ pub fn Wall.give_up(edit self, spots: [Spot]) {
   for spot in spots { @lights.remove(spot) }
 }
 
-// Each light comes with its lamp's key. `check_room` has to have found room for them.
-pub fn Wall.light_all(edit self, year: Int, wanted: [(Text, Light)]) {
+// A light that needs a place, with its lamp's key and any number that it asks for.
+pub data Request { key: Text, wish: Place?, light: Light }
+
+// `check_room` has to have found room for them.
+pub fn Wall.light_all(edit self, year: Int, wanted: [Request]) {
   // They take one spot each, and only spots that were free.
   claim @lights.size() == (old @lights).size() + wanted.size
-  claim every (key, light) in wanted {
+  claim every request in wanted {
     any spot: Spot {
-      spot.lamp == key and spot.year == year and (old self).at(spot) is none and @at(spot) == light
+      spot.lamp == request.key
+        and spot.year == year
+        and (old self).at(spot) is none
+        and @at(spot) == request.light
     }
   }
 
@@ -103,10 +109,26 @@ pub fn Wall.light_all(edit self, year: Int, wanted: [(Text, Light)]) {
       or ((old self).at(spot) is none
         and spot.year == year
         and @at(spot) is some(light)
-        and wanted.has((spot.lamp, light)))
+        and any request in wanted { request.key == spot.lamp and request.light == light })
   }
 
-  for (key, light) in wanted { @light(key, year, light) }
+  // Wishes go first, or a relative's lamp could take one as the lowest free place.
+  var waiting = List<Request>()
+  for request in wanted {
+    if @wished_spot(request, year) is some(spot) {
+      @lights.insert(spot, request.light)
+    } else {
+      waiting.push(request)
+    }
+  }
+
+  for request in waiting { @light(request.key, year, request.light) }
+}
+
+// This is none if someone has that place already, since it's theirs until they give it up.
+fn Wall.wished_spot(self, request: Request, year: Int) -> Spot? {
+  spot = Spot { lamp: request.key, year, place: try request.wish }
+  if @lights.has(spot) { none } else { spot }
 }
 
 fn Wall.light(edit self, key: Str, year: Int, take light: Light) {

@@ -29,6 +29,19 @@ test "a light takes the lowest free place of its own lamp and year" (taken: List
   expect wall.lights_of(3) == [(spot(lowest), light_for(3))]
 }
 
+test "a lamp whose number is taken waits its turn with those that asked for none" {
+  var wall = wall_with([2])
+  wishes: List<Place?> = [none, 2, none, 1, 4]
+  wall.light_all(2027, List.filled_by(wishes.size, person => Request {
+    key: "斗燈",
+    wish: wishes[person],
+    light: light_for(3, person),
+  }))
+
+  expect wall.lights_of(3).sorted_by(it => it.1.person).map(it => it.0.place) == [3, 5, 6, 1, 4]
+  expect wall.lights_of(1) == [(spot(2), light_for(1))]
+}
+
 test "the largest wall fills to its last place, and a gap in it is found again" {
   set_time_limit(120s)
   largest = Offer { ..dipper, places: 50_000 }
