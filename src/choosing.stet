@@ -18,7 +18,7 @@ fn Draft.with_lamp(self, offers: [Offer], who: Str, key: Str) -> Draft {
   Draft { ..self, holders }
 }
 
-fn Draft.lit(self, offers: [Offer], holder: Holder, key: Str) -> Holder {
+fn Draft.lit(self, offers: [Offer], take holder: Holder, key: Str) -> Holder {
   claim if succeeds {
     result.origin == holder.origin and gains(offers, self, holder, key, result.lamps)
   }
@@ -54,6 +54,40 @@ fn Draft.without_lamp(self, offers: [Offer], who: Str, key: Str) -> Draft {
   })
 
   Draft { ..self, holders }
+}
+
+fn Draft.with_last_years_lamps(self, offers: [Offer]) -> Draft {
+  if @holders.all(holder => @last_years_lamps(offers, holder).is_empty()) {
+    fail Mistake.nothing_to_repeat
+  }
+
+  Draft { ..self, holders: @holders.map(holder => @renewed(offers, holder)) }
+}
+
+fn Draft.renewed(self, offers: [Offer], holder: Holder) -> Holder {
+  last_years = @last_years_lamps(offers, holder)
+  var lit = holder
+  for last in last_years { lit = @lit(offers, lit, last.key) }
+
+  Holder { ..lit, lamps: lit.lamps.map(lamp => with_wish(offers, last_years, lamp)) }
+}
+
+// A lamp that has no place yet asks for last year's, if the wall still goes that far.
+fn with_wish(offers: [Offer], last_years: [Lamp], lamp: Lamp) -> Lamp {
+  if lamp.place is none
+      and last_years.first_where(last => last.key == lamp.key)?.place is some(wish)
+      and lamps.find(offers, lamp.key) is some(offer)
+      and wish <= offer.places {
+    return Lamp { ..lamp, wish }
+  }
+
+  lamp
+}
+
+// Those that the temple has dropped are left out.
+fn Draft.last_years_lamps(self, offers: [Offer], holder: Holder) -> List<Lamp> {
+  @confirmed_lamps(holder.origin, @year - 1)
+    .filter(lamp => lamps.find(offers, lamp.key) is not none)
 }
 
 // Everyone starts a year with just the lamps that were confirmed for it.

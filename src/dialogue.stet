@@ -277,6 +277,7 @@ fn hear_correction(desk: Desk, draft: Draft, shown: Sheet, answer: Answer) -> St
       if not (0 <= year - desk.lunar_today().month.year <= 1) { fail Mistake.bad_year }
       read_back(desk, if year == draft.year { draft } else { draft.starting(desk.offers(), year) })
     }
+    ["again" | "照去年"] => read_back(desk, draft.with_last_years_lamps(desk.offers()))
     ["light", who, lamp] => read_back(desk, draft.with_lamp(desk.offers(), who, lamp))
     ["unlight", who, lamp] => read_back(desk, draft.without_lamp(desk.offers(), who, lamp))
     else => fail Mistake.not_a_choice

@@ -251,17 +251,23 @@ fn triplets() -> Opened {
   }
 }
 
-fn lit(person: Int, lamp: Str, year: Int, price: lamps.Price) -> (Spot, Light) {
+fn lit(
+  person: Int,
+  lamp: Str,
+  year: Int,
+  price: lamps.Price,
+  place: lamps.Place = 9,
+) -> (Spot, Light) {
   (
-    Spot { lamp, year, place: 9 },
+    Spot { lamp, year, place },
     Light { household: 1, person, person_name: "甲", lamp_name: lamp, price },
   )
 }
 
-fn triplets_after(answers: [Str]) -> Stage {
+fn triplets_after(answers: [Str], opened: Opened = triplets()) -> Stage {
   site = sample_temple()
   desk = Desk { temple: site, today: solar(2027, 1, 9) }
-  var stage = reopen(desk, triplets())
+  var stage = reopen(desk, opened)
   for answer in answers {
     :ask(next) = hear(desk, stage, answer) else panic("{answer} ended the dialogue")
     stage = next
@@ -282,8 +288,8 @@ expect origins(["remove 3", "add", "甲", "solar 1952-3-8", "?", "", "order 3 1 
 // ## Choosing lamps
 
 // The read-back's lines about lamps and money, and the number of each person.
-fn chosen(answers: [Str]) -> Text {
-  lines = screen.introduction(triplets_after(answers)).lines()
+fn chosen(answers: [Str], opened: Opened = triplets()) -> Text {
+  lines = screen.introduction(triplets_after(answers, opened)).lines()
   lines
     .filter(line => line.starts_with("   點燈 ") or line.starts_with("燈金 ") or line[0].is_digit())
     .map(line => line.trim().trim_suffix(" 甲"))
@@ -353,3 +359,81 @@ test "the question names the commands, the lamps and their prices" {
     "| light N LAMP 加燈 | unlight N LAMP 退燈 (N 可為 all) | 光明燈 600元 | 文昌燈 800元 | 斗燈 3600元\n"
   )
 }
+
+// ## The same as last year
+
+// The triplets have just these lights.
+fn chosen_with(lights: List<(Spot, Light)>, answers: [Str]) -> Text {
+  chosen(answers, Opened { ..triplets(), lights })
+}
+
+// For 115, the first two had 光明燈 at an old price. The second has another place for 116.
+fn returning(answers: [Str]) -> Text {
+  chosen_with(
+    [lit(0, "光明燈", 2026, 400, 4), lit(1, "光明燈", 2026, 400, 5), lit(1, "光明燈", 2027, 500)],
+    answers,
+  )
+}
+
+const as_last_year = "1. 點燈 光明燈續第4號 2. 點燈 光明燈第9號 3. 燈金 合計1100元 本次應收600元"
+
+test "a repeated lamp asks for its number at today's price, and a confirmed one stays as it is" {
+  expect returning([each("again", "照去年", "ＡＧＡＩＮ")]) == as_last_year
+  expect returning([each("again", "light 1 光明燈", "unlight all 光明燈"), "again"]) == as_last_year
+  expect returning(["again", each("light 1 光明燈", "year 116")]) == as_last_year
+}
+
+test "again leaves a person's other choices, whether they lit a lamp or gave one up" {
+  expect returning(["light 1 斗燈", "light 3 光明燈", "again"])
+    == "1. 點燈 光明燈續第4號 斗燈待配 2. 點燈 光明燈第9號 3. 點燈 光明燈待配 燈金 合計5300元 本次應收4800元"
+  expect chosen(["unlight 1 光明燈", "again"])
+    == "1. 2. 點燈 七星燈第9號 3. 點燈 斗燈待配 燈金 合計3670元 本次應收3100元"
+}
+
+test "unlight and a change of year drop a repeated lamp, and light doesn't ask for its number" {
+  expect returning(["again", "unlight 1 光明燈"]) == returning([])
+  expect returning(["again", "year 115", "year 116"]) == returning([])
+  expect returning(["again", "unlight 1 光明燈", "light 1 光明燈"])
+    .starts_with("1. 點燈 光明燈待配 2.")
+}
+
+test "last year's lamps follow their people, and a newcomer who is just like them had none" {
+  changes: List<Str> = ["name 1", "乙", "birth 1", "solar 2000-1-1", "?", "order 3 2 1"]
+  expect returning(each(changes + ["again"], ["again"] + changes))
+    == "1. 2. 點燈 光明燈第9號 3. 乙 點燈 光明燈續第4號 燈金 合計1100元 本次應收600元"
+  expect returning(["remove 1", "add", "甲", "solar 1952-3-8", "?", "", "order 3 1 2", "again"])
+    == "1. 2. 點燈 光明燈第9號 3. 燈金 合計500元 本次應收0元"
+}
+
+test "the wall's last number is asked for, and one beyond it isn't" {
+  expect chosen_with([lit(0, "斗燈", 2026, 1, 2), lit(1, "斗燈", 2026, 1, 3)], ["again"])
+    == "1. 點燈 斗燈續第2號 2. 點燈 斗燈待配 3. 燈金 合計7200元 本次應收7200元"
+}
+
+test "again doesn't light a dropped lamp, or take one away" {
+  lights = [lit(0, "七星燈", 2026, 70), lit(0, "七星燈", 2027, 70), lit(0, "文昌燈", 2026, 1)]
+  expect chosen_with(lights, ["again"]).starts_with("1. 點燈 文昌燈續第9號 七星燈第9號 2.")
+  expect chosen_with(lights, ["unlight 1 七星燈", "again"]).starts_with("1. 點燈 文昌燈續第9號 2.")
+}
+
+test "last year is the one before the read-back's" {
+  lights = [lit(0, "光明燈", 2025, 1, 3), lit(1, "光明燈", 2026, 1, 4)]
+  expect chosen_with(lights, ["again"]).starts_with("1. 2. 點燈 光明燈續第4號 3. 燈金")
+  expect chosen_with(lights, ["year 115", "again"])
+    .starts_with("1. 點燈 光明燈續第3號 2. 點燈 光明燈第4號 3. 燈金")
+}
+
+test "there's nothing to repeat in a dropped lamp, another year's or a removed person's" {
+  light = each(
+    lit(0, "七星燈", 2026, 1),
+    lit(0, "光明燈", 2025, 1),
+    lit(0, "光明燈", 2027, 1),
+    lit(7, "光明燈", 2026, 1),
+  )
+  expect chosen_with([light], ["again"]) fails :nothing_to_repeat
+}
+
+expect returning(["remove 1", "remove 1", "again"]) fails :nothing_to_repeat
+expect summary(["light all 光明燈", "again"]) fails :nothing_to_repeat
+expect returning([each("again 1", "照去年 光明燈")]) fails :not_a_choice
+expect screen.question([], after(three_people)).contains(" | again 照去年 | ")

@@ -19,6 +19,7 @@ pub table Mistake   | chinese: Str                              | english: Str {
   household_full    | "這一戶人數已滿。"                        | "This household has no room for more."
   no_such_household | "沒有這個戶號。"                          | "No household has that number."
   no_such_lamp      | "本廟沒有這種燈。"                        | "The temple has no such lamp."
+  nothing_to_repeat | "去年沒有可續點的燈。"                    | "Nobody here has a lamp from last year to repeat."
   changed_elsewhere | "別的櫃檯改過這一戶，請 /cancel 後重開。" | "Another counter changed it. /cancel and reopen."
   register_full     | "登記簿已滿。"                            | "The register is full."
   not_saved         | "未能存檔，請再確認一次。"                | "It wasn't saved. Confirm again."

@@ -62,7 +62,7 @@ fn about_household(offers: [Offer], draft: Draft, asked: Question) -> Text {
         + " | leap 閏月 ({dates.month_text(leap.month)})"
     :birth_hour(_, _, _) => "hour: 時辰 Birth hour, as 辰 or 07:30, or ? 不詳 if unknown"
     :read_back(_) => "confirm: yes 確認，或輸入更正 or type a correction"
-      + " | light N LAMP 加燈 | unlight N LAMP 退燈 (N 可為 all)"
+      + " | again 照去年 | light N LAMP 加燈 | unlight N LAMP 退燈 (N 可為 all)"
       + offers.map(offer => " | {offer.name} {offer.price}元").join("")
     :corrected_name(index) =>
       "name: 第{index + 1}位的正確姓名 The right name for number {index + 1}"

@@ -122,11 +122,14 @@ pub fn Entry.lamps_line(self, indent: Str) -> Text {
   if @lamps.is_empty() { return "" }
 
   var text = "{indent}點燈"
-  for lamp in @lamps {
-    text.add(if lamp.place is some(place) { " {lamp.name}第{place}號" } else { " {lamp.name}待配" })
-  }
+  for lamp in @lamps { text.add(" {lamp.name}{place_text(lamp)}") }
 
   text + "\n"
+}
+
+fn place_text(lamp: Lamp) -> Text {
+  if lamp.place is some(place) { return "第{place}號" }
+  if lamp.wish is some(wish) { "續第{wish}號" } else { "待配" }
 }
 
 // This is a whole line, or nothing if there's no bill.
