@@ -1220,6 +1220,149 @@ test "whatever fails, trying again takes no second place, and nobody is charged 
   })
 }
 
+// ## The same lamps as last year
+//
+// These scenes also go on from each other.
+
+// Each person is a name and a birth date.
+fn register_for_115(home: Str, people: [(Str, Str)], choices: [Str]) {
+  _ = say("first", ["new", home])
+  for (name, born) in people { _ = say("first", [name, born, "?"]) }
+  expect reply_after("first", ["", "year 115", "light all 光明燈"] + choices + ["yes"])
+    .contains("Registered")
+}
+
+// They get 光明燈's first six places.
+fn register_three_families() {
+  register_for_115(
+    "臺南市安平區安北路2號",
+    [("林淑芬", "國曆1980-05-05"), ("林大川", "國曆1978-10-10")],
+    [],
+  )
+  register_for_115(
+    address,
+    [
+      ("陳金水", "農曆41年閏五月十三"),
+      ("陳林美玉", "國曆1955-02-01"),
+      ("陳志明", "國曆1979-07-15"),
+    ],
+    ["light 2 斗燈"],
+  )
+  register_for_115("臺南市北區公園路5號", [("王阿好", "國曆1950-06-06")], ["light 1 文昌燈"])
+}
+
+const roll_for_115 = """
+  民國115年 光明燈 已點6盞 尚餘2994位 燈金3600元
+  第1號 林淑芬 第1戶
+  第2號 林大川 第1戶
+  第3號 陳金水 第2戶
+  第4號 陳林美玉 第2戶
+  第5號 陳志明 第2戶
+  第6號 王阿好 第3戶
+
+  """
+
+fn ask_for_the_same_numbers() {
+  read_back = reply_after("a", ["open 2", "again"])
+  expect lamp_lines(read_back) == [
+    "1. 陳金水",
+    "點燈 光明燈續第3號",
+    "2. 陳林美玉",
+    "點燈 光明燈續第4號 斗燈續第1號",
+    "3. 陳志明",
+    "點燈 光明燈續第5號",
+    "燈金 合計5400元 本次應收5400元",
+  ]
+  expect answer_to("roll 光明燈") == "民國116年 光明燈 已點0盞 尚餘3000位 燈金0元\n"
+  for answer in ["again", "light 1 光明燈"] { expect say("a", [answer]) == read_back }
+}
+
+fn get_the_same_numbers() {
+  expect lamp_lines(say("a", ["yes"])) == [
+    "燈金 合計5400元 本次應收5400元",
+    "信眾 陳金水",
+    "點燈 光明燈第3號",
+    "信眾 陳林美玉",
+    "點燈 光明燈第4號 斗燈第1號",
+    "信眾 陳志明",
+    "點燈 光明燈第5號",
+  ]
+  expect answer_to("roll 光明燈") == """
+    民國116年 光明燈 已點3盞 尚餘2997位 燈金1800元
+    第3號 陳金水 第2戶
+    第4號 陳林美玉 第2戶
+    第5號 陳志明 第2戶
+
+    """
+  expect answer_to("roll 光明燈 115") == roll_for_115
+}
+
+fn repeat_what_is_confirmed_or_was_never_lit() {
+  restart_with_customs(customs_file.replace(`"price": 600`, `"price": 700`))
+  lines = lamp_lines(reply_after("b", ["open 2", "unlight 1 光明燈", "照去年"]))
+  expect lines[..2] == ["1. 陳金水", "點燈 光明燈第3號"]
+  expect lines.last() == "燈金 合計5400元 本次應收0元"
+
+  refusal = reply_after("b", ["year 115", "again"])
+  expect refusal.starts_with("! nothing_to_repeat: ") and asked(refusal) == "confirm"
+  _ = say("b", ["/cancel"])
+  _ = enter("b", "李小美")
+  expect say("b", ["again"]) == refusal
+  _ = say("b", ["/cancel"])
+}
+
+fn repeat_after_corrections() {
+  _ = reply_after("b", ["open 1", "order 2 1", "name 1", "林大全"])
+  _ = reply_after("b", ["add", "林小安", "國曆2015-09-09", "?", ""])
+  expect lamp_lines(reply_after("b", ["light 3 文昌燈", "again"])) == [
+    "1. 林大全",
+    "點燈 光明燈續第2號",
+    "2. 林淑芬",
+    "點燈 光明燈續第1號",
+    "3. 林小安",
+    "點燈 文昌燈待配",
+    "燈金 合計2200元 本次應收2200元",
+  ]
+  expect lamp_lines(reply_after("b", ["year 115", "year 116"]))
+    == ["1. 林大全", "2. 林淑芬", "3. 林小安"]
+  _ = say("b", ["/cancel"])
+}
+
+fn mix_again_with_light_and_unlight() {
+  expect lamp_lines(reply_after("b", ["open 1", "light 1 光明燈"]))[..3]
+    == ["1. 林淑芬", "點燈 光明燈待配", "2. 林大川"]
+  expect lamp_lines(say("b", ["again"]))[..2] == ["1. 林淑芬", "點燈 光明燈續第1號"]
+  expect lamp_lines(reply_after("b", ["unlight 2 光明燈", "light 2 光明燈"]))[2..4]
+    == ["2. 林大川", "點燈 光明燈待配"]
+  expect lamp_lines(reply_after("b", ["unlight 2 光明燈", "yes"]))
+    == ["燈金 合計700元 本次應收700元", "信眾 林淑芬", "點燈 光明燈第1號", "信眾 林大川"]
+}
+
+fn repeat_on_a_smaller_wall() {
+  restart_with_customs(
+    customs_file
+      .replace(`"price": 600, "places": 3000`, `"price": 700, "places": 5`)
+      .replace(`{ "name": "文昌燈", "price": 800, "places": 500 },`, "")
+  )
+  expect lamp_lines(reply_after("c", ["open 3", "again"]))
+    == ["1. 王阿好", "點燈 光明燈待配", "燈金 合計700元 本次應收700元"]
+  expect lamp_lines(say("c", ["yes"]))[1..] == ["信眾 王阿好", "點燈 光明燈第2號"]
+  expect answer_to("roll 光明燈").starts_with("民國116年 光明燈 已點5盞 尚餘0位 燈金3200元\n")
+  expect answer_to("roll 光明燈 115").ends_with("\n第6號 王阿好 第3戶\n")
+}
+
+test "three families ask for the same lamps as last year" {
+  with_server(() => {
+    register_three_families()
+    ask_for_the_same_numbers()
+    get_the_same_numbers()
+    repeat_what_is_confirmed_or_was_never_lit()
+    repeat_after_corrections()
+    mix_again_with_light_and_unlight()
+    repeat_on_a_smaller_wall()
+  })
+}
+
 // ## A plain version of the lamps
 
 type Nth = Int where 0 <= it < 3
