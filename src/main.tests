@@ -1363,6 +1363,72 @@ test "three families ask for the same lamps as last year" {
   })
 }
 
+// ## Last year's number, when others want it
+
+test "a number that another family has taken stays theirs, and the lamp gets the lowest free one" {
+  is_taken_before_again = each(true, false)
+  with_server(() => {
+    register_three_families()
+    if not is_taken_before_again { _ = reply_after("a", ["open 1", "again"]) }
+    _ = reply_after("b", ["open 3", "light 1 光明燈", "yes"])
+    if is_taken_before_again { _ = reply_after("a", ["open 1", "again"]) }
+
+    expect lamp_lines(say("a", ["yes"])) == [
+      "燈金 合計1200元 本次應收1200元",
+      "信眾 林淑芬",
+      "點燈 光明燈第3號",
+      "信眾 林大川",
+      "點燈 光明燈第2號",
+    ]
+    expect answer_to("roll 光明燈").lines()[1..]
+      == ["第1號 王阿好 第3戶", "第2號 林大川 第1戶", "第3號 林淑芬 第1戶"]
+    expect answer_to("roll 光明燈 115") == roll_for_115
+  })
+}
+
+test "when its old owner and a newcomer confirm at once, just one gets a number, as the slips say" {
+  with_server(() => {
+    register_three_families()
+    _ = reply_after("陳林美玉", ["open 2", "again"])
+    _ = reply_after("王阿好", ["open 3", "light 1 斗燈"])
+    names: List<Str> = ["陳林美玉", "王阿好"]
+    replies = simulate(only: [], () => tasks.map(names, name => say(name, ["yes"])))
+
+    for place in 1..=2 {
+      winner =
+        replies.find_where(it => it.contains(" 斗燈第{place}號\n")) else panic("nobody has it")
+      expect answer_to("roll 斗燈").contains("\n第{place}號 {names[winner]} ")
+    }
+  })
+}
+
+test "another counter's change to last year's lamps doesn't refuse a yes, and isn't undone by it" {
+  with_server(() => {
+    register_three_families()
+    _ = reply_after("a", ["open 3", "again"])
+    _ = reply_after("b", ["open 3", "year 115", "unlight 1 光明燈", "yes"])
+    expect say("a", ["yes"]).contains("點燈 光明燈第6號 文昌燈第1號\n")
+    expect answer_to("roll 光明燈 115").ends_with("\n第5號 陳志明 第2戶\n")
+  })
+}
+
+test "whatever fails, trying again gets last year's number, and is charged once" {
+  with_server(() => {
+    register_three_families()
+    _ = reply_after("a", ["open 3", "again"])
+    replies = simulate(() => say("a", ["yes"]) + say("a", ["yes"]))
+
+    power_loss()
+    start([])
+    reply = reply_after("b", ["open 3", "again", "yes"])
+    expect reply.contains("點燈 光明燈第6號 文昌燈第1號\n")
+    expect (replies + reply).count("本次應收1400元") <= 1
+    expect answer_to("roll 光明燈")
+      == "民國116年 光明燈 已點1盞 尚餘2999位 燈金600元\n第6號 王阿好 第3戶\n"
+    expect answer_to("roll 光明燈 115") == roll_for_115
+  })
+}
+
 // ## A plain version of the lamps
 
 type Nth = Int where 0 <= it < 3
