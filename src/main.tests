@@ -1442,6 +1442,7 @@ type Act =
   | light(Nth, Kind)
   | light_all(Kind)
   | unlight(Nth, Kind)
+  | again
   | rotate
   | rename(Nth)
   | remove(Nth)
@@ -1458,12 +1459,14 @@ data Relative { tag: Int, name: Text }
 
 data Entered { house: Size, year: Int, kind: Kind, place: Int, tag: Int, price: Int }
 
-// `chosen` has the tag and the kind of each lamp that's shown.
+// `chosen` has the tag and the kind of each lamp that's shown, and `wishes` has the numbers that
+// some of those ask for.
 data Paper {
   house: Size,
   year: Int,
   people: List<Relative>,
   chosen: List<(Int, Kind)>,
+  wishes: Map<(Int, Kind), Int> = Map(),
   seen_people: List<Relative>,
   seen: List<Entered>,
 }
@@ -1531,7 +1534,12 @@ fn Ledger.read_back(self, paper: Paper) -> List<Text> {
     var line = "點燈"
     for kind in Kind.all.filter(kind => paper.chosen.has((person.tag, kind))) {
       had = paper.had(person.tag, kind)
-      line.add(if had is some(it) { " {kind.word}第{it.place}號" } else { " {kind.word}待配" })
+      line.add(match (had, paper.wishes.get((person.tag, kind))) {
+        (some(it), _) => " {kind.word}第{it.place}號"
+        (none, some(wish)) => " {kind.word}續第{wish}號"
+        (none, none) => " {kind.word}待配"
+      })
+
       total += had?.price else @price(kind)
     }
 
@@ -1561,7 +1569,18 @@ fn Ledger.act(self, edit paper: Paper, act: Act, step: Int) -> List<Text> {
     :unlight(nth, kind) => {
       tag = paper.people[nth % count].tag
       paper.chosen.retain(it => it != (tag, kind))
+      paper.wishes.swap_remove((tag, kind))
       ["unlight {nth % count + 1} {kind.word}"]
+    }
+    :again => {
+      for last in paper.seen {
+        is_shown = paper.people.any(it => it.tag == last.tag)
+        if last.year != paper.year - 1 or not is_shown or @places(last.kind) == 0 { continue }
+        paper.chosen.push_unique((last.tag, last.kind))
+        if last.place <= @places(last.kind) { paper.wishes[(last.tag, last.kind)] = last.place }
+      }
+
+      ["again"]
     }
     :rotate => {
       first = paper.people.remove(0)
@@ -1583,6 +1602,7 @@ fn Ledger.act(self, edit paper: Paper, act: Act, step: Int) -> List<Text> {
     :other_year => {
       paper.year = 115 + 116 - paper.year
       paper.chosen = paper.confirmed().map(it => (it.tag, it.kind))
+      paper.wishes.clear()
       ["year {paper.year}"]
     }
     :other_household => {
@@ -1621,12 +1641,17 @@ fn Ledger.confirm(edit self, paper: Paper) -> Text {
     )
     free = next.free(paper.year, kind)
     if wanting.size > free.size { return "! lamps_full: {kind.word} 尚餘{free.size}位" }
+
+    // Nobody is offered a free place that a relative asks for.
+    granted =
+      wanting.map(it => free.first_where(place => paper.wishes.get((it.tag, kind)) == place))
+    var others = free.filter(place => not granted.has(place))
     for i, person in wanting {
       next.entered.push(Entered {
         house: paper.house,
         year: paper.year,
         kind,
-        place: free[i],
+        place: granted[i] else others.remove(0),
         tag: person.tag,
         price: @price(kind),
       })
@@ -1778,5 +1803,28 @@ test "they agree with the ledger through long days too" {
   set_time_limit(120s)
   var rng = random.new(each(0..30))
   turns = List.filled_by(100, _ => random_turn(edit rng))
+  play_with_ledger(turns[..60], turns[60..])
+}
+
+// Both households begin with lamps for 115, and the first already has the second's numbers for 116.
+test "they agree with the ledger through long days of repeating last year's lamps" {
+  set_time_limit(120s)
+  opening: List<Act> = [
+    :other_household,
+    :other_year,
+    :light_all(:bright),
+    :light(1, :dipper),
+    :other_household,
+    :other_year,
+    :light_all(:bright),
+    :other_year,
+  ]
+  var turns = opening.map(act => Turn { counter: :east, act, says_yes: true })
+  var rng = random.new(each(0..30))
+  while turns.size < 100 {
+    turn = random_turn(edit rng)
+    turns.push(if rng.below(4) == 0 { Turn { ..turn, act: :again } } else { turn })
+  }
+
   play_with_ledger(turns[..60], turns[60..])
 }
