@@ -70,14 +70,36 @@ fn fill_the_wall(port: net.Port) {
   if places != List.filled_by(50_000, i => i + 1) { panic("the roll doesn't have each place once") }
 }
 
+// The households that filled the wall come back for the next year, from the last to the first.
+fn repeat_the_wall(port: net.Port) {
+  before = visit(port, ["roll 光明燈"])
+  year = before.cut_text("民國").1?.cut_text("年").0.to_int() else panic("no year")
+  _ = tasks.map_index(500, max_tasks: 10, i => visit(port, [
+    "open {651 - i}",
+    "year {year + 1}",
+    "again",
+    "yes",
+  ]))
+
+  if visit(port, ["roll 光明燈 {year + 1}"]) != before.replace("民國{year}年", "民國{year + 1}年") {
+    panic("not everyone got last year's number")
+  }
+
+  if visit(port, ["roll 光明燈"]) != before { panic("last year's roll changed") }
+}
+
 fn main() {
   program = Env.get("PROGRAM") else panic("PROGRAM isn't set")
   port = settings.port("PORT") else panic("PORT isn't set")
   io.make_folders("temple")
   io.save("temple/months.txt", months_file)
+
+  // This temple waits for the New Year, so the year after the usual one is open on any day.
   io.save(
     "temple/customs.json",
-    customs_file.replace(`600, "places": 3000`, `1000000, "places": 50000`),
+    customs_file
+      .replace(`600, "places": 3000`, `1000000, "places": 50000`)
+      .replace(`month": 10`, `month": 1`),
   )
 
   command = exec.any_program(program, ["--listen", "127.0.0.1:{port}"])
@@ -107,5 +129,6 @@ fn main() {
   }
 
   fill_the_wall(port)
+  repeat_the_wall(port)
   if exec.stop(server, :term, 10s) is not :exited(0) { panic("the server didn't stop cleanly") }
 }
