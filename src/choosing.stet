@@ -23,6 +23,8 @@ fn Draft.lit(self, offers: [Offer], take holder: Holder, key: Str) -> Holder {
     result.origin == holder.origin and gains(offers, self, holder, key, result.lamps)
   }
 
+  claim if offers.any(offer => offer.key() == key) { succeeds }
+
   if holder.lamps.any(lamp => lamp.key == key) { return holder }
 
   // A lamp that was only just given up comes back with its place and price.
@@ -57,6 +59,14 @@ fn Draft.without_lamp(self, offers: [Offer], who: Str, key: Str) -> Draft {
 }
 
 fn Draft.with_last_years_lamps(self, offers: [Offer]) -> Draft {
+  claim if succeeds {
+    repeats(offers, self, result) and result.has_household_of(self)
+  }
+
+  claim succeeds == any holder in @holders {
+    any last: Lamp { is_repeatable(offers, self, holder, last) }
+  }
+
   if @holders.all(holder => @last_years_lamps(offers, holder).is_empty()) {
     fail Mistake.nothing_to_repeat
   }
@@ -65,15 +75,48 @@ fn Draft.with_last_years_lamps(self, offers: [Offer]) -> Draft {
 }
 
 fn Draft.renewed(self, offers: [Offer], holder: Holder) -> Holder {
+  claim succeeds and result.origin == holder.origin
+  claim if succeeds { is_harmless(self, holder, result.lamps) }
+  claim if succeeds { renews(offers, self, holder, result.lamps) }
+
   last_years = @last_years_lamps(offers, holder)
   var lit = holder
-  for last in last_years { lit = @lit(offers, lit, last.key) }
+  for done, last in last_years {
+    invariant lit.origin == holder.origin
+    invariant every was in holder.lamps { lit.lamps.has(was) }
+    invariant every i in 0..done {
+      any lamp in lit.lamps { lamp.key == last_years[i].key }
+    }
+
+    invariant every lamp in lit.lamps {
+      is_kept_or_lit(offers, self, holder, lamp)
+        and (holder.lamps.has(lamp) or any it in last_years { it.key == lamp.key })
+    }
+
+    lit = @lit(offers, lit, last.key)
+  }
+
+  prove every lamp in lit.lamps {
+    if can_repeat(offers, self, holder, lamp.key) {
+      is_renewed(offers, self, holder, with_wish(offers, last_years, lamp))
+    }
+  } by {
+    renewal_of(offers, self, holder, last_years, lamp, with_wish(offers, last_years, lamp))
+  }
 
   Holder { ..lit, lamps: lit.lamps.map(lamp => with_wish(offers, last_years, lamp)) }
 }
 
 // A lamp that has no place yet asks for last year's, if the wall still goes that far.
 fn with_wish(offers: [Offer], last_years: [Lamp], lamp: Lamp) -> Lamp {
+  claim if (every last in last_years { last.place is not none })
+      and (any last in last_years { last.key == lamp.key })
+      and (any offer in offers { offer.key() == lamp.key }) {
+    any last in last_years {
+      last.key == lamp.key and asks_for(offers, last, lamp, result)
+    }
+  }
+
   if lamp.place is none
       and last_years.first_where(last => last.key == lamp.key)?.place is some(wish)
       and lamps.find(offers, lamp.key) is some(offer)
@@ -86,6 +129,10 @@ fn with_wish(offers: [Offer], last_years: [Lamp], lamp: Lamp) -> Lamp {
 
 // Those that the temple has dropped are left out.
 fn Draft.last_years_lamps(self, offers: [Offer], holder: Holder) -> List<Lamp> {
+  claim every lamp: Lamp {
+    result.has(lamp) == is_repeatable(offers, self, holder, lamp)
+  }
+
   @confirmed_lamps(holder.origin, @year - 1)
     .filter(lamp => lamps.find(offers, lamp.key) is not none)
 }
@@ -131,4 +178,19 @@ fn Draft.named_by(self, who: Str) -> List<Int> {
 
 spec fn Draft.has_household_of(self, before: Draft) -> Bool {
   @family == before.family and @opened == before.opened and @holders.size == before.holders.size
+}
+
+// Names the lamp that `is_renewed` says there is.
+proof fn renewal_of(
+  offers: [Offer],
+  draft: Draft,
+  holder: Holder,
+  last_years: [Lamp],
+  lit: Lamp,
+  lamp: Lamp,
+) {
+  require is_kept_or_lit(offers, draft, holder, lit)
+  require every last in last_years { is_repeatable(offers, draft, holder, last) }
+  require any last in last_years { last.key == lit.key and asks_for(offers, last, lit, lamp) }
+  claim is_renewed(offers, draft, holder, lamp)
 }

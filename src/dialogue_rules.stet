@@ -98,6 +98,7 @@ spec fn corrects_as_asked(desk: Desk, before: Draft, words: [Str], after: Draft)
       and dates.read_year(word) == after.year
       and is_open_year(desk, after.year)
       and if after.year == before.year { after == before } else { drops_choices(before, after) }
+    ["again" | "照去年"] => repeats(desk.temple.customs.lamps, before, after)
     ["light", who, key] => lights(desk.temple.customs.lamps, before, who, key, after)
     ["unlight", who, key] => unlights(before, who, key, after)
     else => after == before
@@ -188,8 +189,6 @@ spec fn lights(offers: [Offer], before: Draft, who: Str, key: Str, after: Draft)
     }
 }
 
-// It's the lamp that was confirmed for them if there is one, and otherwise a new one at today's
-// price.
 spec fn gains(offers: [Offer], draft: Draft, holder: Holder, key: Str, now: [Lamp]) -> Bool {
   opaque
   if holder.lamps.any(lamp => lamp.key == key) { return now == holder.lamps }
@@ -198,15 +197,23 @@ spec fn gains(offers: [Offer], draft: Draft, holder: Holder, key: Str, now: [Lam
     and (every lamp in holder.lamps { now.has(lamp) })
     and any lamp in now {
       lamp.key == key
-        and (was_confirmed(draft.opened, holder.origin, draft.year, lamp)
-          or (lamp.place is none
-            and (any offer in offers {
-              offer.key() == key and offer.name == lamp.name and offer.price == lamp.price
-            })
-            and every other: Lamp {
-              if was_confirmed(draft.opened, holder.origin, draft.year, other) { other.key != key }
-            }))
+        and is_newly_lit(offers, draft, holder.origin, lamp)
+        and every other in now { other == lamp or holder.lamps.has(other) }
     }
+}
+
+// It's the lamp that was confirmed for them if there is one, and otherwise a new one at today's
+// price. It asks for no number.
+spec fn is_newly_lit(offers: [Offer], draft: Draft, origin: Size?, lamp: Lamp) -> Bool {
+  was_confirmed(draft.opened, origin, draft.year, lamp)
+    or (lamp.place is none
+      and lamp.wish is none
+      and (any offer in offers {
+        offer.key() == lamp.key and offer.name == lamp.name and offer.price == lamp.price
+      })
+      and every other: Lamp {
+        if was_confirmed(draft.opened, origin, draft.year, other) { other.key != lamp.key }
+      })
 }
 
 spec fn unlights(before: Draft, who: Str, key: Str, after: Draft) -> Bool {
@@ -218,6 +225,93 @@ spec fn unlights(before: Draft, who: Str, key: Str, after: Draft) -> Bool {
       after.holders[i].lamps
         == if is_named(who, i) { had.filter(lamp => lamp.key != key) } else { had }
     }
+}
+
+// ## The same as last year
+
+spec fn repeats(offers: [Offer], before: Draft, after: Draft) -> Bool {
+  opaque
+  has_same_people(before, after)
+    and after.year == before.year
+    and every i in 0..before.holders.size {
+      is_harmless(before, before.holders[i], after.holders[i].lamps)
+        and renews(offers, before, before.holders[i], after.holders[i].lamps)
+    }
+}
+
+// None of my lamps is taken away, moved or repriced. Any other lamp is one that I myself had last
+// year, and so is any number that's newly asked for.
+spec fn is_harmless(draft: Draft, holder: Holder, now: [Lamp]) -> Bool {
+  opaque
+  (every was in holder.lamps {
+    any lamp in now { lamp == Lamp { ..was, wish: lamp.wish } }
+  })
+    and every lamp in now {
+      holder.lamps.has(lamp) or any last: Lamp {
+        was_confirmed(draft.opened, holder.origin, draft.year - 1, last)
+          and last.key == lamp.key
+          and (lamp.wish is none or lamp.wish == last.place)
+      }
+    }
+}
+
+// Each lamp from last year is lit as `light` would light it, and asks for its number. The person's
+// other lamps are as they were.
+spec fn renews(offers: [Offer], draft: Draft, holder: Holder, now: [Lamp]) -> Bool {
+  opaque
+  (every last: Lamp {
+    if is_repeatable(offers, draft, holder, last) {
+      any lamp in now { lamp.key == last.key }
+    }
+  })
+    and every lamp in now {
+      if can_repeat(offers, draft, holder, lamp.key) {
+        is_renewed(offers, draft, holder, lamp)
+      } else {
+        holder.lamps.has(lamp)
+      }
+    }
+}
+
+spec fn is_renewed(offers: [Offer], draft: Draft, holder: Holder, lamp: Lamp) -> Bool {
+  opaque
+  any lit: Lamp, last: Lamp {
+    is_repeatable(offers, draft, holder, last)
+      and last.key == lit.key
+      and is_kept_or_lit(offers, draft, holder, lit)
+      and asks_for(offers, last, lit, lamp)
+  }
+}
+
+// This person had the lamp last year, and the temple still lists it.
+spec fn is_repeatable(offers: [Offer], draft: Draft, holder: Holder, last: Lamp) -> Bool {
+  was_confirmed(draft.opened, holder.origin, draft.year - 1, last)
+    and any offer in offers { offer.key() == last.key }
+}
+
+spec fn can_repeat(offers: [Offer], draft: Draft, holder: Holder, key: Str) -> Bool {
+  any last: Lamp {
+    last.key == key and is_repeatable(offers, draft, holder, last)
+  }
+}
+
+spec fn is_kept_or_lit(offers: [Offer], draft: Draft, holder: Holder, lamp: Lamp) -> Bool {
+  holder.lamps.has(lamp)
+    or (is_newly_lit(offers, draft, holder.origin, lamp)
+      and every was in holder.lamps { was.key != lamp.key })
+}
+
+// `lamp` is `lit`, asking for last year's number unless it has a place or that's beyond the wall.
+spec fn asks_for(offers: [Offer], last: Lamp, lit: Lamp, lamp: Lamp) -> Bool {
+  last.place is some(number) and any offer in offers {
+    offer.key() == lit.key
+      and lamp
+        == if lit.place is none and number <= offer.places {
+          Lamp { ..lit, wish: number }
+        } else {
+          lit
+        }
+  }
 }
 
 // ## What's asked next

@@ -287,6 +287,11 @@ pub fn Register.confirm(
   // A lamp keeps its place, its person and its price until its own family gives it up.
   claim @keeps_places(old self, opened, year, holders)
 
+  // No other year's place or price changes, whoever's it is.
+  claim every spot: Spot {
+    if spot.year != year { wall.is_same_holding(@wall.at(spot), (old @wall).at(spot)) }
+  }
+
   // The bill was worked out from the lamps that the counter saw, so those have to be the present
   // ones.
   claim if succeeds and opened is some(seen) {
@@ -295,6 +300,7 @@ pub fn Register.confirm(
 
   // Each lamp that was chosen gets a place, at the price that was read back, and no other does.
   claim if succeeds { @lights_as_chosen(old self, opened, result, year, holders) }
+  claim if succeeds { @grants_wishes(old self, opened, result, year, holders) }
   claim if fails {
     every spot: Spot { @wall.at(spot) == (old @wall).at(spot) }
   }
@@ -366,7 +372,12 @@ fn new_lights(
 ) -> List<Request> {
   claim every request in result {
     request.light.household == number and any i in 0..holders.size {
-      people.get(i) == request.light.person and wants(holders[i], request.key, request.light.price)
+      people.get(i) == request.light.person and any lamp in holders[i].lamps {
+        lamp.place is none
+          and lamp.key == request.key
+          and lamp.price == request.light.price
+          and lamp.wish == request.wish
+      }
     }
   }
 
@@ -375,6 +386,7 @@ fn new_lights(
       if lamp.place is none {
         any request in result {
           request.key == lamp.key
+            and request.wish == lamp.wish
             and request.light.household == number
             and people.get(i) == request.light.person
             and request.light.price == lamp.price

@@ -95,6 +95,34 @@ pub spec fn Register.lights_as_chosen(
     }
 }
 
+// A number that's asked for, and that nobody keeps, goes to a member who asked for it.
+pub spec fn Register.grants_wishes(
+  self,
+  earlier: Register,
+  opened: Opened?,
+  number: HouseholdNumber,
+  year: Int,
+  holders: [Holder],
+) -> Bool {
+  every spot: Spot {
+    if spot.year == year
+        and (any holder in holders { wishes_for(holder, spot) })
+        and (if earlier.wall.at(spot) is some(held) {
+          is_given_up(opened, year, holders, spot, held)
+        }) {
+      @wall.at(spot) is some(light) and light.household == number and any i in 0..holders.size {
+        @id_at(number, i) == light.person and wishes_for(holders[i], spot)
+      }
+    }
+  }
+}
+
+spec fn wishes_for(holder: Holder, spot: Spot) -> Bool {
+  any lamp in holder.lamps {
+    lamp.place is none and lamp.key == spot.lamp and lamp.wish == spot.place
+  }
+}
+
 spec fn wants(holder: Holder, key: Str, price: Int) -> Bool {
   any lamp in holder.lamps {
     lamp.place is none and lamp.key == key and lamp.price == price

@@ -215,6 +215,10 @@ fn save(draft: Draft, offers: [Offer]) -> Opened {
       state.lights_as_chosen(old state, draft.opened, result.number, draft.year, draft.holders)
     }
 
+    claim if succeeds {
+      state.grants_wishes(old state, draft.opened, result.number, draft.year, draft.holders)
+    }
+
     number = state.confirm(draft.opened, draft.family, draft.year, draft.holders, offers)
     state.open(number)
   }) catch error.Error(failure) {

@@ -95,26 +95,32 @@ pub data Request { key: Text, wish: Place?, light: Light }
 pub fn Wall.light_all(edit self, year: Int, wanted: [Request]) {
   // They take one spot each, and only spots that were free.
   claim @lights.size() == (old @lights).size() + wanted.size
-  claim every request in wanted {
-    any spot: Spot {
-      spot.lamp == request.key
-        and spot.year == year
-        and (old self).at(spot) is none
-        and @at(spot) == request.light
-    }
-  }
+  claim every request in wanted { @has_placed(old self, year, request) }
+  claim @adds_only(old self, year, wanted)
 
-  claim every spot: Spot {
-    @at(spot) == (old self).at(spot)
-      or ((old self).at(spot) is none
-        and spot.year == year
-        and @at(spot) is some(light)
-        and any request in wanted { request.key == spot.lamp and request.light == light })
+  // A number that's asked for, and free, goes to a light that asked for it.
+  claim every request in wanted {
+    if request.spot(year) is some(spot) and (old self).at(spot) is none {
+      any asker in wanted { asker.spot(year) == spot and @at(spot) == asker.light }
+    }
   }
 
   // Wishes go first, or a relative's lamp could take one as the lowest free place.
   var waiting = List<Request>()
-  for request in wanted {
+  for done, request in wanted {
+    invariant @lights.size() + waiting.size == (old @lights).size() + done
+    invariant @adds_only(old self, year, wanted)
+    invariant every it in waiting { wanted.has(it) }
+    invariant every it in wanted[..done] { waiting.has(it) or @has_placed(old self, year, it) }
+    invariant every it in wanted[..done] {
+      if it.spot(year) is some(spot) { @at(spot) is not none }
+    }
+
+    invariant every spot: Spot {
+      @at(spot) == (old self).at(spot)
+        or any asker in wanted { asker.spot(year) == spot and @at(spot) == asker.light }
+    }
+
     if @wished_spot(request, year) is some(spot) {
       @lights.insert(spot, request.light)
     } else {
@@ -122,7 +128,14 @@ pub fn Wall.light_all(edit self, year: Int, wanted: [Request]) {
     }
   }
 
-  for request in waiting { @light(request.key, year, request.light) }
+  spec granted = self
+  for done, request in waiting {
+    invariant @lights.size() == granted.lights.size() + done
+    invariant @adds_only(granted, year, waiting)
+    invariant every it in waiting[..done] { @has_placed(granted, year, it) }
+
+    @light(request.key, year, request.light)
+  }
 }
 
 // This is none if someone has that place already, since it's theirs until they give it up.
@@ -171,6 +184,28 @@ fn Wall.taken_count(self, key: Str, year: Int, last: Place) -> Int {
 // ## What the claims mean
 
 pub spec fn Wall.at(self, spot: Spot) -> Light? { @lights.row(spot) }
+
+pub spec fn Request.spot(self, year: Int) -> Spot? { Spot { lamp: @key, year, place: try @wish } }
+
+spec fn Wall.has_placed(self, earlier: Wall, year: Int, request: Request) -> Bool {
+  any spot: Spot {
+    spot.lamp == request.key
+      and spot.year == year
+      and earlier.at(spot) is none
+      and @at(spot) == request.light
+  }
+}
+
+// Every spot is as it was, or else was free and now has one of these lights.
+spec fn Wall.adds_only(self, earlier: Wall, year: Int, wanted: [Request]) -> Bool {
+  every spot: Spot {
+    @at(spot) == earlier.at(spot)
+      or (earlier.at(spot) is none
+        and spot.year == year
+        and @at(spot) is some(light)
+        and any request in wanted { request.key == spot.lamp and request.light == light })
+  }
+}
 
 // They're the same person's at the same price, or else neither is there.
 pub spec fn is_same_holding(a: Light?, b: Light?) -> Bool {
