@@ -40,7 +40,7 @@ For the year 丁未, the slip is:
 | `birth` | the year, month and day: `solar 1952-3-8`, `lunar roc 41/2/13`, `國曆 昭和20年1月30日` or `農曆41年閏五月十三`. It asks for the calendar if you leave that out. If it's asking because the table can't place a saved date, it shows the date and hour on record, and `remove` leaves that person out |
 | `leap` | `ordinary` or `leap` (`平` or `閏`) |
 | `hour` | `辰`, `chen` or a 24-hour time such as `07:30`, or `?` if it's unknown |
-| `confirm` | `yes`, or a correction: `name N`, `birth N`, `hour N`, `remove N`, `add`, `order 2 1 3`, `address`, `year 116`, `light N LAMP` or `unlight N LAMP`. Each leads to a new read-back |
+| `confirm` | `yes`, or a correction: `name N`, `birth N`, `hour N`, `remove N`, `add`, `order 2 1 3`, `address`, `year 116`, `again`, `light N LAMP` or `unlight N LAMP`. Each leads to a new read-back |
 | anything | `/back`, or `/cancel` to drop what hasn't been confirmed |
 
 ## The years on record
@@ -59,7 +59,7 @@ At the read-back, `light 2 斗燈` gives the second person that lamp for the rea
 
 待配 means that there's no place yet. 合計 covers the lamps shown, and 應收 is its rise since they were last confirmed. A fall is 應退. The reply to `yes` repeats that line before the slips.
 
-Only a `yes` takes or frees places. It frees first, and then gives each new lamp the lowest free place, in the family's order. It saves nothing if it's refused:
+Only a `yes` takes or frees places. It frees first, then gives each 續 (see below) its number, and then gives each other new lamp the lowest free place, in the family's order. It saves nothing if it's refused:
 
 | Refusal | Why | What to do |
 |-|-|-|
@@ -78,6 +78,15 @@ A lamp follows its person through every correction. Removing someone gives up th
     第2號 陳林美玉 第1戶
 
 A confirmed lamp keeps its place and price if the temple changes the price, cuts the places or drops the lamp. Only places within today's customs count as free.
+
+## The same as last year
+At the read-back, `again` (or `照去年`) lights for each person, as `light` would, the lamps that they had in the year before the read-back's. So a new lamp is at today's price, a confirmed one keeps its place and price, and their other choices stay. Each of those lamps that has no place yet asks for its old number:
+
+       點燈 光明燈續第4號 斗燈續第1號
+
+**A 續 is a request, and nothing is held for it.** The `yes` gives it that number if it's free. If someone else has it for this year, they keep it and the lamp gets the lowest free place, so read the family the numbers on its slip.
+
+A lamp that the temple has dropped is left out, and one whose number is beyond today's places is an ordinary 待配. If that leaves nobody in the read-back with a lamp from last year, `again` is refused with `nothing_to_repeat`. `light` never asks for a number, so `unlight` and then `light` turns a 續 into a 待配.
 
 ## The temple's folder
 It's read at startup, and the server doesn't start if a file is malformed. **temple/ is a sample, and no real temple's.** Check it against your own almanac and customs.
@@ -101,7 +110,7 @@ These hold for any table and any customs. Each says where its proof stops.
 **The dialogue**
 - A name, a date or an hour goes to the person who was asked about. A name or an address is kept as it was typed, apart from whitespace at its ends. An hour that's given as unknown is kept as unknown, and no other is. Which period a known hour falls in is only tested.
 - A correction changes just the person and the detail that it names (`birth N` asks for the hour again too), and `/back` changes nobody. Reordering gives the order that was asked for, and drops nobody.
-- Once a household has an address, a well-formed name, date, month, hour or `yes` is accepted, within the limits in NOTES.md, and a `yes` goes on to a save. That `order`, `year`, `light`, `unlight` and the counter's own commands are accepted is only tested.
+- Once a household has an address, a well-formed name, date, month, hour or `yes` is accepted, within the limits in NOTES.md, and a `yes` goes on to a save. That `order`, `year`, `again`, `light`, `unlight` and the counter's own commands are accepted is only tested.
 - A household that's started or opened is for this lunar year or the next. Which of the two is only tested.
 - Each line is taken unchanged as the answer to the last question, and the next question is the one that the answer called for. Each question, read-back and set of slips is handed whole to the connection. The wording of the questions is only tested.
 
@@ -118,8 +127,9 @@ These hold for any table and any customs. Each says where its proof stops.
 
 **Lamps**
 - A confirmed lamp keeps its place, its person and its price through every save, unless its own household confirms that year without it. So nobody else is given its place. The register has just one entry for each place of each lamp in each year, and slips are made from those entries.
-- After a save, each newly chosen lamp has a place for that year, for the person who chose it and at the price that was read back. No other lamp is added, those that were given up are gone, and a refusal changes no place. That a lamp gets just one place, the lowest free one within the temple's number, is only tested.
-- A household is opened with each person's own confirmed lamps. `light` and `unlight` change just the named lamp of the named people, and a lamp that's lit again is the confirmed one, with its place and price. Another year starts from that year's confirmed lamps. Every other correction leaves each person's lamps with them, and so does saving an opened household. That a newcomer gets nobody else's lamps, and that a retyped household keeps its other years' lamps with the right people, is only tested.
+- After a save, each newly chosen lamp has a place for that year, for the person who chose it and at the price that was read back. No other lamp is added, those that were given up are gone, and a refusal changes no place. A number that a 續 asks for, if nobody keeps it, goes to a member who asked for it. No other year's place or price changes. That a lamp gets just one place, and that the rest get the lowest free ones within the temple's number, is only tested.
+- A household is opened with each person's own confirmed lamps. `light` and `unlight` change just the named lamp of the named people, and a lamp that's lit again is the confirmed one, with its place and price. `light` asks for no number, and leaves a 續 as it is. Another year starts from that year's confirmed lamps. Every other correction leaves each person's lamps with them, and so does saving an opened household. That a newcomer gets nobody else's lamps, and that a retyped household keeps its other years' lamps with the right people, is only tested.
+- `again` takes no lamp away, and changes no place or price. It gives each person just the lamps that they themselves had last year, as the household was opened, and that the temple still lists. Those that have no place ask for that person's old number, unless it's beyond today's places. That it lights no lamp twice, and that repeating it changes nothing, is only tested.
 - 合計 is the sum of the prices of the lamps that are read back, and the amount due is that less the prices of the members' confirmed lamps. An opened household is saved only if that year's lamps are still those that the bill was worked out from, and the reply repeats that bill. That the amounts taken over many visits add up to the rolls is only tested.
 
 ## What's only tested
