@@ -98,42 +98,61 @@ It's read at startup, and the server doesn't start if a file is malformed. **tem
   - `lamps`, which may be left out: each has a unique one-word `name`, a `price` in whole 元 (0 to 1,000,000) and `places` (1 to 50,000), which are numbered afresh each year. They have nothing to do with the observances, even if one has the same name.
 
 ## What's proved
-These hold for any table and any customs. Each says where its proof stops.
+These rules hold for any table and any customs. A rule that's only partly proved says so, and they all share four gaps:
+- **Reading what's typed is only tested.** The proofs start from the date, hour or counter command that was read.
+- **Most wording is only tested.** That includes the questions, and how a date, year or animal is written. Lamps and bills are proved as they're worked out, but the names, numbers and amounts that are printed on the 點燈 and 燈金 lines are only tested.
+- **Telling relatives apart is partly tested.** Lamps belong to a hidden number that each person has. That no two people in a household share one, counting those who were removed, is only tested. Every rule about a person's own lamps relies on it.
+- **Stet's store is trusted,** as when it says that a save is on disk.
 
 **Dates**
-- A date that's converted and converted back is the same day, in both directions. A day in a leap month is never a day in an ordinary one, and every day that the table spans converts.
-- A lunar date is settled without a question only if just one day fits it, and two months are offered only if both have that day. `leap` then gives the leap month, `ordinary` the ordinary one, and there's no default. This starts from the year, month and day that were read, and reading them is only tested.
-- A saved date is placed by the table as it now stands. It's asked for again only if the table can't place it or its zodiac year, if two days now fit a month that nobody chose, or if it's after the slips' year.
-- A zodiac year follows the stated boundary, and an age is one more than the lunar years since the birth. Nobody comes out younger, or in a later zodiac year, than someone born after them.
+- A date that's converted and converted back is the same day, in both directions. Every day in the table converts, and a leap month is never mixed up with an ordinary one.
+- A lunar date is taken without a question only if just one day fits it. If two do, `leap` gives the leap month and `ordinary` the ordinary one. There's no default.
+- A saved date is converted by today's table. It's asked for again only if that table can't place it or its zodiac year, if two days now fit and the family never chose, or if it's after the slips' year.
+- A zodiac year follows the temple's boundary, and an age is one more than the lunar years since the birth. Nobody comes out younger, or in a later zodiac year, than someone born after them.
 - Each person has just the observances that the temple lists for everyone, for their age or for their sign, in the temple's order.
 
 **The dialogue**
-- A name, a date or an hour goes to the person who was asked about. A name or an address is kept as it was typed, apart from whitespace at its ends. An hour that's given as unknown is kept as unknown, and no other is. Which period a known hour falls in is only tested.
-- A correction changes just the person and the detail that it names (`birth N` asks for the hour again too), and `/back` changes nobody. Reordering gives the order that was asked for, and drops nobody.
-- Once a household has an address, a well-formed name, date, month, hour or `yes` is accepted, within the limits in NOTES.md, and a `yes` goes on to a save. That `order`, `year`, `again`, `light`, `unlight` and the counter's own commands are accepted is only tested.
-- A household that's started or opened is for this lunar year or the next. Which of the two is only tested.
-- Each line is taken unchanged as the answer to the last question, and the next question is the one that the answer called for. Each question, read-back and set of slips is handed whole to the connection. The wording of the questions is only tested.
+- Each line is taken as the answer to the last question. A name, a date or an hour goes to the person who was asked about.
+- A name or an address is kept as it was typed, apart from whitespace at its ends.
+- An hour is kept as unknown if it was given as unknown, and never otherwise.
+- A correction changes just the person and the detail that it names (`birth N` asks for the hour again too). `/back` changes nobody. Reordering gives the order that was asked for, and drops nobody.
+- Once a household has an address, a valid name, date, month or hour is accepted, within the limits in NOTES.md, and a `yes` goes on to a save. That `order`, `year`, `again`, `light` and `unlight` are accepted is only tested.
+- A household is started or opened for this lunar year or the next. Which of the two is only tested.
 
 **Read-backs and slips**
-- The text of a read-back, and of the slips, has the household's own year and address. It has each person once, in the family's order, with their own birth date, hour, zodiac year, age, observances and lamps under their name. An unknown hour, and no other, is worded as 時辰不詳. Every slip but the last is full. The wording of a single date, year or animal, and of the 點燈 and 燈金 lines, is only tested.
-- A household is saved only on a `yes` to its read-back. Slips are printed only after that save has succeeded, and for the very household, year and number that were saved. The proof ends where their text is handed to the connection.
+- Both have the household's own year and address, and each person once, in the family's order. Under each name are that person's own birth date, hour, zodiac year, age, observances and lamps.
+- An unknown hour is printed as 時辰不詳, and a known one never is.
+- Every slip but the last is full.
+- A household is saved only on a `yes` to its read-back. Slips are printed only after that save has succeeded, and are for the household, year and number that were saved.
+- Each question, read-back and set of slips is sent whole. Nothing proves that it arrives.
 
 **The register**
-- A save changes no other household. A saved household's address and people change only for a counter that opened it and saw it as it now stands.
-- A save puts the confirmed year on record for its household. It takes no year from any household, and adds no other.
-- The reply to `open`, and no other, begins with a line that's made from the years that the register has for that household. The wording of that line, and of `find`'s, is only tested.
-- The register never refuses a counter that's up to date, nor a new household while there's room, apart from `lamps_full` when it asks for new lamps, and `has_lamps` when a matching household has some. The disk may refuse too. That `lamps_full` comes just when places are short is only tested.
-- These take the store's own guarantees as given, such as that a change which succeeded is on disk.
+- A save changes no other household. A household's address and people can only be changed by a counter that opened it, and saw them as they now stand.
+- A save puts the confirmed year on record. It adds no other year, and takes none away.
+- The reply to `open` begins with a line that's made from that household's years on record.
+- The register accepts a counter that's up to date, and a new household while there's room. There are three exceptions: `lamps_full` if it wants new lamps, `has_lamps` if it matches a household that has some, and a failing disk. That `lamps_full` comes just when places are short is only tested.
 
-**Lamps**
-- A confirmed lamp keeps its place, its person and its price through every save, unless its own household confirms that year without it. So nobody else is given its place. The register has just one entry for each place of each lamp in each year, and slips are made from those entries.
-- After a save, each newly chosen lamp has a place for that year, for the person who chose it and at the price that was read back. No other lamp is added, those that were given up are gone, and a refusal changes no place. A number that a 續 asks for, if nobody keeps it, goes to a member who asked for it. No other year's place or price changes. That a lamp gets just one place, and that the rest get the lowest free ones within the temple's number, is only tested.
-- A household is opened with each person's own confirmed lamps. `light` and `unlight` change just the named lamp of the named people, and a lamp that's lit again is the confirmed one, with its place and price. `light` asks for no number, and leaves a 續 as it is. Another year starts from that year's confirmed lamps. Every other correction leaves each person's lamps with them, and so does saving an opened household. That a newcomer gets nobody else's lamps, and that a retyped household keeps its other years' lamps with the right people, is only tested.
-- `again` takes no lamp away, and changes no place or price. It gives each person just the lamps that they themselves had last year, as the household was opened, and that the temple still lists. Those that have no place ask for that person's old number, unless it's beyond today's places. That it lights no lamp twice, and that repeating it changes nothing, is only tested.
-- 合計 is the sum of the prices of the lamps that are read back, and the amount due is that less the prices of the members' confirmed lamps. An opened household is saved only if that year's lamps are still those that the bill was worked out from, and the reply repeats that bill. That the amounts taken over many visits add up to the rolls is only tested.
+**Places**
+- No place has two holders in one year, and the places on a slip are the register's.
+- A confirmed lamp keeps its place, its person and its price until its own household confirms that year without it.
+- A save gives each newly chosen lamp a place, for the person who chose it and at the price that was read back. It adds no other lamp, and frees those that were given up. It changes no other year's places or prices.
+- If the number that a 續 asks for is free, it goes to someone in the household who asked for it. That other lamps get the lowest free places, and none beyond the wall, is only tested.
+- A `yes` that the register refuses changes no place. `maybe_saved` is different: the disk failed, and may have kept the lamps though no slips were printed.
+
+**Choosing lamps, and the bill**
+- Opening a household, or changing its year, starts each person with their own confirmed lamps for that year.
+- `light` and `unlight` change just the named lamp of the named people. A confirmed lamp that's unlit and lit again before the `yes` keeps its place and price. `light` asks for no number, and leaves a 續 as it is.
+- Lamps stay with their people through every other correction, and when an opened household is saved. For a household that's retyped as `new`, that's only tested.
+- `again` lights for each person just the lamps that they had last year and that the temple still lists. It goes by the register as it was when the household was opened. It takes no lamp away, and changes no place or price.
+- Each of those lamps that has no place yet asks for that person's old number, unless it's beyond today's places.
+- 合計 is the sum of the lamps that are read back. The amount due is that sum, less the lamps that the household's people already had for that year. The reply to `yes` repeats that bill.
+- An opened household isn't saved if its lamps for that year have changed since it was opened.
+- **That nobody is charged twice is only tested.** The proofs don't rule out a lamp that's listed twice or given two places, as by a second `again`. Nor do they show that the bills of many visits add up to the rolls.
 
 ## What's only tested
-- Reading the temple's files, typed dates, hours and the counter's commands, and choosing the usual year for slips.
+Besides the gaps above:
+- Reading the temple's files, and choosing the usual year for slips.
+- That repeating `again` changes nothing.
 - That a refused line gets its reason and the same question again, and that the end of a line that's too long isn't taken for an answer.
 - Restarting on a corrected months.txt with households already saved, and that a saved date and hour are shown before they're replaced.
 - Opening an earlier build's register, and that a full disk adds no year.
