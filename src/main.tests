@@ -1226,9 +1226,8 @@ test "whatever fails, trying again takes no second place, and nobody is charged 
 
 // Each person is a name and a birth date.
 fn register_for_115(home: Str, people: [(Str, Str)], choices: [Str]) {
-  _ = say("first", ["new", home])
-  for (name, born) in people { _ = say("first", [name, born, "?"]) }
-  expect reply_after("first", ["", "year 115", "light all 光明燈"] + choices + ["yes"])
+  expect asked(enter_people("first", home, people)) == "confirm"
+  expect reply_after("first", ["year 115", "light all 光明燈"] + choices + ["yes"])
     .contains("Registered")
 }
 
@@ -1427,6 +1426,42 @@ test "whatever fails, trying again gets last year's number, and is charged once"
       == "民國116年 光明燈 已點1盞 尚餘2999位 燈金600元\n第6號 王阿好 第3戶\n"
     expect answer_to("roll 光明燈 115") == roll_for_115
   })
+}
+
+// ## What the counter mustn't pass over in silence
+//
+// These scenes also go on from each other.
+
+// Whether a new connection is told that the register is empty.
+fn is_greeted_as_empty() -> Bool {
+  greeting = say("visitor", [])
+  scenarios.close("visitor")
+  expect asked(greeting) == "counter"
+  greeting.lines().any(line => line.starts_with("登記簿是空的"))
+}
+
+// Returns the read-back. Each person is a name and a birth date.
+fn enter_people(counter: Str, home: Str, people: [(Str, Str)]) -> Text {
+  _ = say(counter, ["new", home])
+  for (name, born) in people { _ = say(counter, [name, born, "?"]) }
+  say(counter, [""])
+}
+
+fn begin_an_empty_register() {
+  expect is_greeted_as_empty()
+  people: List<(Str, Str)> = [("林淑芬", "國曆1980-05-05"), ("林大川", "國曆1978-10-10")]
+  expect not enter_people("first", "臺南市安平區安北路2號", people).contains("可能重複")
+  expect lamp_lines(reply_after("first", ["year 115", "light all 光明燈", "yes"]))[1..]
+    == ["信眾 林淑芬", "點燈 光明燈第1號", "信眾 林大川", "點燈 光明燈第2號"]
+  expect not is_greeted_as_empty()
+
+  send_sigterm()
+  start([])
+  expect not is_greeted_as_empty()
+}
+
+test "the volunteer is told of each thing that could go wrong unseen" {
+  with_server(() => { begin_an_empty_register() })
 }
 
 // ## A plain version of the lamps
