@@ -1464,6 +1464,42 @@ test "the volunteer is told of each thing that could go wrong unseen" {
   with_server(() => { begin_an_empty_register() })
 }
 
+// ## The data folder
+
+type Event = visit(Ending) | power_cut | restart(on_other_folder: Bool)
+type Events = List<Event> where it.size <= 8
+
+test "the greeting warns just when the next family would be given 第1戶" (events: Events) {
+  with_server(() => {
+    var folder: Text = "data", in_use = Set<Text>()
+    for step, event in events + [Event.visit(:confirmed)] {
+      match event {
+        :visit(ending) => {
+          is_warned = is_greeted_as_empty()
+          _ = enter("counter-{step}", "陳{step}")
+          if ending is :disk_full { scenarios.set_disk_fault(:full) }
+          reply = say("counter-{step}", [if ending is :canceled { "/cancel" } else { "yes" }])
+          scenarios.set_disk_fault(:ok)
+          if ending is :confirmed {
+            expect reply.contains("household 1.") == is_warned
+            in_use.add(folder)
+          }
+        }
+        :power_cut => {
+          power_loss()
+          start([])
+        }
+        :restart(on_other_folder) => {
+          folder = if on_other_folder { "other" } else { "data" }
+          start([listen[0], listen[1], "--data", folder])
+        }
+      }
+
+      expect is_greeted_as_empty() == not in_use.has(folder)
+    }
+  })
+}
+
 // ## A plain version of the lamps
 
 type Nth = Int where 0 <= it < 3
