@@ -2,8 +2,16 @@
 A TCP dialogue for the counter of a Taoist temple. A volunteer enters each relative's birth date in whichever calendar the family remembers. The server converts it by the temple's table of lunar months, works out ages, zodiac years and observances, and reads the household back. Once the family confirms, it saves the household for next year, gives its lamps their places on the wall and prints its slips.
 
 ## Running it
+The very first start creates the register:
+
     stet build
     tmp/main --listen 127.0.0.1:7000 --temple temple --data data
+
+Every day after that, start it with `DATA_THERE=1`, so that it refuses a folder that has no register:
+
+    DATA_THERE=1 tmp/main --listen 127.0.0.1:7000 --temple temple --data data
+
+While the register has no household, the greeting has a line that begins `登記簿是空的`. If families have registered before, the server is on the wrong folder, and would give out their numbers and places again. **Stop the server before you move or restore the data folder,** or a save may go to the folder that was moved away.
 
 Connect with any UTF-8 line client, such as `nc 127.0.0.1 7000`. The server is only for the temple's own network. There's no sign-in, so anyone who can reach the port can read, change and fill the register.
 
@@ -155,6 +163,7 @@ Besides the gaps above:
 - That repeating `again` changes nothing.
 - That a refused line gets its reason and the same question again, and that the end of a line that's too long isn't taken for an answer.
 - Restarting on a corrected months.txt with households already saved, and that a saved date and hour are shown before they're replaced.
+- That the greeting warns of an empty register, and that `DATA_THERE=1` refuses a folder with none.
 - Opening an earlier build's register, and that a full disk adds no year.
 - The roll and its names, the order of a person's lamps, that a `new` household is refused if its match has lamps, and that trying again after a failed save takes no second place. Two counters' read-backs, slips and rolls are compared with a plain ledger, across a change of customs.
 - Searching, giving a retyped household its old number, counters that act at once, and that a household with slips survives a crash or a power cut.

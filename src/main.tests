@@ -1500,6 +1500,18 @@ test "the greeting warns just when the next family would be given 第1戶" (even
   })
 }
 
+test "the daily start refuses a folder that has no register, and opens one that has" {
+  with_server(() => {
+    register_one("陳金水")
+    start(["DATA_THERE=1"])
+    expect answer_to("find 陳金水").contains("Found 1 household.")
+
+    send_sigterm()
+    ended = scenarios.run_command("DATA_THERE=1 {listen.join(" ")} --data other")
+    expect ended.exit_code == 2 and ended.stderr.contains("DATA_THERE")
+  })
+}
+
 // ## A plain version of the lamps
 
 type Nth = Int where 0 <= it < 3

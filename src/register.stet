@@ -209,6 +209,8 @@ pub Register is saved_state.Stored {
 
 pub const database = saved_state.Database<Register>.new()
 
+pub fn Register.is_empty(self) -> Bool { @households.size() == 0 }
+
 pub fn Register.open(self, number: HouseholdNumber) -> Opened {
   claim succeeds == (@households.row(number) is not none)
   claim if succeeds {

@@ -10,9 +10,15 @@ import ./register { HouseholdNumber, Matches, Opened }
 import ./sheet { Entry, Sheet }
 import ./wall { Roll }
 
-pub fn greeting(temple_name: Str) -> Text {
-  "{temple_name} 點燈登記 Blessing register\n/back 上一步 go back | /cancel 放棄 drop the entry\n"
+pub fn greeting(temple_name: Str, is_register_empty: Bool) -> Text {
+  warning = if is_register_empty { empty_register } else { "" }
+  "{temple_name} 點燈登記 Blessing register\n{warning}"
+    + "/back 上一步 go back | /cancel 放棄 drop the entry\n"
 }
+
+// A server that's started on the wrong data folder would sell the wall again.
+const empty_register = "登記簿是空的。若先前已有登記，請先停下，檢查資料夾。"
+  + " The register is empty. If it shouldn't be, stop and check the data folder.\n"
 
 // What's shown once, on reaching a stage.
 pub fn introduction(stage: Stage) -> Text {

@@ -41,7 +41,7 @@ pub fn handle_connection(edit connection: listener.Connection, site: Temple) {
   claim after respond(_, _, _) returned :next(text, _) { listener.Connection.send(_, text) called }
 
   var stage = Stage.counter
-  connection.send(screen.greeting(site.customs.name))
+  connection.send(screen.greeting(site.customs.name, database.state().is_empty()))
   loop {
     // Whatever has been answered or refused so far, the question fits its household.
     invariant dialogue.is_sound(site, stage)
