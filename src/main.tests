@@ -1460,8 +1460,58 @@ fn begin_an_empty_register() {
   expect not is_greeted_as_empty()
 }
 
+// Returns the reply to yes.
+fn light_one_person(counter: Str, home: Str, name: Str, born: Str) -> Text {
+  _ = enter_people(counter, home, [(name, born)])
+  reply_after(counter, ["light 1 光明燈", "yes"])
+}
+
+fn lose_both_old_numbers() {
+  newcomer = light_one_person("a", "臺南市北區公園路5號", "王阿好", "國曆1950-06-06")
+  expect newcomer.contains("household 2.") and newcomer.contains("點燈 光明燈第1號\n")
+  expect lamp_lines(reply_after("a", ["open 1", "again"]))[..4]
+    == ["1. 林淑芬", "點燈 光明燈待配(原第1號已有人)", "2. 林大川", "點燈 光明燈續第2號"]
+
+  latecomer = light_one_person("b", "臺南市東區大學路3號", "陳志明", "國曆1979-07-15")
+  expect latecomer.contains("household 3.") and latecomer.contains("點燈 光明燈第2號\n")
+  reply = say("a", ["yes"])
+  expect reply.starts_with("""
+    已登記 Registered as household 1.
+    燈金 合計1200元 本次應收1200元
+    改號 林淑芬 光明燈 原第1號 改第3號
+    改號 林大川 光明燈 原第2號 改第4號
+
+    ====
+    """)
+
+  slip: List<Text> = ["信眾 林淑芬", "點燈 光明燈第3號", "信眾 林大川", "點燈 光明燈第4號"]
+  expect lamp_lines(reply)[1..] == slip
+  repeated = reply_after("a", ["open 1", "again", "yes"])
+  expect lamp_lines(repeated) == ["燈金 合計1200元 本次應收0元"] + slip
+  expect not repeated.contains("改號")
+}
+
+fn get_a_number_back_from_a_relative() {
+  people: List<(Str, Str)> = [("陳金水", "農曆41年閏五月十三"), ("陳林美玉", "國曆1955-02-01")]
+  _ = enter_people("a", address, people)
+  expect reply_after("a", ["year 115", "light 1 文昌燈", "yes"]).contains("household 4.")
+  expect reply_after("a", ["open 4", "light 2 文昌燈", "yes"]).contains("點燈 文昌燈第1號\n")
+  expect lamp_lines(reply_after("a", ["open 4", "again"]))[..2]
+    == ["1. 陳金水", "點燈 文昌燈待配(原第1號已有人)"]
+  expect lamp_lines(say("a", ["unlight 2 文昌燈"]))
+    == ["1. 陳金水", "點燈 文昌燈續第1號", "2. 陳林美玉", "燈金 合計800元 本次應收0元"]
+
+  reply = say("a", ["yes"])
+  expect lamp_lines(reply)[1..] == ["信眾 陳金水", "點燈 文昌燈第1號", "信眾 陳林美玉"]
+  expect not reply.contains("改號")
+}
+
 test "the volunteer is told of each thing that could go wrong unseen" {
-  with_server(() => { begin_an_empty_register() })
+  with_server(() => {
+    begin_an_empty_register()
+    lose_both_old_numbers()
+    get_a_number_back_from_a_relative()
+  })
 }
 
 // ## The data folder
