@@ -960,13 +960,14 @@ test "a lamp's name is matched whatever its case or width, and shown as the temp
 //
 // Each of these scenes goes on from the one before it, on the same register.
 
-// A read-back's or a slip's names, lamps and bill, without their indents.
+// A read-back's or a slip's names, lamps, bill and changed numbers, without their indents.
 fn lamp_lines(reply: Str) -> List<Text> {
   reply.lines()
     .map(line => line.trim())
     .filter(
       line => line.starts_with("點燈 ")
         or line.starts_with("燈金 ")
+        or line.starts_with("改號 ")
         or line.starts_with("信眾 ")
         or line.cut_text(". ").0.parse_digits(10) is not none
     )
@@ -1374,6 +1375,7 @@ test "a number that another family has taken stays theirs, and the lamp gets the
 
     expect lamp_lines(say("a", ["yes"])) == [
       "燈金 合計1200元 本次應收1200元",
+      "改號 林淑芬 光明燈 原第1號 改第3號",
       "信眾 林淑芬",
       "點燈 光明燈第3號",
       "信眾 林大川",
@@ -1398,6 +1400,9 @@ test "when its old owner and a newcomer confirm at once, just one gets a number,
         replies.find_where(it => it.contains(" 斗燈第{place}號\n")) else panic("nobody has it")
       expect answer_to("roll 斗燈").contains("\n第{place}號 {names[winner]} ")
     }
+
+    expect replies[0].contains("\n改號 陳林美玉 斗燈 原第1號 改第2號\n")
+      == replies[0].contains(" 斗燈第2號\n")
   })
 }
 
@@ -1485,7 +1490,7 @@ fn lose_both_old_numbers() {
     """)
 
   slip: List<Text> = ["信眾 林淑芬", "點燈 光明燈第3號", "信眾 林大川", "點燈 光明燈第4號"]
-  expect lamp_lines(reply)[1..] == slip
+  expect lamp_lines(reply)[3..] == slip
   repeated = reply_after("a", ["open 1", "again", "yes"])
   expect lamp_lines(repeated) == ["燈金 合計1200元 本次應收0元"] + slip
   expect not repeated.contains("改號")
@@ -1593,7 +1598,7 @@ data Relative { tag: Int, name: Text }
 data Entered { house: Size, year: Int, kind: Kind, place: Int, tag: Int, price: Int }
 
 // `chosen` has the tag and the kind of each lamp that's shown, and `wishes` has the numbers that
-// some of those ask for.
+// some of those ask for. `wall` has every household's lamps as they were when this one was opened.
 data Paper {
   house: Size,
   year: Int,
@@ -1602,6 +1607,7 @@ data Paper {
   wishes: Map<(Int, Kind), Int> = Map(),
   seen_people: List<Relative>,
   seen: List<Entered>,
+  wall: List<Entered>,
 }
 
 data Ledger {
@@ -1645,6 +1651,7 @@ fn Ledger.open(self, house: Size, year: Int) -> Paper {
     chosen: [],
     seen_people: people,
     seen: @entered.filter(it => it.house == house),
+    wall: @entered,
   }
 
   paper.chosen = paper.confirmed().map(it => (it.tag, it.kind))
@@ -1659,6 +1666,15 @@ fn Paper.had(self, tag: Int, kind: Kind) -> Entered? {
   @confirmed().first_where(it => it.tag == tag and it.kind == kind)
 }
 
+fn Paper.given_up(self) -> List<Entered> {
+  @confirmed()
+    .filter(had => not (@people.any(it => it.tag == had.tag) and @chosen.has((had.tag, had.kind))))
+}
+
+fn Paper.is_taken(self, kind: Kind, place: Int) -> Bool {
+  @wall.any(it => (it.year, it.kind, it.place) == (@year, kind, place) and not @given_up().has(it))
+}
+
 // The lines about lamps that the read-back should have, in the form that `lamp_lines` gives.
 fn Ledger.read_back(self, paper: Paper) -> List<Text> {
   var lines = List<Text>(), total = 0
@@ -1669,6 +1685,7 @@ fn Ledger.read_back(self, paper: Paper) -> List<Text> {
       had = paper.had(person.tag, kind)
       line.add(match (had, paper.wishes.get((person.tag, kind))) {
         (some(it), _) => " {kind.word}第{it.place}號"
+        (none, some(wish)) if paper.is_taken(kind, wish) => " {kind.word}待配(原第{wish}號已有人)"
         (none, some(wish)) => " {kind.word}續第{wish}號"
         (none, none) => " {kind.word}待配"
       })
@@ -1762,12 +1779,7 @@ fn Ledger.confirm(edit self, paper: Paper) -> Text {
   }
 
   var next = self
-  for had in paper.confirmed() {
-    if not (paper.people.any(it => it.tag == had.tag) and paper.chosen.has((had.tag, had.kind))) {
-      next.entered.retain(it => it != had)
-    }
-  }
-
+  next.entered.retain(it => not paper.given_up().has(it))
   for kind in Kind.all {
     wanting = paper.people.filter(
       it => paper.chosen.has((it.tag, kind)) and paper.had(it.tag, kind) is none
@@ -1795,6 +1807,22 @@ fn Ledger.confirm(edit self, paper: Paper) -> Text {
   for person in paper.people { next.last_names[person.tag] = person.name }
   self = next
   "已登記 Registered as household {paper.house + 1}."
+}
+
+// What the family has to be told, once its paper has been confirmed.
+fn Ledger.changed_numbers(self, paper: Paper) -> List<Text> {
+  var lines = List<Text>()
+  for person in paper.people {
+    for kind in Kind.all.filter(kind => paper.had(person.tag, kind) is none) {
+      wish = paper.wishes.get((person.tag, kind)) else continue
+      given = @open(paper.house, paper.year).had(person.tag, kind) else panic("it wasn't lit")
+      if given.place != wish {
+        lines.push("改號 {person.name} {kind.word} 原第{wish}號 改第{given.place}號")
+      }
+    }
+  }
+
+  lines
 }
 
 fn Ledger.roll(self, year: Int, kind: Kind) -> Text {
@@ -1855,6 +1883,7 @@ fn expect_confirmation(edit ledger: Ledger, counter: Str, paper: Paper) -> Int {
       .filter(line => not line.starts_with("燈金"))
     expect lamp_lines(reply)
       == bill
+        + ledger.changed_numbers(paper)
         + placed.map(line => if line.cut_text(". ").1 is some(name) { "信眾 {name}" } else { line })
   }
 
