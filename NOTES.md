@@ -1,7 +1,7 @@
 # Notes
 
 ## Open questions
-1. What should happen when last year's number is someone else's this year? The ticket says that the `yes` gives a 續 its number, but nothing holds a number for its old owner, and rules 10 and 11 forbid sharing or taking it. For now the other person keeps it, and the lamp gets the lowest free place, like a 待配. The read-back still says 續第4號, and only the slip shows the number that was given. Should that `yes` be refused instead, or should numbers be held for returning families?
+None.
 
 ## Rules that must always hold
 1. My birthday, converted and converted back, is the same day. A leap month is never mixed up with the ordinary month.
@@ -18,6 +18,7 @@
 12. We're charged once for each lamp, at the price that was read back.
 13. `again` gives me only lamps that I myself had last year, and takes none away.
 14. Last year's places and prices stay as they were when we confirm this year's.
+15. If my lamp doesn't get the old number that it asked for, we're told.
 
 ## Other rules
 - A year below 1000 with no era is a year of the Republic (民國). A lunar date's year is the one in which that lunar year began.
@@ -42,6 +43,7 @@
 - A removed person's lamp for another year still counts as the household's, for `has_lamps` and for whether there's a 燈金 line, but 合計 leaves it out.
 - A `yes` gives every 續 its number before any other lamp takes the lowest free place, so a relative's 待配 can't take it. A number that the same `yes` gives up counts as free.
 - `again` goes by last year's lamps as they were when the household was opened. A `new` household has none, even if it matches a saved one.
+- A lamp that's read back as 已有人 still asks for its old number, and gets it if it's free by the `yes`. One whose number is beyond today's places asks for none, so it gets no 改號 line.
 - `again` leaves out a dropped lamp even if it's confirmed for this year, so only `light` brings that back after `unlight`.
 - `year N` for the year that's already being read back keeps the lamp choices.
 - `lamps_full` names the first lamp that's short, in the temple's order. Its count includes the places that this `yes` would free.

@@ -92,7 +92,13 @@ At the read-back, `again` (or `照去年`) lights for each person, as `light` wo
 
        點燈 光明燈續第4號 斗燈續第1號
 
-**A 續 is a request, and nothing is held for it.** The `yes` gives it that number if it's free. If someone else has it for this year, they keep it and the lamp gets the lowest free place, so read the family the numbers on its slip.
+**A 續 is a request, and nothing is held for it.** The `yes` gives it that number if it's free. If someone else has it for this year, they keep it and the lamp gets the lowest free place. If they already had it when the household was opened, and this read-back doesn't give it up, the read-back says so:
+
+       點燈 光明燈待配(原第4號已有人)
+
+Either way, the reply to `yes` has a line for each lamp that asked for its old number and got another. These come between the bill and the slips, in the read-back's order:
+
+    改號 陳林美玉 光明燈 原第4號 改第7號
 
 A lamp that the temple has dropped is left out, and one whose number is beyond today's places is an ordinary 待配. If that leaves nobody in the read-back with a lamp from last year, `again` is refused with `nothing_to_repeat`. `light` never asks for a number, so `unlight` and then `light` turns a 續 into a 待配.
 
@@ -108,7 +114,7 @@ It's read at startup, and the server doesn't start if a file is malformed. **tem
 ## What's proved
 These rules hold for any table and any customs. A rule that's only partly proved says so, and they all share four gaps:
 - **Reading what's typed is only tested.** The proofs start from the date, hour or counter command that was read.
-- **Most wording is only tested.** That includes the questions, and how a date, year or animal is written. Lamps and bills are proved as they're worked out, but the names, numbers and amounts that are printed on the 點燈 and 燈金 lines are only tested.
+- **Most wording is only tested.** That includes the questions, and how a date, year or animal is written. Lamps and bills are proved as they're worked out, but the names, numbers and amounts that are printed on the 點燈, 燈金 and 改號 lines are only tested.
 - **Telling relatives apart is partly tested.** Lamps belong to a hidden number that each person has. That no two people in a household share one, counting those who were removed, is only tested. Every rule about a person's own lamps relies on it.
 - **Stet's store is trusted,** as when it says that a save is on disk.
 
@@ -153,6 +159,7 @@ These rules hold for any table and any customs. A rule that's only partly proved
 - Lamps stay with their people through every other correction, and when an opened household is saved. For a household that's retyped as `new`, that's only tested.
 - `again` lights for each person just the lamps that they had last year and that the temple still lists. It goes by the register as it was when the household was opened. It takes no lamp away, and changes no place or price.
 - Each of those lamps that has no place yet asks for that person's old number, unless it's beyond today's places.
+- The reply to `yes` reports each lamp whose number on the slip isn't the one that it asked for, and no other. Their order, and which numbers are read back as 已有人, are only tested.
 - 合計 is the sum of the lamps that are read back. The amount due is that sum, less the lamps that the household's people already had for that year. The reply to `yes` repeats that bill.
 - An opened household isn't saved if its lamps for that year have changed since it was opened.
 - **That nobody is charged twice is only tested.** The proofs don't rule out a lamp that's listed twice or given two places, as by a second `again`. Nor do they show that the bills of many visits add up to the rolls.

@@ -359,7 +359,8 @@ fn read_back(desk: Desk, draft: Draft) -> Stage {
     return :entering(draft, :replacement_date(draft.person(index)))
   }
 
-  :entering(draft, :read_back(prepared.with_lamps(draft.holders, draft.bill())))
+  taken = draft.opened?.taken(draft.year, draft.holders) else Set()
+  :entering(draft, :read_back(prepared.with_lamps(draft.holders, draft.bill()).with_taken(taken)))
 }
 
 // The read-back numbers people from 1.

@@ -410,6 +410,16 @@ test "the wall's last number is asked for, and one beyond it isn't" {
     == "1. 點燈 斗燈續第2號 2. 點燈 斗燈待配 3. 燈金 合計7200元 本次應收7200元"
 }
 
+test "a number is free once its holder is removed, unless they were removed on an earlier visit" {
+  last_year = lit(0, "光明燈", 2026, 1)
+  taken = "1. 點燈 光明燈待配(原第9號已有人) 2."
+  expect chosen_with([last_year, lit(each(1, 7), "光明燈", 2027, 1)], ["again"]).starts_with(taken)
+  expect chosen_with([last_year, lit(7, "光明燈", 2027, 1)], ["again", "unlight 2 光明燈"])
+    .starts_with(taken)
+  expect chosen_with([last_year, lit(1, "光明燈", 2027, 1)], ["again", "remove 2"])
+    .starts_with("1. 點燈 光明燈續第9號 2.")
+}
+
 test "again doesn't light a dropped lamp, or take one away" {
   lights = [lit(0, "七星燈", 2026, 70), lit(0, "七星燈", 2027, 70), lit(0, "文昌燈", 2026, 1)]
   expect chosen_with(lights, ["again"]).starts_with("1. 點燈 文昌燈續第9號 七星燈第9號 2.")

@@ -1387,6 +1387,19 @@ test "a number that another family has taken stays theirs, and the lamp gets the
   })
 }
 
+test "a number that was read back as taken is still given, if it's free by the yes" {
+  with_server(() => {
+    register_three_families()
+    _ = reply_after("b", ["open 3", "light 1 斗燈", "yes"])
+    expect reply_after("a", ["open 2", "again"]).contains(" 斗燈待配(原第1號已有人)\n")
+    _ = reply_after("b", ["open 3", "unlight 1 斗燈", "yes"])
+    expect say("a", [""]).contains(" 斗燈待配(原第1號已有人)\n")
+
+    reply = say("a", ["yes"])
+    expect reply.contains(" 斗燈第1號\n") and not reply.contains("改號")
+  })
+}
+
 test "when its old owner and a newcomer confirm at once, just one gets a number, as the slips say" {
   with_server(() => {
     register_three_families()

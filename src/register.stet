@@ -60,6 +60,7 @@ pub data Opened {
   years: Years,
   people: List<PersonId>,
   lights: List<(Spot, Light)> = [],  // for every year
+  lost: List<Spot> = [],  // its numbers from one year that other households have for the next
 }
 
 pub fn Opened.has_lamps(self, year: Int) -> Bool {
@@ -102,6 +103,12 @@ pub fn Opened.charged(self, year: Int) -> Int {
   @lights
     .filter(((spot, light)) => spot.year == year and @people.has(light.person))
     .sum(((_, light)) => light.price)
+}
+
+// The numbers that a lamp would ask for in vain, if `holders` were saved for this year.
+pub fn Opened.taken(self, year: Int, holders: [Holder]) -> Set<Spot> {
+  freed = Set.of(@given_up(self, year, holders))
+  Set.of(@lost + @lights.map(((spot, _)) => spot).filter(spot => not freed.has(spot)))
 }
 
 // The lamps for this year that a counter saw a member with, and that `holders` no longer have.
@@ -222,13 +229,11 @@ pub fn Register.open(self, number: HouseholdNumber) -> Opened {
   claim if succeeds { @has_just_lights_of(result) }
 
   record = @households.get(number) else fail Mistake.no_such_household
-  Opened {
-    number,
-    family: record.family,
-    years: record.years,
-    people: record.people,
-    lights: @wall.lights_of(number),
-  }
+  lights = @wall.lights_of(number)
+  lost = lights
+    .map(((spot, _)) => Spot { ..spot, year: spot.year + 1 })
+    .filter(spot => @wall.is_anothers(spot, number))
+  Opened { number, family: record.family, years: record.years, people: record.people, lights, lost }
 }
 
 // `count` includes the households that there wasn't room to list.

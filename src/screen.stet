@@ -7,7 +7,7 @@ import ./household { Member }
 import ./lamps { Offer }
 import ./mistake { LampMistake, Mistake }
 import ./register { HouseholdNumber, Matches, Opened }
-import ./sheet { Entry, Sheet }
+import ./sheet { Entry, Renumbering, Sheet }
 import ./wall { Roll }
 
 pub fn greeting(temple_name: Str, is_register_empty: Bool) -> Text {
@@ -77,6 +77,10 @@ fn about_household(offers: [Offer], draft: Draft, asked: Question) -> Text {
 }
 
 pub fn registered(number: HouseholdNumber) -> Text { "已登記 Registered as household {number}.\n" }
+
+pub fn renumbered(changes: [Renumbering]) -> Text {
+  changes.map(it => "改號 {it.person} {it.lamp} 原第{it.asked}號 改第{it.given}號\n").join("")
+}
 
 pub fn years_on_record(opened: Opened) -> Text {
   "第{opened.number}戶 已登記{dates.years_text(opened.years)}\n"

@@ -4,8 +4,9 @@ import ./births { BirthDate, Birthday }
 import ./dates
 import ./hours { Hour }
 import ./household { Address, Household, Member, Name }
-import ./lamps { Bill, Holder, Lamp }
+import ./lamps { Bill, Holder, Lamp, Place }
 import ./temple { Temple }
+import ./wall { Spot }
 import ./zodiac
 
 pub data Entry {
@@ -16,6 +17,7 @@ pub data Entry {
   age: Int,
   observances: List<Text>,
   lamps: List<Lamp> = [],
+  thwarted: List<Lamp> = [],  // those of them that ask for a number that someone else has
 }
 
 pub data Sheet { year: Int, address: Address, entries: List<Entry>, bill: Bill? = none }
@@ -48,6 +50,56 @@ pub fn Sheet.with_lamps(self, holders: [Holder], bill: Bill?) -> Sheet {
 
   entries = List.filled_by(@entries.size, i => Entry { ..@entries[i], lamps: holders[i].lamps })
   Sheet { ..self, entries, bill }
+}
+
+// Marks the lamps that ask for one of these numbers.
+pub fn Sheet.with_taken(self, taken: Set<Spot>) -> Sheet {
+  claim result.year == @year and result.address == @address and result.bill == @bill
+  claim result.entries.size == @entries.size and every i in 0..@entries.size {
+    result.entries[i] == Entry { ..@entries[i], thwarted: result.entries[i].thwarted }
+  }
+
+  entries = @entries.map(entry => Entry {
+    ..entry,
+    thwarted: entry.lamps.filter(
+      lamp => lamp.wish is some(place) and taken.has(Spot { lamp: lamp.key, year: @year, place })
+    ),
+  })
+
+  Sheet { ..self, entries }
+}
+
+// A lamp that asked for its old number, and was given another.
+pub data Renumbering { person: Name, lamp: Text, asked: Place, given: Place }
+
+// Compares a read-back with the same sheet once its lamps have places.
+pub fn Sheet.renumberings(self, placed: Sheet) -> List<Renumbering> {
+  // Everyone who didn't get the number that they asked for is told, and nobody else is.
+  claim every change: Renumbering {
+    result.has(change)
+      == any i in 0..@entries.size { is_renumbered(@entries[i], placed.entries[i], change) }
+  }
+
+  List.filled_by(@entries.size, i => @entries[i].renumberings(placed.entries[i])).flat_map(it => it)
+}
+
+fn Entry.renumberings(self, placed: Entry) -> List<Renumbering> {
+  claim every change: Renumbering { result.has(change) == is_renumbered(self, placed, change) }
+
+  @lamps.flat_map(wanted => placed.lamps.filter_map(lit => {
+    asked = try wanted.wish
+    given = try lit.place
+    if lit.key != wanted.key or given == asked { return none }
+    Renumbering { person: @name, lamp: wanted.name, asked, given }
+  }))
+}
+
+spec fn is_renumbered(read: Entry, placed: Entry, change: Renumbering) -> Bool {
+  change.person == read.name and change.given != change.asked and any wanted in read.lamps {
+    wanted.name == change.lamp
+      and wanted.wish == change.asked
+      and any lit in placed.lamps { lit.key == wanted.key and lit.place == change.given }
+  }
 }
 
 // The sheet is this household's for this year, with an entry for each member, in their order.
@@ -122,14 +174,15 @@ pub fn Entry.lamps_line(self, indent: Str) -> Text {
   if @lamps.is_empty() { return "" }
 
   var text = "{indent}點燈"
-  for lamp in @lamps { text.add(" {lamp.name}{place_text(lamp)}") }
+  for lamp in @lamps { text.add(" {lamp.name}{@place_text(lamp)}") }
 
   text + "\n"
 }
 
-fn place_text(lamp: Lamp) -> Text {
+fn Entry.place_text(self, lamp: Lamp) -> Text {
   if lamp.place is some(place) { return "第{place}號" }
-  if lamp.wish is some(wish) { "續第{wish}號" } else { "待配" }
+  wish = lamp.wish else return "待配"
+  if @thwarted.has(lamp) { "待配(原第{wish}號已有人)" } else { "續第{wish}號" }
 }
 
 // This is a whole line, or nothing if there's no bill.

@@ -150,11 +150,16 @@ fn respond(site: Temple, stage: Stage, line: Str) -> Reply {
     }
   }
 
-  // They come right after the very bill that was read back.
+  // They come after the very bill that was read back, and each number on them that isn't the one
+  // that was asked for.
   claim if succeeds and stage is :entering(_, :read_back(confirmed)) {
-    every slips.print(_, number, _) returned text {
+    every slips.print(_, number, printed) returned text {
       result is :next(reply, _)
-        and reply == screen.registered(number).bytes + confirmed.bill_line().bytes + text.bytes
+        and reply
+          == screen.registered(number).bytes
+            + confirmed.bill_line().bytes
+            + screen.renumbered(confirmed.renumberings(printed)).bytes
+            + text.bytes
     }
   }
 
@@ -178,7 +183,9 @@ fn respond(site: Temple, stage: Stage, line: Str) -> Reply {
     :confirm(draft, confirmed) => {
       saved = save(draft, site.customs.lamps)
       placed = confirmed.with_lamps(saved.holders(site.customs.lamps, draft.year), confirmed.bill)
-      receipt = screen.registered(saved.number) + confirmed.bill_line()
+      receipt = screen.registered(saved.number)
+        + confirmed.bill_line()
+        + screen.renumbered(confirmed.renumberings(placed))
       :next(receipt + slips.print(site.customs, saved.number, placed), :counter)
     }
     :quit => :goodbye

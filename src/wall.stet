@@ -44,6 +44,11 @@ pub fn Wall.lights_of(self, number: HouseholdNumber) -> List<(Spot, Light)> {
   @lights.all_with_key(it => it.household, number).to_list()
 }
 
+// Whether some other household than this one has the place.
+pub fn Wall.is_anothers(self, spot: Spot, number: HouseholdNumber) -> Bool {
+  @lights.get(spot) is some(light) and light.household != number
+}
+
 // One lamp's taken places in one year, from the lowest.
 pub data Roll { lamp_name: Text, year: Int, free: Int, taken: List<(Spot, Light)> }
 
