@@ -1524,11 +1524,32 @@ fn get_a_number_back_from_a_relative() {
   expect not reply.contains("改號")
 }
 
+// What each line about a possible duplicate says, before its advice.
+fn duplicate_lines(reply: Str) -> List<Text> {
+  reply.lines().filter(line => line.starts_with("可能重複")).map(line => "{line.cut_text(" (").0}")
+}
+
+fn retype_people_who_are_saved() {
+  read_back = enter_people("a", "台南市安平區安北路2號", [
+    ("王阿好", "國曆1950-06-06"),
+    ("林大川", "國曆1978-10-10"),
+    ("林淑芬", "農曆69年3月21日"),
+  ])
+  expect duplicate_lines(read_back) == ["可能重複 第1戶 林大川、林淑芬", "可能重複 第2戶 王阿好"]
+  expect duplicate_lines(reply_after("a", ["birth 1", "國曆1950-06-07", "?"]))
+    == ["可能重複 第1戶 林大川、林淑芬"]
+
+  reply = say("a", ["yes", "open 5", "/cancel"])
+  expect reply.contains("household 5.") and reply.contains("\n第5戶 已登記")
+  expect not reply.contains("可能重複")
+}
+
 test "the volunteer is told of each thing that could go wrong unseen" {
   with_server(() => {
     begin_an_empty_register()
     lose_both_old_numbers()
     get_a_number_back_from_a_relative()
+    retype_people_who_are_saved()
   })
 }
 
