@@ -1553,6 +1553,87 @@ test "the volunteer is told of each thing that could go wrong unseen" {
   })
 }
 
+// ## Households that may be duplicates
+
+// `person` is the same for names that `find` takes for one.
+table Spelling | name_typed: Str | person: Int {
+  plain        | "林美"          | 0
+  spaced       | "林　美"        | 0
+  variant      | "\u{f9f4}美"    | 0
+  other        | "林美玉"        | 1
+}
+
+// `day` is the same for answers that come to one day. 2017's ordinary sixth month had no thirtieth.
+table Born          | answers: List<Text>           | day: Int {
+  solar_leap        | ["solar 1952-7-4"]            | 0
+  marked_leap       | ["lunar 41-leap5-13"]         | 0
+  chosen_ordinary   | ["lunar 41-5-13", "ordinary"] | 1
+  solar_ordinary    | ["solar 1952-6-5"]            | 1
+  same_digits       | ["solar 41-5-13"]             | 2
+  unasked           | ["lunar 41-4-20"]             | 2
+  unasked_thirtieth | ["lunar 2017-6-30"]           | 3
+  marked_thirtieth  | ["lunar 2017-leap6-30"]       | 3
+  solar_thirtieth   | ["solar 2017-8-21"]           | 3
+}
+
+data Typed { spelling: Spelling, born: Born }
+
+type Family = List<Typed> where 1 <= it.size <= 4
+type Families = List<Family> where it.size <= 9
+
+fn Typed.is_same_as(self, other: Typed) -> Bool {
+  @spelling.person == other.spelling.person and @born.day == other.born.day
+}
+
+fn expect_duplicates_named(families: [Family]) {
+  with_server(() => {
+    for count, family in families {
+      _ = say("a", ["new", "府前路{count}號"])
+      for typed in family {
+        _ = say("a", [typed.spelling.name_typed])
+        for answer in typed.born.answers { _ = say("a", [answer]) }
+        _ = say("a", [["?", "辰"][count % 2]])
+      }
+
+      var expected = List<Text>()
+      for index, saved in families[..count] {
+        shared = family.filter(typed => saved.any(it => it.is_same_as(typed)))
+        names = shared.map(it => it.spelling.name_typed).join("、")
+        if not shared.is_empty() and expected.size < 5 {
+          expected.push("可能重複 第{index + 1}戶 {names}")
+        }
+      }
+
+      expect duplicate_lines(say("a", [""])) == expected
+      expect say("a", ["yes"]).starts_with("已登記 Registered as household {count + 1}.")
+    }
+  })
+}
+
+test "a new household is pointed to the first five that share a person" (families: Families) {
+  expect_duplicates_named(families)
+}
+
+test "a person is known again however their birth was given either time" {
+  (saved, retyped) = (each(Born.all), each(Born.all))
+  expect_duplicates_named([saved, retyped].map(born => Family([Typed { spelling: :plain, born }])))
+}
+
+test "the five households are the lowest, whichever people they share" {
+  first = Typed { spelling: :plain, born: :unasked }
+  second = Typed { spelling: :other, born: :unasked }
+  expect_duplicates_named([
+    [second],
+    [first],
+    [second, second],
+    [first, second],
+    [first],
+    [second],
+    [first],
+    [first, second],
+  ])
+}
+
 // ## The data folder
 
 type Event = visit(Ending) | power_cut | restart(on_other_folder: Bool)
