@@ -35,6 +35,7 @@ None.
 - Whitespace at either end of a name or an address is dropped before the read-back, and nothing else is changed. One that's unprintable or begins with `/` is refused.
 - `/back` from the calendar, leap or hour question asks for that person's date, even after `hour N`. Another `/back` leaves them as they were.
 - A new household that matches a saved one in every detail, including how each date was given, gets that one's number, and adds its year to that one's. If any that it matches has lamps for that year, it's refused with `has_lamps`.
+- 可能重複 goes by the register as it stands at each read-back, and by today's table. So a saved date that the table can't place, or that two days now fit, matches nobody.
 - A year that another counter added is no reason to refuse a `yes`, and nor are its lamps for another year. A change to that year's lamps is, even if this counter made the same one. So is a change to the address or the people, unless this counter made the same one. Once a household has lamps, swapping or replacing people who are alike in every detail counts as a change.
 - A refused `yes`, a save that fails and `/cancel` add no year, and take or free no place. After `maybe_saved`, the disk may have kept the year and its lamps though no slips were printed, so confirm again.
 - A lamp's name is matched whatever its case or width, so `LED燈` and `ｌｅｄ燈` are one lamp, and customs can't list both. A lamp that's given any other new name is a new lamp, and the old one is dropped.

@@ -51,6 +51,15 @@ For the year 丁未, the slip is:
 | `confirm` | `yes`, or a correction: `name N`, `birth N`, `hour N`, `remove N`, `add`, `order 2 1 3`, `address`, `year 116`, `again`, `light N LAMP` or `unlight N LAMP`. Each leads to a new read-back |
 | anything | `/back`, or `/cancel` to drop what hasn't been confirmed |
 
+**Never paste a `yes`.** Pasted lines are taken one by one, so after a refusal the rest answer the wrong questions, and one person can get another's birthday. Type the `yes` once the family has heard the read-back.
+
+## A family that's already saved
+Each read-back of a `new` household names the saved households that share a person with it, just before the corrections. That's someone with the same name, as `find` matches it, and the same day of birth, in either calendar:
+
+    可能重複 第1戶 林大川、林淑芬 (若是同一戶 If it's the same family: /cancel, open 1)
+
+**It gives five households at most,** those with the lowest numbers. It refuses nothing, so a `yes` still saves a second household and charges for its lamps, unless it matches a saved one in every detail. It can't know someone whose name or day of birth was entered differently.
+
 ## The years on record
 The register keeps every year that a household has been confirmed for, each once. `find` gives the greatest, as `上次登記民國116年`. The reply to `open` begins with all of them, as `第1戶 已登記民國115、116年`, and then reads the household back for the usual year. **A year can't be taken off,** even if it was chosen by mistake, since its slips were printed.
 
@@ -173,6 +182,7 @@ Besides the gaps above:
 - That the greeting warns of an empty register, and that `DATA_THERE=1` refuses a folder with none.
 - Opening an earlier build's register, and that a full disk adds no year.
 - The roll and its names, the order of a person's lamps, that a `new` household is refused if its match has lamps, and that trying again after a failed save takes no second place. Two counters' read-backs, slips and rolls are compared with a plain ledger, across a change of customs.
+- Which households are named as 可能重複, and with which people.
 - Searching, giving a retyped household its old number, counters that act at once, and that a household with slips survives a crash or a power cut.
 - That no answer makes a connection panic.
 - The sample table is tested against eleven known dates. Nothing can tell whether a well-formed table is the true one.

@@ -155,3 +155,17 @@ pub fn birthday(calendar: Calendar, given: BirthDate) -> Birthday? {
     }
   }
 }
+
+// Every date that the register could have for someone who was born on this day.
+pub fn ways_to_give(calendar: Calendar, day: Birthday) -> List<BirthDate> {
+  claim every given: BirthDate { result.has(given) == (birthday(calendar, given) == day) }
+
+  without_leap = LunarDate { ..day.lunar, month: LunarMonth { ..day.lunar.month, is_leap: false } }
+  ways: List<BirthDate> = [
+    :solar(day.solar),
+    :lunar(day.lunar),
+    :unmarked(day.lunar),
+    :unmarked(without_leap),
+  ]
+  ways.filter(given => birthday(calendar, given) == day)
+}

@@ -462,7 +462,8 @@ test "opening a household gives its years once, and then the read-back for the u
     again = say("first", [""])
     expect reply == "第1戶 已登記民國{year}年\n{again}"
     expect again.starts_with("請向家屬覆誦 Read this back to the family:\n年度 民國116年 ")
-    expect read_back.ends_with(again)
+    warning = "可能重複 第1戶 陳金水 (若是同一戶 If it's the same family: /cancel, open 1)\n"
+    expect read_back.ends_with(again.replace("更正 Corrections", "{warning}更正 Corrections"))
     expect not say("first", ["address", address, "year 115", "yes"]).contains("已登記民國")
     expect say("first", ["open 2"]).starts_with("! no_such_household")
   })
@@ -1632,6 +1633,29 @@ test "the five households are the lowest, whichever people they share" {
     [first],
     [first, second],
   ])
+}
+
+test "each read-back goes by the register as it now stands, and warns after the bill" {
+  with_server(() => {
+    expect not enter("a", "陳金水").contains("可能重複")
+    register_one("陳金水")
+    warned = say("a", ["light 1 斗燈"])
+    expect warned.contains("本次應收3600元\n可能重複 第1戶 陳金水 (")
+
+    _ = reply_after("b", ["open 1", "name 1", "陳金木", "yes"])
+    expect not say("a", [""]).contains("可能重複")
+    expect not say("b", ["open 1", ""]).contains("可能重複")
+  })
+}
+
+test "a saved person's day of birth is worked out by today's table" {
+  with_server(() => {
+    register_three(["lunar 1987-8-7", "午"])
+    restart_with_table(table_with_leap_seventh())
+    expect duplicate_lines(enter_people("a", address, [("乙", "solar 1987-9-28")]))
+      == ["可能重複 第1戶 乙"]
+    expect duplicate_lines(enter_people("b", address, [("乙", "solar 1987-9-29")])).is_empty()
+  })
 }
 
 // ## The data folder

@@ -6,13 +6,17 @@ import sha256
 import unicode
 import server/saved_state
 import server/store
-import ./household { Household }
+import ./births { BirthDate }
+import ./calendar { Calendar }
+import ./household { Household, Name }
 import ./lamps { Holder, Lamp, Offer, Price }
 import ./mistake { LampMistake, Mistake }
+import ./sheet { Entry }
 import ./wall { Light, PersonId, Request, Roll, Spot, Wall }
 
 const max_households = 200_000
 const max_matches = 100
+const max_duplicates = 5
 
 // Families quote this number at the counter, so it's short. It counts from 1.
 pub type HouseholdNumber = Int
@@ -178,19 +182,27 @@ fn Opened.unused_id(self) -> PersonId {
   ((@people + @lights.map(((_, light)) => light.person)).max() else 0) + 1
 }
 
-data RecordIndexes { fingerprint: store.Index<[u8; 32]>, name: store.Index<Text> }
+data RecordIndexes {
+  fingerprint: store.Index<[u8; 32]>,
+  name: store.Index<Text>,
+  person: store.Index<[u8; 32]>,
+}
 
 RecordIndexes is store.Indexes<HouseholdNumber, Record> {
   fn add_keys(edit self, _number: HouseholdNumber, record: Record) {
     @fingerprint.add(fingerprint(record.family))
-    for key in Set.of(record.family.members.map(member => search_key(member.name))) {
-      @name.add(key)
-    }
+    people = record.family.members.map(member => (search_key(member.name), member.born))
+    for key in Set.of(people.map(((name, _)) => name)) { @name.add(key) }
+    for key in Set.of(people.map(((name, born)) => person_key(name, born))) { @person.add(key) }
   }
 }
 
 // This covers every detail, so a save needn't look through the households that are merely alike.
 fn fingerprint(family: Household) -> [u8; 32] { sha256.sha256(bytes.encode(family)) }
+
+// `name` is a search key, which can be long. The date is as it was given, since the temple's table
+// may be corrected.
+fn person_key(name: Str, born: BirthDate) -> [u8; 32] { sha256.sha256("{born} {name}") }
 
 // A search overlooks spaces, case and variant forms, which a volunteer may not know how to type.
 fn search_key(name: Str) -> Text {
@@ -246,6 +258,30 @@ pub fn Register.find(self, name: Str) -> Matches {
     listed: @households.all_with_key(it => it.name, key).limit(max_matches).to_list(),
     count: @households.count_by(it => it.name, key),
   }
+}
+
+// A saved household that has some of a read-back's people, as the read-back names and orders them.
+pub data Duplicate { number: HouseholdNumber, shared: List<Name> }
+
+// Finds the first few households that have one of these people's name and day of birth.
+pub fn Register.duplicates(self, calendar: Calendar, people: [Entry]) -> List<Duplicate> {
+  // One of the first few overall is among the first few of each person that it shares.
+  homes = people.map(person => (person.name, @first_homes(calendar, person)))
+  numbers = Set.of(homes.flat_map(((_, numbers)) => numbers)).keys().sorted()
+  numbers.first_items(max_duplicates).map(number => Duplicate {
+    number,
+    shared: homes.filter(((_, theirs)) => theirs.has(number)).map(((name, _)) => name),
+  })
+}
+
+fn Register.first_homes(self, calendar: Calendar, person: Entry) -> List<HouseholdNumber> {
+  name = search_key(person.name)
+  births.ways_to_give(calendar, person.born).flat_map(
+    born => @households
+      .all_with_key(it => it.person, person_key(name, born))
+      .limit(max_duplicates)
+      .keys()
+  )
 }
 
 pub fn Register.roll(self, offers: [Offer], key: Str, year: Int) -> Roll {

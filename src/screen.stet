@@ -6,7 +6,7 @@ import ./hours
 import ./household { Member }
 import ./lamps { Offer }
 import ./mistake { LampMistake, Mistake }
-import ./register { HouseholdNumber, Matches, Opened }
+import ./register { Duplicate, HouseholdNumber, Matches, Opened }
 import ./sheet { Entry, Renumbering, Sheet }
 import ./wall { Roll }
 
@@ -21,11 +21,11 @@ const empty_register = "登記簿是空的。若先前已有登記，請先停�
   + " The register is empty. If it shouldn't be, stop and check the data folder.\n"
 
 // What's shown once, on reaching a stage.
-pub fn introduction(stage: Stage) -> Text {
-  claim if stage is :entering(_, :read_back(sheet)) { result == read_back_words(sheet) }
+pub fn introduction(stage: Stage, duplicates: [Duplicate] = []) -> Text {
+  claim if stage is :entering(_, :read_back(sheet)) { result == read_back_words(sheet, duplicates) }
 
   match stage {
-    :entering(_, :read_back(sheet)) => read_back(sheet)
+    :entering(_, :read_back(sheet)) => read_back(sheet, duplicates)
     :entering(_, :birth_hour(_, _, day)) =>
       "{dates.solar_text(day.solar)} = {dates.lunar_text(day.lunar)}\n"
     :entering(draft, :replacement_date(person)) => on_record(draft.family.members[person.index])
@@ -126,8 +126,8 @@ pub fn lamp_refusal(mistake: LampMistake) -> Text {
   }
 }
 
-fn read_back(sheet: Sheet) -> Text {
-  claim result == read_back_words(sheet)
+fn read_back(sheet: Sheet, duplicates: [Duplicate]) -> Text {
+  claim result == read_back_words(sheet, duplicates)
 
   var text = "請向家屬覆誦 Read this back to the family:\n"
   text.add("年度 {sheet.year_text()}\n地址 {sheet.address}\n")
@@ -141,7 +141,17 @@ fn read_back(sheet: Sheet) -> Text {
     text.add(entry.lamps_line("   "))
   }
 
-  text + sheet.bill_line() + corrections
+  text + sheet.bill_line() + duplicate_lines(duplicates) + corrections
+}
+
+fn duplicate_lines(duplicates: [Duplicate]) -> Text {
+  var text = ""
+  for Duplicate { number, shared } in duplicates {
+    advice = "若是同一戶 If it's the same family: /cancel, open {number}"
+    text.add("可能重複 第{number}戶 {shared.join("、")} ({advice})\n")
+  }
+
+  text
 }
 
 const corrections = """
@@ -153,12 +163,13 @@ const corrections = """
 // ## What the claims mean
 
 // The family hears the same year, address, names and details that its slips will have.
-pub spec fn read_back_words(sheet: Sheet) -> [u8] {
+pub spec fn read_back_words(sheet: Sheet, duplicates: [Duplicate]) -> [u8] {
   "請向家屬覆誦 Read this back to the family:\n年度 ".bytes
     + sheet.year_words()
     + "\n地址 {sheet.address}\n".bytes
     + numbered(sheet.entries)
     + sheet.bill_line().bytes
+    + duplicate_lines(duplicates).bytes
     + corrections.bytes
 }
 

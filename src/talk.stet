@@ -7,7 +7,7 @@ import server/saved_state
 import ./dialogue { Desk, Draft, Stage }
 import ./lamps { Offer }
 import ./mistake { LampMistake, Mistake }
-import ./register { database, Opened, Register }
+import ./register { database, Duplicate, Opened, Register }
 import ./screen
 import ./sheet
 import ./slips
@@ -101,11 +101,14 @@ fn respond(site: Temple, stage: Stage, line: Str) -> Reply {
   }
 
   // No sheet is put up for a "yes" without being shown. Only `open` has anything before it.
-  claim if succeeds and result is :next(text, :entering(_, :read_back(shown))) {
+  claim if succeeds
+      and result is :next(text, reached)
+      and reached is :entering(_, :read_back(shown)) {
     if last screen.years_on_record(_) returned heading {
-      text == heading.bytes + screen.read_back_words(shown)
+      text == heading.bytes + screen.read_back_words(shown, [])
     } else {
-      text == screen.read_back_words(shown)
+      last duplicates_at(site, reached) returned found
+        and text == screen.read_back_words(shown, found)
     }
   }
 
@@ -171,7 +174,7 @@ fn respond(site: Temple, stage: Stage, line: Str) -> Reply {
 
   desk = Desk { temple: site, today: temple.date_at(Clock.now()) }
   match dialogue.hear(desk, stage, line) {
-    :ask(next) => :next(screen.introduction(next), next)
+    :ask(next) => :next(screen.introduction(next, duplicates_at(site, next)), next)
     :open(number) => {
       opened = database.state().open(number)
       next = dialogue.reopen(desk, opened)
@@ -190,6 +193,13 @@ fn respond(site: Temple, stage: Stage, line: Str) -> Reply {
     }
     :quit => :goodbye
   }
+}
+
+// Each read-back of a new household asks the register afresh, since other counters add to it.
+fn duplicates_at(site: Temple, stage: Stage) -> List<Duplicate> {
+  :entering(draft, :read_back(shown)) = stage else return []
+  if draft.opened is not none { return [] }
+  database.state().duplicates(site.almanac.calendar, shown.entries)
 }
 
 // Returns the household as it was saved, once it's on disk.
