@@ -1545,12 +1545,29 @@ fn retype_people_who_are_saved() {
   expect not reply.contains("可能重複")
 }
 
+fn give_lunar_words_as_solar() {
+  _ = say("a", ["new", address, "甲"])
+  for date in ["國曆41年臘月初八", "國曆41年正月9日", "solar 41年冬月22日", "國曆41年3月初八"] {
+    refusal = say("a", [date])
+    expect refusal.starts_with("! lunar_words: ") and asked(refusal) == "birth"
+  }
+
+  expect asked(say("a", ["41年臘月初八"])) == "calendar"
+  refusal = say("a", ["solar"])
+  expect refusal.starts_with("! lunar_words: ") and asked(refusal) == "calendar"
+  expect say("a", ["lunar"]).starts_with("國曆1953-01-22 = 農曆民國41年十二月初八\n")
+  expect reply_after("a", ["?", "乙", "國曆41年元月廿二日"])
+    .starts_with("國曆1952-01-22 = 農曆民國40年十二月廿六\n")
+  expect asked(say("a", ["/cancel"])) == "counter"
+}
+
 test "the volunteer is told of each thing that could go wrong unseen" {
   with_server(() => {
     begin_an_empty_register()
     lose_both_old_numbers()
     get_a_number_back_from_a_relative()
     retype_people_who_are_saved()
+    give_lunar_words_as_solar()
   })
 }
 
