@@ -35,6 +35,52 @@ test "a date with no calendar is asked about" {
   expect after_name(["41-2-13", each("", "yes")]) fails :not_a_choice
 }
 
+table MonthWord | word: Str  | number: Int | is_lunar: Bool {
+  digits        | "12"       | 12          | false
+  numeral       | "十一"     | 11          | false
+  first         | "元"       | 1           | false
+  upright       | "正"       | 1           | true
+  winter        | "冬"       | 11          | true
+  last          | "臘"       | 12          | true
+  last_variant  | "\u{f926}" | 12          | true
+}
+
+table DayWord | word: Str | number: Int | is_lunar: Bool {
+  digits      | "8"       | 8           | false
+  numeral     | "十五"    | 15          | false
+  twenties    | "廿二"    | 22          | false
+  thirty      | "卅"      | 30          | false
+  early       | "初十"    | 10          | true
+  early_digit | "初８"    | 8           | true
+}
+
+type SolarWord = Int where 0 <= it < 5
+
+test "a date is taken as solar just when none of its words is lunar" (
+  month: MonthWord,
+  day: DayWord,
+  label: SolarWord,
+  has_units: Bool,
+  is_label_asked_for: Bool,
+  is_correction: Bool,
+) {
+  // In 1921, each of these months had a thirtieth in both calendars.
+  date = if has_units { "10年{month.word}月{day.word}日" } else { "10/{month.word}/{day.word}" }
+  word = CalendarKind.solar.words[label]
+  labeled = word + date
+  answers: List<Str> = if is_label_asked_for { [date, word] } else { [labeled] }
+  before: List<Str> = if is_correction { ["birth 2"] } else { ["add", "丁"] }
+  if month.is_lunar or day.is_lunar {
+    expect after(three_people + before + answers) fails Mistake(_)
+  } else {
+    expect shown(after(three_people + before + answers))
+      .starts_with("國曆{solar(1921, month.number, day.number)} = ")
+  }
+
+  expect shown(after(three_people + before + [date, "lunar"]))
+    .contains(" = {dates.lunar_text(lunar(1921, month.number, day.number))}\n")
+}
+
 test "a month that came twice is asked about, and there's no default" {
   expect after_name(["lunar 41-5-13"]).starts_with("? leap")
   expect after_name(["41-5-13", "lunar"]).starts_with("? leap")
