@@ -19,6 +19,7 @@ None.
 13. `again` gives me only lamps that I myself had last year, and takes none away.
 14. Last year's places and prices stay as they were when we confirm this year's.
 15. If my lamp doesn't get the old number that it asked for, we're told.
+16. A birthday that's worded as lunar is never taken as solar.
 
 ## Other rules
 - A year below 1000 with no era is a year of the Republic (民國). A lunar date's year is the one in which that lunar year began.

@@ -45,7 +45,7 @@ For the year 丁未, the slip is:
 |-|-|
 | `counter` | `new`, `find NAME`, `open NUMBER`, `roll LAMP`, `roll LAMP 115` or `quit` |
 | `name` | the name, or a blank line when there are no more |
-| `birth` | the year, month and day: `solar 1952-3-8`, `lunar roc 41/2/13`, `國曆 昭和20年1月30日` or `農曆41年閏五月十三`. It asks for the calendar if you leave that out. If it's asking because the table can't place a saved date, it shows the date and hour on record, and `remove` leaves that person out |
+| `birth` | the year, month and day: `solar 1952-3-8`, `lunar roc 41/2/13`, `國曆 昭和20年1月30日` or `農曆41年閏五月十三`. It asks for the calendar if you leave that out. A date with 正, 冬 or 臘 for its month, or 初 in its day, is refused as solar, with `lunar_words`. 元月, 廿 and 卅 do for either calendar. If it's asking because the table can't place a saved date, it shows the date and hour on record, and `remove` leaves that person out |
 | `leap` | `ordinary` or `leap` (`平` or `閏`) |
 | `hour` | `辰`, `chen` or a 24-hour time such as `07:30`, or `?` if it's unknown |
 | `confirm` | `yes`, or a correction: `name N`, `birth N`, `hour N`, `remove N`, `add`, `order 2 1 3`, `address`, `year 116`, `again`, `light N LAMP` or `unlight N LAMP`. Each leads to a new read-back |
@@ -130,6 +130,7 @@ These rules hold for any table and any customs. A rule that's only partly proved
 **Dates**
 - A date that's converted and converted back is the same day, in both directions. Every day in the table converts, and a leap month is never mixed up with an ordinary one.
 - A lunar date is taken without a question only if just one day fits it. If two do, `leap` gives the leap month and `ordinary` the ordinary one. There's no default.
+- A date in which a lunar word or 閏 was read is never taken as solar. Noticing those words is only tested.
 - A saved date is converted by today's table. It's asked for again only if that table can't place it or its zodiac year, if two days now fit and the family never chose, or if it's after the slips' year.
 - A zodiac year follows the temple's boundary, and an age is one more than the lunar years since the birth. Nobody comes out younger, or in a later zodiac year, than someone born after them.
 - Each person has just the observances that the temple lists for everyone, for their age or for their sign, in the temple's order.

@@ -17,9 +17,17 @@ pub data Birthday { solar: Date, lunar: LunarDate }
 pub type Reading = settled(BirthDate) | either(ordinary: LunarDate, leap: LunarDate)
 
 pub fn interpret(calendar: Calendar, kind: CalendarKind, typed: TypedDate) -> Reading {
-  // A solar date is the very day that was typed, and is only refused if there's no such day.
+  // A solar date is the very day that was typed, and is only refused if there's no such day, or
+  // it's worded as lunar.
   claim if kind is :solar {
-    succeeds == (not typed.is_leap and Date.of(typed.year, typed.month, typed.day) is not none)
+    succeeds
+      == (not typed.is_leap
+        and not typed.has_lunar_words
+        and Date.of(typed.year, typed.month, typed.day) is not none)
+  }
+
+  claim if typed.is_leap or typed.has_lunar_words {
+    not (succeeds and result is :settled(:solar(_)))
   }
 
   claim if kind is :solar and succeeds {
@@ -50,6 +58,7 @@ pub fn interpret(calendar: Calendar, kind: CalendarKind, typed: TypedDate) -> Re
   }
 
   if kind is :solar {
+    if typed.has_lunar_words { fail Mistake.lunar_words }
     if typed.is_leap { fail Mistake.no_such_date }
     date = Date.of(typed.year, typed.month, typed.day) else fail Mistake.no_such_date
     return :settled(:solar(date))

@@ -22,6 +22,7 @@ pub data TypedDate {
   month: time.Month,
   day: time.Day,
   is_leap: Bool = false,
+  has_lunar_words: Bool = false,  // 正, 冬, 臘 or 初, which nobody says of a solar date
 }
 
 // ## Reading
@@ -45,6 +46,7 @@ pub fn read(text: Str) -> TypedDate? {
     month: try read_month(month),
     day: try time.Day.of(try read_number(day.trim_prefix("初"))),
     is_leap,
+    has_lunar_words: month is "正" | "冬" | "臘" or day.starts_with("初"),
   }
 }
 

@@ -18,9 +18,16 @@ test "a year may be Western, of the Republic or Japanese" {
 expect read("大正15年3月8日")?.year == 1926
 expect read("昭和元年12月26日")?.year == 1926
 expect read("solar 100-3-8") == TypedDate { kind: :solar, year: 2011, month: 3, day: 8 }
-expect read("農曆 41年臘月卅日") == TypedDate { kind: :lunar, year: 1952, month: 12, day: 30 }
-expect read("41年冬月初一") == TypedDate { kind: none, year: 1952, month: 11, day: 1 }
-expect read("41年元月初一") == TypedDate { kind: none, year: 1952, month: 1, day: 1 }
+
+expect read("農曆 41年臘月卅日")
+  == TypedDate { kind: :lunar, year: 1952, month: 12, day: 30, has_lunar_words: true }
+
+expect read("41年冬月初一")
+  == TypedDate { kind: none, year: 1952, month: 11, day: 1, has_lunar_words: true }
+
+expect read("41年元月初一")
+  == TypedDate { kind: none, year: 1952, month: 1, day: 1, has_lunar_words: true }
+
 expect read("{each("solar", "國曆", "陽曆", "新曆", "西曆")} 41-2-3")?.kind == CalendarKind.solar
 expect read("{each("lunar", "農曆", "陰曆", "舊曆")} 41-2-3")?.kind == CalendarKind.lunar
 expect read(each("41年潤五月初一", "41-5-1 潤月"))?.is_leap == true
@@ -117,6 +124,7 @@ test "every day in the table, written in either calendar and typed back in, is t
       month: month.number,
       day,
       is_leap: month.is_leap,
+      has_lunar_words: month.number == 1 or day <= 10,
     }
 
     expect read(solar_text(date))

@@ -71,7 +71,7 @@ test "a date is taken as solar just when none of its words is lunar" (
   answers: List<Str> = if is_label_asked_for { [date, word] } else { [labeled] }
   before: List<Str> = if is_correction { ["birth 2"] } else { ["add", "丁"] }
   if month.is_lunar or day.is_lunar {
-    expect after(three_people + before + answers) fails Mistake(_)
+    expect after(three_people + before + answers) fails :lunar_words
   } else {
     expect shown(after(three_people + before + answers))
       .starts_with("國曆{solar(1921, month.number, day.number)} = ")

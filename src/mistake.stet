@@ -10,6 +10,7 @@ pub table Mistake   | chinese: Str                              | english: Str {
   future_date       | "這一天還沒到。"                          | "That day hasn't come yet."
   table_ended       | "本廟的月表沒有今天。"                    | "The temple's table doesn't have today."
   no_such_date      | "該曆沒有這一天。"                        | "That calendar has no such day."
+  lunar_words       | "正、冬、臘、初是農曆的說法。"            | "That date is worded as lunar, so it isn't solar."
   outside_table     | "本廟的月表沒有這一天。"                  | "That date is outside the temple's table."
   bad_hour          | "請輸入時辰、24 小時制時間或 ?。"         | "Give a period, a 24-hour time, or ?."
   bad_number        | "沒有這個編號的人。"                      | "Nobody in the read-back has that number."
