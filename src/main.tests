@@ -1561,6 +1561,29 @@ fn give_lunar_words_as_solar() {
   expect asked(say("a", ["/cancel"])) == "counter"
 }
 
+// The sample's customs, with more lamps at 3600元.
+fn customs_with(names: [Str], places: Int = 1) -> List<u8> {
+  last = `"places": 2 }`
+  more = names.map(name => ", \{ \"name\": \"{name}\", \"price\": 3600, \"places\": {places} }")
+  customs_file.replace(last, last + more.join(""))
+}
+
+fn respell_a_lamp() {
+  restart_with_customs(customs_with(["Táu燈"]))
+  expect lamp_lines(reply_after("c", ["open 2", "light 1 TÁU燈", "yes"]))
+    == ["燈金 合計4200元 本次應收3600元", "信眾 王阿好", "點燈 光明燈第1號 Táu燈第1號"]
+
+  restart_with_customs(customs_with(["TÁU燈"]))
+  expect answer_to("roll táu燈").starts_with("民國116年 TÁU燈 已點1盞 尚餘0位 燈金3600元\n")
+  expect lamp_lines(reply_after("d", ["open 2", "light 1 TÁU燈"]))
+    == ["1. 王阿好", "點燈 光明燈第1號 Táu燈第1號", "燈金 合計4200元 本次應收0元"]
+
+  send_sigterm()
+  scenarios.write_file("temple/customs.json", customs_with(["Táu燈", "TÁU燈"]))
+  ended = scenarios.run_command(listen.join(" "))
+  expect ended.exit_code == 2 and ended.stderr.contains("a lamp's name twice")
+}
+
 test "the volunteer is told of each thing that could go wrong unseen" {
   with_server(() => {
     begin_an_empty_register()
@@ -1568,6 +1591,7 @@ test "the volunteer is told of each thing that could go wrong unseen" {
     get_a_number_back_from_a_relative()
     retype_people_who_are_saved()
     give_lunar_words_as_solar()
+    respell_a_lamp()
   })
 }
 
@@ -1672,6 +1696,23 @@ test "a saved person's day of birth is worked out by today's table" {
     expect duplicate_lines(enter_people("a", address, [("乙", "solar 1987-9-28")]))
       == ["可能重複 第1戶 乙"]
     expect duplicate_lines(enter_people("b", address, [("乙", "solar 1987-9-29")])).is_empty()
+  })
+}
+
+// ## A lamp that's respelled
+
+// The last build that only overlooked the case of A to Z wrote this, when 王阿好 got TÁU燈第1號.
+const capitals_register: [(Str, [u8])] = embed "../test/capitals_register/"
+
+test "a lamp that an earlier build confirmed keeps its place and price, however it's spelled now" {
+  name = each("Táu燈", "TÁU燈")
+  with_server(() => {
+    restart_with_register(capitals_register)
+    restart_with_customs(customs_with([name]))
+    expect answer_to("roll {name}")
+      == "民國116年 {name} 已點1盞 尚餘0位 燈金3600元\n第1號 王阿好 第1戶\n"
+    expect lamp_lines(reply_after("a", ["open 1", "light 1 {name}", "yes"]))
+      == ["燈金 合計3600元 本次應收0元", "信眾 王阿好", "點燈 TÁU燈第1號"]
   })
 }
 
