@@ -1716,6 +1716,75 @@ test "a lamp that an earlier build confirmed keeps its place and price, however 
   })
 }
 
+// That build wrote this too. As TÁU燈, at 3600元, 甲 of household 1 got 第1號, and 乙 and 丙 of
+// household 2 got the next two. As Táu燈, at 3000元, 甲 got 第1號 again, and 丁 of household 3 got
+// 第2號.
+const two_spellings_register: [(Str, [u8])] = embed "../test/two_spellings_register/"
+
+fn with_two_spellings(scenario: fn()) {
+  name = each("Táu燈", "TÁU燈")
+  with_server(() => {
+    restart_with_register(two_spellings_register)
+    restart_with_customs(customs_with([name], places: 4))
+    scenario()
+  })
+}
+
+test "a register with both spellings loses no lamp, and sells none of their places again" {
+  with_two_spellings(() => {
+    expect answer_to("roll táu燈").ends_with("""
+      燈 已點5盞 尚餘1位 燈金16800元
+      第1號 甲 第1戶
+      第1號 甲 第1戶
+      第2號 乙 第2戶
+      第2號 丁 第3戶
+      第3號 丙 第2戶
+
+      """)
+    expect lamp_lines(reply_after("a", ["open 1", "light 1 táu燈", "yes"]))
+      == ["燈金 合計6600元 本次應收0元", "信眾 甲", "點燈 TÁU燈第1號 Táu燈第1號"]
+
+    // 丁 gives up 第2號, which 乙 still has.
+    expect reply_after("a", ["open 3", "unlight 1 TÁU燈", "yes"]).contains("本次應退3000元")
+    _ = enter_people("a", address, [("戊", "solar 1952-3-8"), ("己", "solar 1952-3-8")])
+    expect reply_after("a", ["light all táu燈", "yes"]).contains(" 尚餘1位，")
+    expect reply_after("a", ["unlight 2 táu燈", "yes"]).contains("燈第4號\n")
+  })
+}
+
+test "someone who paid under both spellings is refunded for just the lamps that they give up" {
+  (is_lit_again, bill, heading) = each(
+    (false, "合計0元 本次應退6600元", "已點3盞 尚餘2位 燈金10200元"),
+    (true, "合計3600元 本次應退3000元", "已點4盞 尚餘1位 燈金13800元"),
+  )
+  with_two_spellings(() => {
+    _ = say("a", ["open 1", "unlight 1 táu燈"])
+    if is_lit_again { _ = say("a", ["light 1 táu燈"]) }
+    expect say("a", ["yes"]).contains(bill)
+    expect answer_to("roll táu燈").contains(heading)
+  })
+}
+
+test "next year, a lamp of either spelling is repeated once, and its number has one holder" {
+  with_two_spellings(() => {
+    set_clock(solar(2028, 1, 9).start_of_day())
+    expect reply_after("a", ["open 1", "again", "yes"])
+      .contains("燈金 合計3600元 本次應收3600元\n\n")
+    expect reply_after("a", ["open 3", "again", "yes"]).contains("燈第2號\n")
+    expect reply_after("a", ["open 2", "again"]).contains("燈待配(原第2號已有人)\n")
+    expect say("a", ["yes"]).contains("燈 原第2號 改第4號\n\n")
+  })
+}
+
+test "a lamp of either spelling that the temple drops is still rolled and given up" {
+  with_server(() => {
+    restart_with_register(each(capitals_register, two_spellings_register))
+    expect answer_to("roll Táu燈").contains("\n第1號 ")
+    expect reply_after("a", ["open 1", "unlight 1 Táu燈", "yes"]).contains("合計0元 本次應退")
+    expect not answer_to("roll Táu燈").contains("\n第1號 ")
+  })
+}
+
 // ## The data folder
 
 type Event = visit(Ending) | power_cut | restart(on_other_folder: Bool)
