@@ -13,13 +13,14 @@ None.
 7. What we confirmed isn't overwritten by a counter that never saw it.
 8. Once we've had slips for a year, the register never forgets that year, whatever any counter does later.
 9. The register shows no year that we didn't confirm.
-10. No place is ever held by two people in the same year.
+10. No place is ever given to two people for the same year. One that an earlier build sold under two spellings stays with both, by rule 11.
 11. Once my lamp is confirmed, its place stays mine until my family gives it up.
 12. We're charged once for each lamp, at the price that was read back.
 13. `again` gives me only lamps that I myself had last year, and takes none away.
 14. Last year's places and prices stay as they were when we confirm this year's.
 15. If my lamp doesn't get the old number that it asked for, we're told.
 16. A birthday that's worded as lunar is never taken as solar.
+17. Changing the case of a lamp's name frees no place, and charges nobody again.
 
 ## Other rules
 - A year below 1000 with no era is a year of the Republic (民國). A lunar date's year is the one in which that lunar year began.
@@ -39,7 +40,7 @@ None.
 - 可能重複 goes by the register as it stands at each read-back, and by today's table. So a saved date that the table can't place, or that two days now fit, matches nobody.
 - A year that another counter added is no reason to refuse a `yes`, and nor are its lamps for another year. A change to that year's lamps is, even if this counter made the same one. So is a change to the address or the people, unless this counter made the same one. Once a household has lamps, swapping or replacing people who are alike in every detail counts as a change.
 - A refused `yes`, a save that fails and `/cancel` add no year, and take or free no place. After `maybe_saved`, the disk may have kept the year and its lamps though no slips were printed, so confirm again.
-- A lamp's name is matched whatever its case or width, so `LED燈` and `ｌｅｄ燈` are one lamp, and customs can't list both. A lamp that's given any other new name is a new lamp, and the old one is dropped.
+- A lamp's name is matched whatever its case or width, so `LED燈` and `ｌｅｄ燈` are one lamp, as are `Táu燈` and `TÁU燈`, and customs can't list both. Accents count, and so does the dot on a Turkish İ. A lamp that's given any other new name is a new lamp, and the old one is dropped.
 - A dropped lamp is shown after the listed ones. Nobody new can light it, so `light all` is refused with `no_such_lamp` unless everyone had it. It can be rolled as long as anyone has it in any year.
 - A lamp that's given up is refunded at the price that it was confirmed at. Someone who is removed and added again is a new person, with none of their old lamps.
 - A removed person's lamp for another year still counts as the household's, for `has_lamps` and for whether there's a 燈金 line, but 合計 leaves it out.
@@ -49,7 +50,7 @@ None.
 - `again` leaves out a dropped lamp even if it's confirmed for this year, so only `light` brings that back after `unlight`.
 - `year N` for the year that's already being read back keeps the lamp choices.
 - `lamps_full` names the first lamp that's short, in the temple's order. Its count includes the places that this `yes` would free.
-- `find` needs a whole name, overlooks spaces, case and variation marks, and lists the first 100 households. A later one is found by another relative's name, or opened by its number.
+- `find` needs a whole name, overlooks spaces, case and variation marks, and lists the first 100 households. It tells 峯 from 峰. A later one is found by another relative's name, or opened by its number.
 - A household is never deleted, and its number is never given to another. People can be removed from it, but not the last one.
-- A household may have 100 people, a name 200 bytes, an address 600, and the register 200,000 households. It's held in memory: 200,000 households of four take under 100 MB, but each of the largest that's allowed takes 270 KB. Each lamp adds about 100 bytes, or more for a long name.
+- A household may have 100 people, a name 200 bytes, an address 600, and the register 200,000 households. It's held in memory: 200,000 households of four take about 110 MB, but each of the largest that's allowed takes 280 KB. Each lamp adds about 100 bytes, or more for a long name.
 - What isn't confirmed is dropped when a connection ends, as it does after an hour of silence.

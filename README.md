@@ -96,6 +96,13 @@ A lamp follows its person through every correction. Removing someone gives up th
 
 A confirmed lamp keeps its place and price if the temple changes the price, cuts the places or drops the lamp. Only places within today's customs count as free.
 
+### Respelling a lamp
+A lamp's name is matched whatever the case or width of its letters. So respelling `Táu燈` as `TÁU燈` frees no place and charges nobody, and a confirmed lamp is still shown as it was spelled then. **Any other new name makes a new lamp,** whose places are all for sale.
+
+Earlier builds took those two for different lamps, so a register may hold both. They're now one lamp with one roll, and every confirmed lamp keeps its number and its price:
+- **A number that was sold under both spellings has both holders,** and a line for each on the roll. It counts as one place, and isn't free until both give it up. To move one of them, `unlight` and confirm, and then `light` and confirm, which is at today's price.
+- Someone who has the lamp under both spellings is shown both, and is charged nothing more. `unlight` gives up both. A `light` before the `yes` then brings just one back, so that the other is refunded. `again` repeats just one.
+
 ## The same as last year
 At the read-back, `again` (or `照去年`) lights for each person, as `light` would, the lamps that they had in the year before the read-back's. So a new lamp is at today's price, a confirmed one keeps its place and price, and their other choices stay. Each of those lamps that has no place yet asks for its old number:
 
@@ -157,7 +164,7 @@ These rules hold for any table and any customs. A rule that's only partly proved
 - The register accepts a counter that's up to date, and a new household while there's room. There are three exceptions: `lamps_full` if it wants new lamps, `has_lamps` if it matches a household that has some, and a failing disk. That `lamps_full` comes just when places are short is only tested.
 
 **Places**
-- No place has two holders in one year, and the places on a slip are the register's.
+- No save gives a place to someone while another keeps it for that year, under any spelling of its lamp. The places on a slip are the register's. That names which differ only in case are one lamp is only tested.
 - A confirmed lamp keeps its place, its person and its price until its own household confirms that year without it.
 - A save gives each newly chosen lamp a place, for the person who chose it and at the price that was read back. It adds no other lamp, and frees those that were given up. It changes no other year's places or prices.
 - If the number that a 續 asks for is free, it goes to someone in the household who asked for it. That other lamps get the lowest free places, and none beyond the wall, is only tested.
@@ -165,7 +172,7 @@ These rules hold for any table and any customs. A rule that's only partly proved
 
 **Choosing lamps, and the bill**
 - Opening a household, or changing its year, starts each person with their own confirmed lamps for that year.
-- `light` and `unlight` change just the named lamp of the named people. A confirmed lamp that's unlit and lit again before the `yes` keeps its place and price. `light` asks for no number, and leaves a 續 as it is.
+- `light` and `unlight` change just the named lamp of the named people. A confirmed lamp that's unlit and lit again before the `yes` keeps its place and price, though only one does if the person had it under two spellings. `light` asks for no number, and leaves a 續 as it is.
 - Lamps stay with their people through every other correction, and when an opened household is saved. For a household that's retyped as `new`, that's only tested.
 - `again` lights for each person just the lamps that they had last year and that the temple still lists. It goes by the register as it was when the household was opened. It takes no lamp away, and changes no place or price.
 - Each of those lamps that has no place yet asks for that person's old number, unless it's beyond today's places.
@@ -181,7 +188,7 @@ Besides the gaps above:
 - That a refused line gets its reason and the same question again, and that the end of a line that's too long isn't taken for an answer.
 - Restarting on a corrected months.txt with households already saved, and that a saved date and hour are shown before they're replaced.
 - That the greeting warns of an empty register, and that `DATA_THERE=1` refuses a folder with none.
-- Opening an earlier build's register, and that a full disk adds no year.
+- Opening an earlier build's register, even with two spellings of a lamp, and that a full disk adds no year.
 - The roll and its names, the order of a person's lamps, that a `new` household is refused if its match has lamps, and that trying again after a failed save takes no second place. Two counters' read-backs, slips and rolls are compared with a plain ledger, across a change of customs.
 - Which households are named as 可能重複, and with which people.
 - Searching, giving a retyped household its old number, counters that act at once, and that a household with slips survives a crash or a power cut.
@@ -191,5 +198,5 @@ Besides the gaps above:
 ## What's checked at run time
 - That a name or an address is printable and within its size, and that a household has at most 100 people.
 - That a household has at least one year on record, each once and in order.
-- That a new lamp's place is empty as it's taken.
+- That a new lamp's place is empty as it's taken, and that it's saved under the key that every spelling of it leads to.
 - That the temple's files are well formed, at startup.

@@ -2,7 +2,7 @@
 // here.
 part of dialogue
 
-// `who` is a person's number, or "all". `key` is the lamp's name as it was heard.
+// `who` is a person's number, or "all". `key` is made from the lamp's name as it was heard.
 fn Draft.with_lamp(self, offers: [Offer], who: Str, key: Str) -> Draft {
   claim if succeeds {
     lights(offers, self, who, key, result) and result.has_household_of(self)
@@ -43,7 +43,7 @@ fn Draft.without_lamp(self, offers: [Offer], who: Str, key: Str) -> Draft {
 
   // The temple may have dropped a lamp that the family still has.
   is_held = @opened is some(seen)
-    and seen.lights.any(((spot, _)) => spot.lamp == key and spot.year == @year)
+    and seen.lights.any(((spot, _)) => spot.year == @year and spot.current().lamp == key)
   if not is_held and lamps.find(offers, key) is none { fail Mistake.no_such_lamp }
 
   holders = List.filled_by(@holders.size, i => {

@@ -150,8 +150,9 @@ fn hear_at_counter(desk: Desk, answer: Answer) -> Step {
     ["new"] => :ask(:new_address(desk.usual_year()))
     ["open", number] => :open(number.parse_digits(10) else fail Mistake.no_such_household)
     ["find", _, ..] => :find(words[1..].join(" "))
-    ["roll", lamp] => :roll(lamp, desk.usual_year())
-    ["roll", lamp, year] => :roll(lamp, dates.read_year(year) else fail LampMistake.bad_roll_year)
+    ["roll", lamp] => :roll(lamps.key_of(lamp), desk.usual_year())
+    ["roll", lamp, year] =>
+      :roll(lamps.key_of(lamp), dates.read_year(year) else fail LampMistake.bad_roll_year)
     ["quit"] => :quit
     else => fail Mistake.not_a_choice
   }
@@ -278,8 +279,9 @@ fn hear_correction(desk: Desk, draft: Draft, shown: Sheet, answer: Answer) -> St
       read_back(desk, if year == draft.year { draft } else { draft.starting(desk.offers(), year) })
     }
     ["again" | "照去年"] => read_back(desk, draft.with_last_years_lamps(desk.offers()))
-    ["light", who, lamp] => read_back(desk, draft.with_lamp(desk.offers(), who, lamp))
-    ["unlight", who, lamp] => read_back(desk, draft.without_lamp(desk.offers(), who, lamp))
+    ["light", who, lamp] => read_back(desk, draft.with_lamp(desk.offers(), who, lamps.key_of(lamp)))
+    ["unlight", who, lamp] =>
+      read_back(desk, draft.without_lamp(desk.offers(), who, lamps.key_of(lamp)))
     else => fail Mistake.not_a_choice
   }
 }

@@ -99,8 +99,9 @@ spec fn corrects_as_asked(desk: Desk, before: Draft, words: [Str], after: Draft)
       and is_open_year(desk, after.year)
       and if after.year == before.year { after == before } else { drops_choices(before, after) }
     ["again" | "照去年"] => repeats(desk.temple.customs.lamps, before, after)
-    ["light", who, key] => lights(desk.temple.customs.lamps, before, who, key, after)
-    ["unlight", who, key] => unlights(before, who, key, after)
+    ["light", who, lamp] =>
+      lights(desk.temple.customs.lamps, before, who, lamps.key_of(lamp), after)
+    ["unlight", who, lamp] => unlights(before, who, lamps.key_of(lamp), after)
     else => after == before
   }
 }

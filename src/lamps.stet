@@ -1,4 +1,5 @@
 // The lamps that a temple offers, and those that people have or want.
+import unicode
 import ./household
 import ./typing { fold }
 
@@ -17,7 +18,14 @@ pub type Offers = List<Offer> where has_distinct_keys(it), "can't list a lamp's 
 
 // One person's lamp for one year. It has no place until it's confirmed, and until then `wish` is
 // the number that it asks for, if any.
-pub data Lamp { key: Text, name: Text, price: Price, place: Place?, wish: Place? = none }
+pub data Lamp {
+  key: Text,
+  name: Text,
+  price: Price,
+  place: Place?,
+  wish: Place? = none,
+  saved_key: Text? = none,  // This tells apart two that an earlier build gave the same place.
+}
 
 // One member of a household that's being entered, and their lamps for its year. `origin` is the
 // index that they had when it was opened, and is none for a newcomer.
@@ -49,8 +57,13 @@ pub fn in_order(offers: [Offer], lamps: [Lamp]) -> List<Lamp> {
   lamps.sorted_by(lamp => (keys.find(lamp.key) else keys.size, lamp.key[..]))
 }
 
-// A lamp is known by its name as the dialogue hears it.
-pub fn Offer.key(self) -> Text { fold(@name) }
+// A lamp is known by its name, whatever the case or width of its letters. Folding alone would keep
+// a dotless ı apart from its capital, I.
+pub fn key_of(name: Str) -> Text {
+  unicode.nfkc(unicode.fold_full(unicode.upper(unicode.nfkd(name))))
+}
+
+pub fn Offer.key(self) -> Text { key_of(@name) }
 
 pub fn Offer.unplaced(self) -> Lamp {
   Lamp { key: @key(), name: @name, price: @price, place: none }

@@ -3,8 +3,10 @@ import unicode
 fn key_for(word: Str) -> Text { Offer { name: "{word}燈", price: 600, places: 1 }.key() }
 
 fn expect_case_overlooked(word: Str) {
+  // The capitals of ᾳ are two letters, so a mark after it has to be put on the first beforehand.
+  capitals = unicode.upper(if word.contains("ᾳ") { unicode.nfd(word) } else { word })
   key = key_for(word)
-  expect key_for(unicode.upper(word)) == key and key_for(unicode.lower(word)) == key
+  expect key_for(capitals) == key and key_for(unicode.lower(word)) == key
 
   // It's the same lamp as it's typed, as it's saved, and as earlier builds saved it.
   expect key_for(fold(word)) == key and key_for(key.trim_suffix("燈")) == key

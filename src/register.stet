@@ -80,10 +80,11 @@ pub fn Opened.lamps_of(self, index: Size, year: Int) -> List<Lamp> {
   @lights
     .filter(((spot, light)) => spot.year == year and light.person == @people[index])
     .map(((spot, light)) => Lamp {
-      key: spot.lamp,
+      key: spot.current().lamp,
       name: light.lamp_name,
       price: light.price,
       place: spot.place,
+      saved_key: spot.lamp,
     })
 }
 
@@ -112,7 +113,8 @@ pub fn Opened.charged(self, year: Int) -> Int {
 // The numbers that a lamp would ask for in vain, if `holders` were saved for this year.
 pub fn Opened.taken(self, year: Int, holders: [Holder]) -> Set<Spot> {
   freed = Set.of(@given_up(self, year, holders))
-  Set.of(@lost + @lights.map(((spot, _)) => spot).filter(spot => not freed.has(spot)))
+  kept = @lights.map(((spot, _)) => spot).filter(spot => spot.year == year and not freed.has(spot))
+  Set.of(@lost + kept.map(spot => spot.current()))
 }
 
 // The lamps for this year that a counter saw a member with, and that `holders` no longer have.
@@ -135,7 +137,7 @@ fn Opened.given_up(self, seen: Opened, year: Int, holders: [Holder]) -> List<Spo
 
 fn Opened.is_kept(self, holder: Holder, person: PersonId, spot: Spot) -> Bool {
   @id_of(holder) == person
-    and holder.lamps.any(lamp => lamp.key == spot.lamp and lamp.place == spot.place)
+    and holder.lamps.any(lamp => lamp.saved_key == spot.lamp and lamp.place == spot.place)
 }
 
 fn Opened.id_of(self, holder: Holder) -> PersonId? { @people[try holder.origin] }
@@ -243,7 +245,7 @@ pub fn Register.open(self, number: HouseholdNumber) -> Opened {
   record = @households.get(number) else fail Mistake.no_such_household
   lights = @wall.lights_of(number)
   lost = lights
-    .map(((spot, _)) => Spot { ..spot, year: spot.year + 1 })
+    .map(((spot, _)) => Spot { ..spot.current(), year: spot.year + 1 })
     .filter(spot => @wall.is_anothers(spot, number))
   Opened { number, family: record.family, years: record.years, people: record.people, lights, lost }
 }
@@ -344,6 +346,7 @@ pub fn Register.confirm(
   // Each lamp that was chosen gets a place, at the price that was read back, and no other does.
   claim if succeeds { @lights_as_chosen(old self, opened, result, year, holders) }
   claim if succeeds { @grants_wishes(old self, opened, result, year, holders) }
+  claim @resells_nothing(old self, opened, year, holders)
   claim if fails {
     every spot: Spot { @wall.at(spot) == (old @wall).at(spot) }
   }
@@ -361,6 +364,15 @@ pub fn Register.confirm(
   number = @put_household(standing, family, year, people)
   @wall.give_up(given_up)
   @wall.rename(number, people, family.members.map(member => member.name))
+  prove every spot: Spot {
+    (@wall.at(spot) is none)
+      == if (old @wall).at(spot) is some(light) { is_given_up(opened, year, holders, spot, light) }
+  }
+
+  prove every spot: Spot {
+    @wall.is_free(spot) == (old self).is_left_free(opened, year, holders, spot)
+  }
+
   @wall.light_all(year, new_lights(number, family, people, holders))
   number
 }
@@ -399,6 +411,12 @@ fn Register.put_household(
   year: Int,
   people: List<PersonId>,
 ) -> HouseholdNumber {
+  claim @keeps_years(old self)
+  claim if succeeds { @adds_only(old self, result, year) }
+  claim if succeeds {
+    every i: Int { @id_at(result, i) == people.get(i) }
+  }
+
   number = standing?.number else return @add(Record { family, years: [year], people })
 
   // The years come from the register as it stands, since another counter may have added one.
@@ -458,6 +476,8 @@ fn new_lights(
 }
 
 fn with_year(years: Years, year: Int) -> Years {
+  claim every it: Int { result.has(it) == (years.has(it) or it == year) }
+
   var all = (years + [year]).sorted()
   all.dedup()
   all

@@ -12,8 +12,13 @@ pub spec fn Opened.has_lamp(self, index: Int, year: Int, lamp: Lamp) -> Bool {
   any (spot, light) in @lights {
     spot.year == year
       and @people.get(index) == light.person
-      and lamp
-        == Lamp { key: spot.lamp, name: light.lamp_name, price: light.price, place: spot.place }
+      and lamp == Lamp {
+        key: lamps.key_of(spot.lamp),
+        name: light.lamp_name,
+        price: light.price,
+        place: spot.place,
+        saved_key: spot.lamp,
+      }
   }
 }
 
@@ -29,7 +34,7 @@ pub spec fn Opened.paid_for(self, year: Int) -> Int {
 spec fn Opened.gives_up(self, year: Int, holders: [Holder], spot: Spot, person: PersonId) -> Bool {
   spot.year == year and @people.has(person) and every holder in holders {
     if holder.origin is some(origin) and @people.get(origin) == person {
-      every lamp in holder.lamps { lamp.key != spot.lamp or lamp.place != spot.place }
+      every lamp in holder.lamps { lamp.saved_key != spot.lamp or lamp.place != spot.place }
     }
   }
 }
@@ -107,12 +112,42 @@ pub spec fn Register.grants_wishes(
   every spot: Spot {
     if spot.year == year
         and (any holder in holders { wishes_for(holder, spot) })
-        and (if earlier.wall.at(spot) is some(held) {
-          is_given_up(opened, year, holders, spot, held)
-        }) {
+        and earlier.is_left_free(opened, year, holders, spot) {
       @wall.at(spot) is some(light) and light.household == number and any i in 0..holders.size {
         @id_at(number, i) == light.person and wishes_for(holders[i], spot)
       }
+    }
+  }
+}
+
+// A place that someone keeps, under any spelling of its lamp, gets no new holder.
+pub spec fn Register.resells_nothing(
+  self,
+  earlier: Register,
+  opened: Opened?,
+  year: Int,
+  holders: [Holder],
+) -> Bool {
+  every spot: Spot {
+    if @wall.at(spot) is some(light) {
+      wall.is_same_holding(earlier.wall.at(spot), light)
+        or earlier.is_left_free(opened, year, holders, spot)
+    }
+  }
+}
+
+// Anyone who has this place, under any spelling, is giving it up.
+spec fn Register.is_left_free(
+  self,
+  opened: Opened?,
+  year: Int,
+  holders: [Holder],
+  spot: Spot,
+) -> Bool {
+  opaque
+  every held: Spot {
+    if held.stands_for(spot) and @wall.at(held) is some(light) {
+      is_given_up(opened, year, holders, held, light)
     }
   }
 }

@@ -228,6 +228,7 @@ fn save(draft: Draft, offers: [Offer]) -> Opened {
     claim if succeeds { state.adds_only(old state, result.number, draft.year) }
     claim if succeeds { state.has_just_lights_of(result) }
     claim state.keeps_places(old state, draft.opened, draft.year, draft.holders)
+    claim state.resells_nothing(old state, draft.opened, draft.year, draft.holders)
     claim if succeeds {
       state.lights_as_chosen(old state, draft.opened, result.number, draft.year, draft.holders)
     }
