@@ -100,7 +100,7 @@ A confirmed lamp keeps its place and price if the temple changes the price, cuts
 A lamp's name is matched whatever the case or width of its letters. So respelling `Táu燈` as `TÁU燈` frees no place and charges nobody, and a confirmed lamp is still shown as it was spelled then. **Any other new name makes a new lamp,** whose places are all for sale.
 
 Earlier builds took those two for different lamps, so a register may hold both. They're now one lamp with one roll, and every confirmed lamp keeps its number and its price:
-- **A number that was sold under both spellings has both holders,** and a line for each on the roll. It counts as one place, and isn't free until both give it up. To move one of them, `unlight` and confirm, and then `light` and confirm, which is at today's price.
+- **A number that was sold under both spellings has both holders,** and a line for each on the roll. It counts as one place, and isn't free until both give it up. To move one of them while the roll shows a free place, `unlight` and confirm, and then `light` and confirm, which is at today's price.
 - Someone who has the lamp under both spellings is shown both, and is charged nothing more. `unlight` gives up both. A `light` before the `yes` then brings just one back, so that the other is refunded. `again` repeats just one.
 
 ## The same as last year

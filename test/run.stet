@@ -88,6 +88,43 @@ fn repeat_the_wall(port: net.Port) {
   if visit(port, ["roll 光明燈"]) != before { panic("last year's roll changed") }
 }
 
+// Hundreds of saved households have all of these people, and the first five are named.
+fn retype_the_largest(port: net.Port) {
+  names = List.filled_by(100, index => longest_name(index))
+  var answers: List<Text> = ["new", "民權路1號"]
+  for name in names { answers += [name, "lunar 41-2-13", "?"] }
+
+  warnings = visit(port, answers + ["", "/cancel"])
+    .lines()
+    .filter(line => line.starts_with("可能重複"))
+    .map(line => "{line.cut_text(" (").0}")
+  if warnings != List.filled_by(5, i => "可能重複 第{152 + i}戶 {names.join("、")}") {
+    panic("the first five households weren't named")
+  }
+}
+
+// The households with the lowest and the highest places give up next year's. The second then takes
+// the first's numbers, before it asks for them again.
+fn lose_every_number(port: net.Port) {
+  roll = visit(port, ["roll 光明燈"])
+  year = roll.cut_text("民國").1?.cut_text("年").0.to_int() else panic("no year")
+  houses = roll.lines()
+    .filter_map(line => line.strip_suffix("戶")?.cut_last(' ').1)
+    .map(it => it.trim_prefix("第"))
+  (low, high) = (houses[0], houses[49_999])
+  for house in [low, high] {
+    _ = visit(port, ["open {house}", "year {year + 1}", "unlight all 光明燈", "yes"])
+  }
+
+  _ = visit(port, ["open {high}", "year {year + 1}", "light all 光明燈", "yes"])
+
+  reply = visit(port, ["open {low}", "year {year + 1}", "again", "yes"])
+  changes = reply.lines().filter(line => line.starts_with("改號")).map(line => "{line}")
+  expected =
+    List.filled_by(100, i => "改號 {longest_name(i)} 光明燈 原第{i + 1}號 改第{49_901 + i}號")
+  if reply.count("已有人") != 100 or changes != expected { panic("not everyone was told") }
+}
+
 fn main() {
   program = Env.get("PROGRAM") else panic("PROGRAM isn't set")
   port = settings.port("PORT") else panic("PORT isn't set")
@@ -130,5 +167,7 @@ fn main() {
 
   fill_the_wall(port)
   repeat_the_wall(port)
+  retype_the_largest(port)
+  lose_every_number(port)
   if exec.stop(server, :term, 10s) is not :exited(0) { panic("the server didn't stop cleanly") }
 }
