@@ -86,7 +86,7 @@ Only a `yes` takes or frees places. It frees first, then gives each 續 (see bel
 
 A lamp follows its person through every correction. Removing someone gives up their lamps for the year that's confirmed. **Their lamps for other years stay on the roll, and can't be given up afterwards.** So unlight those before removing the person.
 
-**The register doesn't record payments,** only what was confirmed. If the server stops between a save and its reply, the household reopens with its lamps and 本次應收0元, and only the volunteer knows whether the family has paid.
+**The register doesn't record payments,** only what was confirmed. If the server stops between a save and its reply, the household reopens with its lamps and 本次應收0元, and only the volunteer knows whether the family has paid. Any 改號 lines were lost with that reply, so read the family the numbers that it reopens with.
 
 `roll 光明燈` lists the taken places for the usual year, under each person's latest confirmed name, and `roll 光明燈 115` does so for any other:
 
