@@ -51,6 +51,8 @@ For the year 丁未, the slip is:
 | `confirm` | `yes`, or a correction: `name N`, `birth N`, `hour N`, `remove N`, `add`, `order 2 1 3`, `address`, `year 116`, `again`, `light N LAMP` or `unlight N LAMP`. Each leads to a new read-back |
 | anything | `/back`, or `/cancel` to drop what hasn't been confirmed |
 
+`find` needs a whole name. It overlooks spaces, case and variation marks, but tells 峯 from 峰. It lists the first 100 households, so a later one is found by another relative's name, or opened by its number.
+
 **Never paste a `yes`.** Pasted lines are taken one by one, so after a refusal the rest answer the wrong questions, and one person can get another's birthday. Type the `yes` once the family has heard the read-back.
 
 ## A family that's already saved
@@ -66,7 +68,7 @@ The register keeps every year that a household has been confirmed for, each once
 A register from an earlier build opens with the years that it kept, and no lamps. That build can't open it afterwards, so copy the data folder first if you may want to go back.
 
 ## Lamps
-At the read-back, `light 2 斗燈` gives the second person that lamp for the read-back's year, and `unlight 2 斗燈` gives it up. `all` in place of the number means everyone. Changing the year drops the choices that haven't been confirmed.
+At the read-back, `light 2 斗燈` gives the second person that lamp for the read-back's year, and `unlight 2 斗燈` gives it up. `all` in place of the number means everyone. Changing the year drops the choices that haven't been confirmed, but naming the same year keeps them.
 
     2. 陳林美玉
        農曆民國44年正月初九 辰時 (國曆1955-02-01)
@@ -138,7 +140,7 @@ These rules hold for any table and any customs. A rule that's only partly proved
 - A date that's converted and converted back is the same day, in both directions. Every day in the table converts, and a leap month is never mixed up with an ordinary one.
 - A lunar date is taken without a question only if just one day fits it. If two do, `leap` gives the leap month and `ordinary` the ordinary one. There's no default.
 - A date in which a lunar word or 閏 was read is never taken as solar. Noticing those words is only tested.
-- A saved date is converted by today's table. It's asked for again only if that table can't place it or its zodiac year, if two days now fit and the family never chose, or if it's after the slips' year.
+- A saved date keeps the calendar that it was given in, and is converted by today's table. It's asked for again only if that table can't place it or its zodiac year, if two days now fit and the family never chose, or if it's after the slips' year.
 - A zodiac year follows the temple's boundary, and an age is one more than the lunar years since the birth. Nobody comes out younger, or in a later zodiac year, than someone born after them.
 - Each person has just the observances that the temple lists for everyone, for their age or for their sign, in the temple's order.
 
