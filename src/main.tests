@@ -4,14 +4,21 @@ import tasks
 import server/scenarios {
   checkpoint, power_loss, send_sigterm, start, wait, write_bytes, move_clock,
 }
-import ./samples { customs_file, months_file, solar }
+import ./samples {
+  customs_file, customs_with, months_file, printed_names, solar, table_with_leap_seventh,
+}
+import ./scenes/families { alone, Family, mr_chen, mrs_wang, the_chens, the_lins, three_around }
+import ./scenes/steps {
+  answer_to, asked, Counter, Ending, enter, lamp_lines, register, reply_after, restart, say,
+  set_clock,
+}
 
 with scenarios
 
-const listen: [Str; 2] = ["--listen", "127.0.0.1:8090"]
+pub const listen: [Str; 2] = ["--listen", "127.0.0.1:8090"]
 
 // Runs the sample temple's server, on a day shortly before the New Year of 2027.
-fn with_server(scenario: fn()) {
+pub fn with_server(scenario: fn()) {
   files = [("temple/months.txt", months_file), ("temple/customs.json", customs_file)]
   scenarios.run(main, settings: listen, files: files, () => {
     set_clock(solar(2027, 1, 9).start_of_day())
@@ -19,44 +26,26 @@ fn with_server(scenario: fn()) {
   })
 }
 
-fn set_clock(to: Moment) { move_clock(to - Moment.from_ms(checkpoint().at)) }
-
-// Types each answer at the named counter, which stays connected, and returns all that comes back.
-fn say(counter: Str, answers: [Str]) -> Text {
-  write_bytes(counter, answers.map(answer => "{answer}\n").join(""), 10s).bytes().utf8_lossy()
-}
-
-// The word for what a reply's last line asks.
-fn asked(reply: Str) -> Text {
-  last = reply.lines().last() else panic("no reply")
-  (last.strip_prefix("? ") else panic("not a question: {last}")).cut(':').0
-}
-
-// Enters a household of one, as far as its read-back.
-fn enter(counter: Str, name: Str) -> Text {
-  say(counter, ["new", "府前路1號", name, "solar 1952-3-8", "辰", ""])
-}
-
 test "a household is read back, and registered once it's confirmed" {
   with_server(() => {
-    read_back = enter("a", "陳金水")
+    read_back = enter("a", alone("陳金水"))
     expect read_back.contains("年度 民國116年 歲次丁未\n地址 府前路1號\n1. 陳金水\n")
     expect asked(read_back) == "confirm"
     expect say("a", ["ｙｅｓ"]).contains("household 1.")
 
     power_loss()
     start([])
-    _ = enter("b", "王阿美")
+    _ = enter("b", alone("王阿美"))
     expect say("b", ["yes"]).contains("household 2.")
   })
 }
 
 test "a canceled entry isn't registered" {
   with_server(() => {
-    _ = enter("a", "陳金水")
+    _ = enter("a", alone("陳金水"))
     expect asked(say("a", ["/cancel"])) == "counter"
     expect say("a", ["yes"]).starts_with("! not_a_choice")
-    _ = enter("a", "王阿美")
+    _ = enter("a", alone("王阿美"))
     expect say("a", ["yes"]).contains("household 1.")
   })
 }
@@ -79,7 +68,7 @@ test "a name that can't be printed is refused, and asked for again" {
 
 test "counters that confirm at once get different numbers" {
   with_server(() => {
-    for i in 0..3 { _ = enter("counter-{i}", "陳{i}") }
+    for i in 0..3 { _ = enter("counter-{i}", alone("陳{i}")) }
     replies = simulate(only: [], () => tasks.map_index(3, i => say("counter-{i}", ["yes"])))
     for number in 1..=3 {
       expect replies.count(it => it.contains("household {number}.")) == 1
@@ -144,14 +133,14 @@ test "a name reaches the slip byte for byte" {
     "? counter",
   )
   with_server(() => {
-    expect enter("a", " {name}\u{3000}\r").contains("\n1. {name}\n")
+    expect enter("a", alone(" {name}\u{3000}\r")).contains("\n1. {name}\n")
     expect say("a", ["yes"]).contains("\n信眾 {name}\n")
   })
 }
 
 test "no slip is printed while the disk is full, and the entry is kept for another try" {
   with_server(() => {
-    _ = enter("a", "陳金水")
+    _ = enter("a", alone("陳金水"))
     scenarios.set_disk_fault(:full)
     reply = say("a", ["yes"])
     expect reply.starts_with("! not_saved") and not reply.contains("信眾")
@@ -163,7 +152,7 @@ test "no slip is printed while the disk is full, and the entry is kept for anoth
 
 test "no slip is printed if the disk can't be synced" {
   with_server(() => {
-    _ = enter("a", "陳金水")
+    _ = enter("a", alone("陳金水"))
     scenarios.set_disk_fault(:error)
     reply = say("a", ["yes"])
     expect reply.starts_with("! maybe_saved") and not reply.contains("信眾")
@@ -172,15 +161,15 @@ test "no slip is printed if the disk can't be synced" {
 
 test "a read-back isn't saved by quitting, hanging up or falling silent" {
   with_server(() => {
-    _ = enter("quitter", "陳金水")
+    _ = enter("quitter", alone("陳金水"))
     expect say("quitter", ["quit"]).starts_with("! not_a_choice")
     expect say("quitter", ["/cancel", "quit"]).ends_with("平安 Goodbye.\n")
 
-    _ = enter("cut-off", "陳金水")
+    _ = enter("cut-off", alone("陳金水"))
     _ = write_bytes("cut-off", "yes", 1s)  // The line never ends.
     scenarios.close("cut-off")
 
-    _ = enter("silent", "陳金水")
+    _ = enter("silent", alone("陳金水"))
     wait(61m, jumps: 5)
     expect say("silent", []).starts_with("! idle")
     expect say("reader", ["find 陳金水"]).contains("Found 0 households.")
@@ -189,7 +178,7 @@ test "a read-back isn't saved by quitting, hanging up or falling silent" {
 
 test "the end of a line that's too long isn't taken for a yes" {
   with_server(() => {
-    _ = enter("a", "陳金水")
+    _ = enter("a", alone("陳金水"))
     reply = say("a", ["{"x".repeat(each(1_023, 1_024, 1_025, 70_000))}yes"])
     expect reply.starts_with("! line_too_long") and reply.lines().size == 2
     expect say("a", ["yes"]).contains("household 1.")
@@ -200,22 +189,15 @@ test "the slips follow the boundary in the temple's own file" {
   (boundary, expected) =
     each(("spring", "乙丑 肖牛 44歲 光明燈 安太歲"), ("new_year", "甲子 肖鼠 44歲 光明燈"))
   with_server(() => {
-    send_sigterm()
-    scenarios.write_file("temple/customs.json", customs_file.replace("spring", boundary))
-    start([])
+    restart(customs: customs_file.replace("spring", boundary))
     reply = say("a", ["new", "府前路1號", "甲", "solar 1985-2-4", "?", "", "yes"])
     expect reply.contains("信眾 甲\n     農曆民國73年十二月十五 時辰不詳\n     {expected}\n")
   })
 }
 
-fn restart_opening_in(month: Int) {
+fn customs_opening_in(month: Int) -> List<u8> {
   setting = `"next_year_opens_in_month"`
-  send_sigterm()
-  scenarios.write_file(
-    "temple/customs.json",
-    customs_file.replace("{setting}: 10", "{setting}: {month}"),
-  )
-  start([])
+  customs_file.replace("{setting}: 10", "{setting}: {month}")
 }
 
 test "a new or an opened household starts at the usual year for the temple's own setting" {
@@ -229,17 +211,17 @@ test "a new or an opened household starts at the usual year for the temple's own
     (10, solar(2027, 2, 6), 116),
   )
   with_server(() => {
-    restart_opening_in(opens)
+    restart(customs: customs_opening_in(opens))
     set_clock(today.start_of_day())
-    expect enter("a", "陳金水").contains("年度 民國{usual}年")
+    expect enter("a", alone("陳金水")).contains("年度 民國{usual}年")
     expect say("a", ["yes", "open 1"]).contains("年度 民國{usual}年")
   })
 }
 
 test "a temple that waits for the New Year can still choose next year, and no later" {
   with_server(() => {
-    restart_opening_in(1)
-    _ = enter("a", "陳金水")
+    restart(customs: customs_opening_in(1))
+    _ = enter("a", alone("陳金水"))
     expect say("a", ["year 116"]).contains("年度 民國116年")
     expect say("a", ["year 117"]).starts_with("! bad_year")
   })
@@ -247,14 +229,9 @@ test "a temple that waits for the New Year can still choose next year, and no la
 
 // ## Coming back
 
-fn register_one(name: Str) {
-  _ = enter("first", name)
-  expect say("first", ["yes"]).contains("Registered")
-}
-
 test "a family that comes back next year keeps its names, order and unknown hours" {
   with_server(() => {
-    _ = enter("a", "陳金水")
+    _ = enter("a", alone("陳金水"))
     _ = say("a", ["add", "林秀英", "lunar 44-3-1", "leap", "?", "", "order 2 1", "yes"])
 
     power_loss()
@@ -278,7 +255,7 @@ test "a family that comes back next year keeps its names, order and unknown hour
 
 test "when two counters change one household at once, just one gets slips, and it's what's kept" {
   with_server(() => {
-    register_one("陳金水")
+    _ = register(alone("陳金水"))
     for name in ["甲", "乙"] { _ = say(name, ["open 1", "name 1", name]) }
     replies = simulate(only: [], () => tasks.map(["甲", "乙"], name => say(name, ["yes"])))
 
@@ -292,7 +269,7 @@ test "when two counters change one household at once, just one gets slips, and i
 
 test "a counter can't print a household as it was before another counter corrected it" {
   with_server(() => {
-    register_one("陳金水")
+    _ = register(alone("陳金水"))
     _ = say("slow", ["open 1"])
     _ = say("quick", ["open 1", "name 1", "陳金木", "yes"])
     expect say("slow", ["yes"]).starts_with("! changed_elsewhere")
@@ -302,11 +279,11 @@ test "a counter can't print a household as it was before another counter correct
 
 test "whatever fails, a household with slips is in the register, and entering it again is safe" {
   with_server(() => {
-    _ = enter("a", "陳金水")
+    _ = enter("a", alone("陳金水"))
     reply = simulate(() => say("a", ["yes"]))
     if reply.contains("信眾") { expect say("reader", ["open 1"]).contains("1. 陳金水\n") }
 
-    _ = enter("b", "陳金水")
+    _ = enter("b", alone("陳金水"))
     expect say("b", ["yes"]).contains("household 1.")
     power_loss()
     start([])
@@ -317,7 +294,7 @@ test "whatever fails, a household with slips is in the register, and entering it
 
 test "whatever fails, a correction is saved whole or not at all, and its slips mean that it was" {
   with_server(() => {
-    _ = enter("first", "陳金水")
+    _ = enter("first", alone("陳金水"))
     expect say("first", ["year 115", "yes"]).contains("Registered")
     _ = say("a", ["open 1", "name 1", "陳金木"])
     reply = simulate(() => say("a", ["yes"]))
@@ -333,8 +310,6 @@ test "whatever fails, a correction is saved whole or not at all, and its slips m
   })
 }
 
-type Counter = east | west
-
 type Visit =
   | open(Counter, second: Bool)
   | add(Counter, is_elder: Bool)
@@ -346,14 +321,10 @@ type Visits = List<Visit> where it.size <= 14
 // What a counter has open: the names that it saw, and those that it would save.
 data OpenAtCounter { index: Size, seen: List<Text>, names: List<Text> }
 
-fn printed_names(reply: Str) -> List<Text> {
-  reply.lines().filter_map(line => line.strip_prefix("信眾 ")).map(name => "{name}")
-}
-
 test "two counters and the register agree with a plain list" (visits: Visits) {
   with_server(() => {
     var saved: List<List<Text>> = [["甲"], ["乙"]]
-    for names in saved { register_one(names[0]) }
+    for names in saved { _ = register(alone(names[0])) }
 
     // Both counters begin with the first household, so that their changes often collide.
     var open = Map<Text, OpenAtCounter>()
@@ -406,8 +377,8 @@ test "two counters and the register agree with a plain list" (visits: Visits) {
 
 test "a household is found by any member's present name" {
   with_server(() => {
-    register_one("陳金水")
-    register_one("王阿美")
+    _ = register(alone("陳金水"))
+    _ = register(alone("王阿美"))
     _ = say("a", ["open 2", "add", "陳金水", "solar 1980-1-1", "?", "", "yes"])
     expect say("a", ["find 陳金水"]).starts_with("""
       找到2戶 Found 2 households.
@@ -423,17 +394,9 @@ test "a household is found by any member's present name" {
 
 // ## The years on record
 
-const address = "臺南市中西區府前路一段1號"
-
-// Enters README.md's one person as a new household, as far as its read-back.
-fn enter_at(counter: Str, home: Str) -> Text {
-  say(counter, ["new", home, "陳金水", "農曆41年閏五月十三", "?", ""])
-}
-
 // Years are the Republic's, as on the screen.
 fn register_for(year: Int) {
-  _ = enter_at("first", address)
-  expect say("first", ["year {year}", "yes"]).contains(slip_for(year))
+  expect register(mr_chen, ["year {year}"]).contains(slip_for(year))
 }
 
 fn slip_for(year: Int) -> Text {
@@ -457,14 +420,14 @@ test "opening a household gives its years once, and then the read-back for the u
   year = each(115, 116)
   with_server(() => {
     register_for(year)
-    read_back = enter_at("a", address)
+    read_back = enter("a", mr_chen)
     reply = say("first", ["open 1"])
     again = say("first", [""])
     expect reply == "第1戶 已登記民國{year}年\n{again}"
     expect again.starts_with("請向家屬覆誦 Read this back to the family:\n年度 民國116年 ")
     warning = "可能重複 第1戶 陳金水 (若是同一戶 If it's the same family: /cancel, open 1)\n"
     expect read_back.ends_with(again.replace("更正 Corrections", "{warning}更正 Corrections"))
-    expect not say("first", ["address", address, "year 115", "yes"]).contains("已登記民國")
+    expect not say("first", ["address", mr_chen.home, "year 115", "yes"]).contains("已登記民國")
     expect say("first", ["open 2"]).starts_with("! no_such_household")
   })
 }
@@ -474,14 +437,13 @@ test "each year is kept once, however often it's confirmed, and through a restar
     register_for(116)
     for year in [115, 116, 115] {
       expect say("a", ["open 1", "year {year}", "yes"]).contains(slip_for(year))
-      expect found_line() == "第1戶 陳金水 共1人 {address} 上次登記民國116年"
+      expect found_line() == "第1戶 陳金水 共1人 {mr_chen.home} 上次登記民國116年"
       expect years_line() == "第1戶 已登記民國115、116年"
     }
 
-    send_sigterm()
-    start([])
+    restart()
     scenarios.close("reader")
-    expect found_line() == "第1戶 陳金水 共1人 {address} 上次登記民國116年"
+    expect found_line() == "第1戶 陳金水 共1人 {mr_chen.home} 上次登記民國116年"
     expect years_line() == "第1戶 已登記民國115、116年"
   })
 }
@@ -507,7 +469,7 @@ test "a yes that's refused for another counter's change adds no year" {
 test "counters that confirm different years at once both get slips, and both years are kept" {
   with_server(() => {
     set_clock(solar(2026, 1, 9).start_of_day())
-    _ = enter_at("first", address)
+    _ = enter("first", mr_chen)
     _ = say("first", ["year 114", "yes"])
 
     set_clock(solar(2027, 1, 9).start_of_day())
@@ -540,7 +502,7 @@ test "slips for one year don't wipe out the year that another counter confirmed"
     for counter in ["a", "b"] { _ = say(counter, ["open 1"]) }
     expect say("a", ["yes"]).contains(slip_for(116))
     expect say("b", ["year 115", "yes"]).contains(slip_for(115))
-    expect found_line() == "第1戶 陳金水 共1人 {address} 上次登記民國116年"
+    expect found_line() == "第1戶 陳金水 共1人 {mr_chen.home} 上次登記民國116年"
     expect years_line() == "第1戶 已登記民國115、116年"
   })
 }
@@ -550,15 +512,15 @@ const one_year_register: [(Str, [u8])] = embed "../test/one_year_register/"
 
 test "a register that kept just one year for each household opens with that year" {
   with_server(() => {
-    restart_with_register(one_year_register)
-    expect found_line() == "第1戶 陳金水 共1人 {address} 上次登記民國116年"
+    restart(data: one_year_register)
+    expect found_line() == "第1戶 陳金水 共1人 {mr_chen.home} 上次登記民國116年"
     expect years_line() == "第1戶 已登記民國116年"
     expect say("a", ["open 1", "year 115", "yes"]).contains(slip_for(115))
 
     power_loss()
     start([])
     scenarios.close("reader")
-    expect found_line() == "第1戶 陳金水 共1人 {address} 上次登記民國116年"
+    expect found_line() == "第1戶 陳金水 共1人 {mr_chen.home} 上次登記民國116年"
     expect years_line() == "第1戶 已登記民國115、116年"
     register_for(116)  // Retyping it still finds its number.
   })
@@ -588,15 +550,9 @@ const lampless_slip = """
   ? counter
   """
 
-fn restart_with_register(files: [(Str, [u8])]) {
-  send_sigterm()
-  for (name, contents) in files { scenarios.write_file("data/{name}", contents) }
-  start([])
-}
-
 test "a register from before there were lamps opens with all its years, and the same slips" {
   with_server(() => {
-    restart_with_register(lampless_register)
+    restart(data: lampless_register)
     expect years_line() == "第1戶 已登記民國115、116年"
     _ = say("a", ["open 1"])
     expect say("a", ["yes"]).starts_with(lampless_slip)
@@ -604,7 +560,6 @@ test "a register from before there were lamps opens with all its years, and the 
 }
 
 type Start = opened | moved | retyped
-type Ending = confirmed | canceled | disk_full
 
 type Errand =
   | begin(Counter, Start)
@@ -636,7 +591,7 @@ fn expect_on_record(saved: [Kept]) {
 test "whatever counters do, the years on record are those that had slips" (errands: Errands) {
   with_server(() => {
     register_for(115)
-    var saved: List<Kept> = [Kept { home: address, years: [115] }]
+    var saved: List<Kept> = [Kept { home: mr_chen.home, years: [115] }]
     var pending = Map<Text, Pending>(), this_year = 115
 
     // Both counters begin with the household open and end with a yes, so that they often collide.
@@ -652,7 +607,7 @@ test "whatever counters do, the years on record are those that had slips" (erran
           reply = match how {
             :opened => say(counter.name, ["open 1"])
             :moved => say(counter.name, ["open 1", "address", work.home])
-            :retyped => enter_at(counter.name, work.home)
+            :retyped => enter(counter.name, mr_chen.at(work.home))
           }
 
           expect asked(reply) == "confirm"
@@ -703,32 +658,9 @@ test "whatever counters do, the years on record are those that had slips" (erran
 
 // ## A corrected table
 
-// Restarts the server on the same register, with another months.txt.
-fn restart_with_table(months: [u8]) {
-  send_sigterm()
-  scenarios.write_file("temple/months.txt", months)
-  start([])
-}
-
-// The sample's 1987 has a leap sixth month. This table has a leap seventh instead.
-fn table_with_leap_seventh() -> List<u8> {
-  months_file.replace(
-    "1987-02-04  30 29 30 29 30 30 +29 30 30 29 30",
-    "1987-02-04  30 29 30 29 30 30 29 +29 30 30 30",
-  )
-}
-
 // What comes before the name of someone whose saved date is asked for again.
 const replacing = "can't place the date on record.\n"
   + "請重新輸入，或以 remove 刪除此人。 Give it again, or type remove to leave them out.\n? birth: "
-
-// Registers household 1, in which these answers about 乙's birth come between two other people's.
-fn register_three(birth: [Str]) {
-  first: List<Str> = ["new", "府前路1號", "甲", "solar 1952-3-8", "辰", "乙"]
-  rest: List<Str> = ["丙", "lunar 1955-7-15", "?", "", "yes"]
-  reply = say("first", first + birth + rest)
-  expect reply.contains("household 1.") and not reply.contains("\n! ")
-}
 
 test "after the table is corrected, a saved date keeps the calendar that it was given in" {
   (birth, before, after) = each(
@@ -736,10 +668,10 @@ test "after the table is corrected, a saved date keeps the calendar that it was 
     ("lunar 1987-8-7", "八月初七 午時 (國曆1987-09-29)", "八月初七 午時 (國曆1987-09-28)"),
   )
   with_server(() => {
-    register_three([birth, "午"])
+    _ = register(three_around([birth, "午"]))
     expect say("a", ["open 1"]).contains("2. 乙\n   農曆民國76年{before}\n")
 
-    restart_with_table(table_with_leap_seventh())
+    restart(months: table_with_leap_seventh())
     expect say("b", ["open 1"]).contains("2. 乙\n   農曆民國76年{after}\n")
     expect say("b", ["yes"]).contains("信眾 乙\n     農曆民國76年{after.cut(' ').0} 午時\n")
   })
@@ -747,18 +679,18 @@ test "after the table is corrected, a saved date keeps the calendar that it was 
 
 test "a corrected 立春 changes a saved person's zodiac year and observances" {
   with_server(() => {
-    register_three(["solar 1985-2-4", "午"])
+    _ = register(three_around(["solar 1985-2-4", "午"]))
     expect say("a", ["open 1"]).contains("乙丑 肖牛 44歲 光明燈 安太歲\n")
 
-    restart_with_table(months_file.replace("1985-02-04", "1985-02-05"))
+    restart(months: months_file.replace("1985-02-04", "1985-02-05"))
     expect say("b", ["open 1", "yes"]).contains("午時\n     甲子 肖鼠 44歲 光明燈\n信眾 丙")
   })
 }
 
 test "a saved date that the corrected table lacks is asked for again, and the answer is saved" {
   with_server(() => {
-    register_three(["lunar 1987-leap6-7", "午"])
-    restart_with_table(table_with_leap_seventh())
+    _ = register(three_around(["lunar 1987-leap6-7", "午"]))
+    restart(months: table_with_leap_seventh())
 
     question = "{replacing}乙 "
     expect say("a", ["open 1"]).contains(question)
@@ -796,24 +728,24 @@ test "a saved date that the corrected table lacks is asked for again, and the an
 
 test "each date that a shorter table lacks is asked for, and canceling leaves the record alone" {
   with_server(() => {
-    register_three(["solar 1987-8-1", "午"])
+    _ = register(three_around(["solar 1987-8-1", "午"]))
     before = say("a", ["open 1"])
 
-    restart_with_table(months_file[months_file.find_bytes("1960-01-28") else panic("no 1960")..])
+    restart(months: months_file[months_file.find_bytes("1960-01-28") else panic("no 1960")..])
     expect say("b", ["find 丙"]).contains("Found 1 household.")
     expect say("b", ["open 1"]).contains("? birth: 甲 ")
     expect say("b", ["solar 1962-3-8", "辰"]).contains("{replacing}丙 ")
     expect asked(say("b", ["/cancel"])) == "counter"
 
-    restart_with_table(months_file)
+    restart(months: months_file)
     expect say("c", ["open 1"]) == before
   })
 }
 
 test "a month that only comes twice in the corrected table is asked about, and not guessed" {
   with_server(() => {
-    register_three(["lunar 1987-7-7", "午"])
-    restart_with_table(table_with_leap_seventh())
+    _ = register(three_around(["lunar 1987-7-7", "午"]))
+    restart(months: table_with_leap_seventh())
 
     expect say("a", ["open 1"]).contains("? birth: 乙 ")
     expect asked(say("a", ["lunar 1987-7-7"])) == "leap"
@@ -824,8 +756,8 @@ test "a month that only comes twice in the corrected table is asked about, and n
 
 test "a date and an hour that are asked for again are shown as they were confirmed" {
   with_server(() => {
-    register_three(["lunar 1987-7-7", "午"])
-    restart_with_table(table_with_leap_seventh())
+    _ = register(three_around(["lunar 1987-7-7", "午"]))
+    restart(months: table_with_leap_seventh())
     _ = say("a", [])  // the greeting
     reply = say("a", ["open 1"])
     expect reply.starts_with("第1戶 已登記民國116年\n原有資料")
@@ -835,8 +767,8 @@ test "a date and an hour that are asked for again are shown as they were confirm
 
 test "a month that the family chose isn't asked about again" {
   with_server(() => {
-    register_three(["lunar 1987-6-7", "ordinary", "午"])
-    restart_with_table(each(table_with_leap_seventh(), copy months_file))
+    _ = register(three_around(["lunar 1987-6-7", "ordinary", "午"]))
+    restart(months: each(table_with_leap_seventh(), copy months_file))
     expect say("a", ["open 1"]).contains("2. 乙\n   農曆民國76年六月初七 午時 (國曆1987-07-02)\n")
   })
 }
@@ -845,20 +777,18 @@ test "a thirtieth that was taken without asking follows the corrected table" {
   (lengths, expected) = each(("30 +29 29 30", "年六月三十 午時"), ("30 +30 29 29", "? birth: 乙 "))
   first_months = "2017-02-03  29 30 29 30 29"
   with_server(() => {
-    register_three(["lunar 2017-6-30", "午"])
+    _ = register(three_around(["lunar 2017-6-30", "午"]))
     expect say("a", ["open 1"]).contains("年閏六月三十 午時")
 
-    restart_with_table(
-      months_file.replace("{first_months} 29 +30 29 30", "{first_months} {lengths}")
-    )
+    restart(months: months_file.replace("{first_months} 29 +30 29 30", "{first_months} {lengths}"))
     expect say("b", ["open 1"]).contains(expected)
   })
 }
 
 test "a family that can't replace someone's date can leave them out, and still get its slips" {
   with_server(() => {
-    register_three(["lunar 1987-7-7", "午"])
-    restart_with_table(table_with_leap_seventh())
+    _ = register(three_around(["lunar 1987-7-7", "午"]))
+    restart(months: table_with_leap_seventh())
 
     expect asked(say("a", ["open 1", "lunar 1987-7-7"])) == "leap"
     expect asked(say("a", ["/back", "/back", "remove"])) == "confirm"
@@ -868,8 +798,8 @@ test "a family that can't replace someone's date can leave them out, and still g
 
 test "a birth whose 立春 isn't in the table is refused at once, and the entry goes on" {
   with_server(() => {
-    restart_with_table(months_file[..months_file.find_bytes("2027-02-06") else panic("no 2027")])
-    _ = enter("a", "陳金水")
+    restart(months: months_file[..months_file.find_bytes("2027-02-06") else panic("no 2027")])
+    _ = enter("a", alone("陳金水"))
     expect say("a", ["add", "陳小寶", "solar 2027-1-5"]).contains("! outside_table")
     expect say("a", ["/back", "", "yes"]).contains("信眾 陳金水\n")
   })
@@ -879,7 +809,7 @@ test "a birth whose 立春 isn't in the table is refused at once, and the entry 
 
 test "the reply to yes repeats the bill, and the slip has the places that were taken" {
   with_server(() => {
-    _ = enter_at("a", address)
+    _ = enter("a", mr_chen)
     expect say("a", ["light 1 斗燈", "light 1 光明燈"])
       .contains("\n燈金 合計4200元 本次應收4200元\n")
     expect say("a", ["yes"]).starts_with("""
@@ -901,23 +831,9 @@ test "the reply to yes repeats the bill, and the slip has the places that were t
   })
 }
 
-// All that comes back for a command at a fresh counter, apart from the next question.
-fn answer_to(command: Str) -> Text {
-  _ = say("visitor", [])  // the greeting
-  reply = say("visitor", [command])
-  scenarios.close("visitor")
-  reply.cut_text("? counter").0
-}
-
-fn restart_with_customs(customs: [u8]) {
-  send_sigterm()
-  scenarios.write_file("temple/customs.json", customs)
-  start([])
-}
-
 test "a roll is for the usual year unless another is given, however it's written" {
   with_server(() => {
-    _ = enter_at("a", address)
+    _ = enter("a", mr_chen)
     _ = say("a", ["year 115", "light 1 斗燈", "yes"])
     expect answer_to("roll 斗燈") == "民國116年 斗燈 已點0盞 尚餘2位 燈金0元\n"
     expect answer_to(each("roll 斗燈 115", "ＲＯＬＬ　斗燈　２０２６"))
@@ -930,9 +846,9 @@ test "a roll is for the usual year unless another is given, however it's written
 
 test "a lamp that the temple drops is still shown, rolled and given up" {
   with_server(() => {
-    _ = enter_at("a", address)
+    _ = enter("a", mr_chen)
     _ = say("a", ["light 1 斗燈", "yes"])
-    restart_with_customs(concat([customs_file.cut_bytes(",\n  \"lamps\"").0, "}"]))
+    restart(customs: concat([customs_file.cut_bytes(",\n  \"lamps\"").0, "}"]))
 
     expect answer_to("roll 斗燈")
       == "民國116年 斗燈 已點1盞 尚餘0位 燈金3600元\n第1號 陳金水 第1戶\n"
@@ -947,12 +863,12 @@ test "a lamp that the temple drops is still shown, rolled and given up" {
 
 test "a lamp's name is matched whatever its case or width, and shown as the temple wrote it" {
   with_server(() => {
-    restart_with_customs(customs_file.replace("斗燈", "LED燈"))
-    _ = enter_at("a", address)
+    restart(customs: customs_file.replace("斗燈", "LED燈"))
+    _ = enter("a", mr_chen)
     expect say("a", ["light 1 LED燈", "light 1 ｌｅｄ燈", "yes"])
       .contains("\n     點燈 LED燈第1號\n")
 
-    restart_with_customs(customs_file.replace("斗燈", "Ｌｅｄ燈"))
+    restart(customs: customs_file.replace("斗燈", "Ｌｅｄ燈"))
     expect answer_to("roll LED燈").starts_with("民國116年 Ｌｅｄ燈 已點1盞 尚餘1位")
   })
 }
@@ -961,41 +877,8 @@ test "a lamp's name is matched whatever its case or width, and shown as the temp
 //
 // Each of these scenes goes on from the one before it, on the same register.
 
-// A read-back's or a slip's names, lamps, bill and changed numbers, without their indents.
-fn lamp_lines(reply: Str) -> List<Text> {
-  reply.lines()
-    .map(line => line.trim())
-    .filter(
-      line => line.starts_with("點燈 ")
-        or line.starts_with("燈金 ")
-        or line.starts_with("改號 ")
-        or line.starts_with("信眾 ")
-        or line.cut_text(". ").0.parse_digits(10) is not none
-    )
-    .map(line => "{line}")
-}
-
-// What the last of these answers gets, once those before it have been accepted.
-fn reply_after(counter: Str, answers: [Str]) -> Text {
-  expect not say(counter, answers[..answers.size - 1]).lines().any(line => line.starts_with("! "))
-  say(counter, answers[answers.size - 1..])
-}
-
 fn light_a_new_household() {
-  _ = say("a", [
-    "new",
-    address,
-    "陳金水",
-    "農曆41年閏五月十三",
-    "?",
-    "陳林美玉",
-    "國曆1955-02-01",
-    "辰",
-    "陳志明",
-    "國曆1979-07-15",
-    "?",
-    "",
-  ])
+  _ = enter("a", the_chens)
   expect lamp_lines(reply_after("a", ["light 2 斗燈", "light all 光明燈", "light 1 光明燈"])) == [
     "1. 陳金水",
     "點燈 光明燈待配",
@@ -1038,19 +921,10 @@ fn reorder_and_rename() {
   ])) == expected
   expect say("a", ["yes"]).contains("Registered")
 
-  send_sigterm()
-  start([])
+  restart()
   scenarios.close("a")
   expect lamp_lines(answer_to("open 1")) == expected
   expect answer_to("roll 光明燈").ends_with("\n第3號 陳誌明 第1戶\n")
-}
-
-fn enter_second_household(counter: Str, home: Str, is_reversed: Bool) {
-  wife: List<Str> = ["林淑芬", "國曆1980-05-05", "?"]
-  husband: List<Str> = ["林大川", "國曆1978-10-10", "?"]
-  _ = say(counter, ["new", home])
-  _ = say(counter, if is_reversed { husband + wife } else { wife + husband })
-  expect asked(say(counter, [""])) == "confirm"
 }
 
 fn reuse_a_freed_place() {
@@ -1058,7 +932,7 @@ fn reuse_a_freed_place() {
     .contains("\n燈金 合計4800元 本次應退600元\n")
   expect say("a", ["yes"]).contains("\n燈金 合計4800元 本次應退600元\n")
 
-  enter_second_household("a", "臺南市安平區安北路2號", false)
+  _ = enter("a", the_lins)
   reply = reply_after("a", ["light all 光明燈", "yes"])
   expect reply.contains("household 2.")
   expect lamp_lines(reply)[1..]
@@ -1100,14 +974,14 @@ fn collide_at_three_counters() {
   expect lamp_lines(answer_to("open 2"))[2..4]
     == ["2. 林淑芬", "點燈 光明燈第2號 文昌燈第1號 斗燈第2號"]
 
-  enter_second_household("c", "臺南市安平區安北路3號", true)
+  _ = enter("c", Family { home: "臺南市安平區安北路3號", people: the_lins.people.reversed() })
   refusal = say("c", ["yes"])
   expect refusal.starts_with("! has_lamps: 第2戶") and refusal.contains("open 2.\n? confirm")
 }
 
 fn change_the_price_and_places() {
-  restart_with_customs(
-    customs_file.replace(`"price": 600, "places": 3000`, `"price": 700, "places": 3`)
+  restart(
+    customs: customs_file.replace(`"price": 600, "places": 3000`, `"price": 700, "places": 3`)
   )
   listed = answer_to("roll 光明燈")
   expect listed.starts_with("民國116年 光明燈 已點3盞 尚餘1位 燈金1800元\n")
@@ -1147,7 +1021,7 @@ test "two families' lamps are lit, corrected, given up and rolled" {
 test "when three families want the last two places at once, two get one each" {
   with_server(() => {
     for i in 0..3 {
-      _ = enter("counter-{i}", "陳{i}")
+      _ = enter("counter-{i}", alone("陳{i}"))
       _ = say("counter-{i}", ["light 1 斗燈"])
     }
 
@@ -1167,7 +1041,7 @@ test "when two counters light or give up the same lamp at once, the money change
   (choice, bill, count) =
     each(("light 1 光明燈", "應收600元", 1), ("unlight 1 斗燈", "應退3600元", 0))
   with_server(() => {
-    _ = enter("first", "陳金水")
+    _ = enter("first", alone("陳金水"))
     _ = say("first", ["light 1 斗燈", "yes"])
     for counter in ["a", "b"] { _ = say(counter, ["open 1", choice]) }
     replies = simulate(only: [], () => tasks.map(["a", "b"], counter => say(counter, ["yes"])))
@@ -1183,7 +1057,7 @@ const one_lit = "民國116年 光明燈 已點1盞 尚餘2999位 燈金600元\n�
 
 // Reads back one person with a new 光明燈, in a new household or in household 1.
 fn choose_one_lamp(counter: Str, is_new: Bool) {
-  _ = if is_new { enter(counter, "陳金水") } else { say(counter, ["open 1"]) }
+  _ = if is_new { enter(counter, alone("陳金水")) } else { say(counter, ["open 1"]) }
   _ = say(counter, ["light 1 光明燈"])
 }
 
@@ -1192,7 +1066,7 @@ test "confirming again after a save that failed takes one place, and charges for
   (fault, refusal) =
     each((scenarios.DiskFault.error, "! maybe_saved"), (scenarios.DiskFault.full, "! not_saved"))
   with_server(() => {
-    if not is_new { register_one("陳金水") }
+    if not is_new { _ = register(alone("陳金水")) }
     choose_one_lamp("a", is_new)
     scenarios.set_disk_fault(fault)
     expect say("a", ["yes"]).starts_with(refusal)
@@ -1209,7 +1083,7 @@ test "confirming again after a save that failed takes one place, and charges for
 test "whatever fails, trying again takes no second place, and nobody is charged twice" {
   is_new = each(true, false)
   with_server(() => {
-    if not is_new { register_one("陳金水") }
+    if not is_new { _ = register(alone("陳金水")) }
     choose_one_lamp("a", is_new)
     replies = simulate(() => say("a", ["yes"]) + say("a", ["yes"]))
 
@@ -1226,30 +1100,11 @@ test "whatever fails, trying again takes no second place, and nobody is charged 
 //
 // These scenes also go on from each other.
 
-// Each person is a name and a birth date.
-fn register_for_115(home: Str, people: [(Str, Str)], choices: [Str]) {
-  expect asked(enter_people("first", home, people)) == "confirm"
-  expect reply_after("first", ["year 115", "light all 光明燈"] + choices + ["yes"])
-    .contains("Registered")
-}
-
-// They get 光明燈's first six places.
+// They get 光明燈's first six places for 115.
 fn register_three_families() {
-  register_for_115(
-    "臺南市安平區安北路2號",
-    [("林淑芬", "國曆1980-05-05"), ("林大川", "國曆1978-10-10")],
-    [],
-  )
-  register_for_115(
-    address,
-    [
-      ("陳金水", "農曆41年閏五月十三"),
-      ("陳林美玉", "國曆1955-02-01"),
-      ("陳志明", "國曆1979-07-15"),
-    ],
-    ["light 2 斗燈"],
-  )
-  register_for_115("臺南市北區公園路5號", [("王阿好", "國曆1950-06-06")], ["light 1 文昌燈"])
+  _ = register(the_lins, ["year 115", "light all 光明燈"])
+  _ = register(the_chens, ["year 115", "light all 光明燈", "light 2 斗燈"])
+  _ = register(mrs_wang, ["year 115", "light all 光明燈", "light 1 文昌燈"])
 }
 
 const roll_for_115 = """
@@ -1299,7 +1154,7 @@ fn get_the_same_numbers() {
 }
 
 fn repeat_what_is_confirmed_or_was_never_lit() {
-  restart_with_customs(customs_file.replace(`"price": 600`, `"price": 700`))
+  restart(customs: customs_file.replace(`"price": 600`, `"price": 700`))
   lines = lamp_lines(reply_after("b", ["open 2", "unlight 1 光明燈", "照去年"]))
   expect lines[..2] == ["1. 陳金水", "點燈 光明燈第3號"]
   expect lines.last() == "燈金 合計5400元 本次應收0元"
@@ -1307,7 +1162,7 @@ fn repeat_what_is_confirmed_or_was_never_lit() {
   refusal = reply_after("b", ["year 115", "again"])
   expect refusal.starts_with("! nothing_to_repeat: ") and asked(refusal) == "confirm"
   _ = say("b", ["/cancel"])
-  _ = enter("b", "李小美")
+  _ = enter("b", alone("李小美"))
   expect say("b", ["again"]) == refusal
   _ = say("b", ["/cancel"])
 }
@@ -1340,8 +1195,8 @@ fn mix_again_with_light_and_unlight() {
 }
 
 fn repeat_on_a_smaller_wall() {
-  restart_with_customs(
-    customs_file
+  restart(
+    customs: customs_file
       .replace(`"price": 600, "places": 3000`, `"price": 700, "places": 5`)
       .replace(`{ "name": "文昌燈", "price": 800, "places": 500 },`, "")
   )
@@ -1459,39 +1314,25 @@ fn is_greeted_as_empty() -> Bool {
   greeting.lines().any(line => line.starts_with("登記簿是空的"))
 }
 
-// Returns the read-back. Each person is a name and a birth date.
-fn enter_people(counter: Str, home: Str, people: [(Str, Str)]) -> Text {
-  _ = say(counter, ["new", home])
-  for (name, born) in people { _ = say(counter, [name, born, "?"]) }
-  say(counter, [""])
-}
-
 fn begin_an_empty_register() {
   expect is_greeted_as_empty()
-  people: List<(Str, Str)> = [("林淑芬", "國曆1980-05-05"), ("林大川", "國曆1978-10-10")]
-  expect not enter_people("first", "臺南市安平區安北路2號", people).contains("可能重複")
+  expect not enter("first", the_lins).contains("可能重複")
   expect lamp_lines(reply_after("first", ["year 115", "light all 光明燈", "yes"]))[1..]
     == ["信眾 林淑芬", "點燈 光明燈第1號", "信眾 林大川", "點燈 光明燈第2號"]
   expect not is_greeted_as_empty()
 
-  send_sigterm()
-  start([])
+  restart()
+  scenarios.close("first")
   expect not is_greeted_as_empty()
 }
 
-// Returns the reply to yes.
-fn light_one_person(counter: Str, home: Str, name: Str, born: Str) -> Text {
-  _ = enter_people(counter, home, [(name, born)])
-  reply_after(counter, ["light 1 光明燈", "yes"])
-}
-
 fn lose_both_old_numbers() {
-  newcomer = light_one_person("a", "臺南市北區公園路5號", "王阿好", "國曆1950-06-06")
+  newcomer = register(mrs_wang, ["light 1 光明燈"])
   expect newcomer.contains("household 2.") and newcomer.contains("點燈 光明燈第1號\n")
   expect lamp_lines(reply_after("a", ["open 1", "again"]))[..4]
     == ["1. 林淑芬", "點燈 光明燈待配(原第1號已有人)", "2. 林大川", "點燈 光明燈續第2號"]
 
-  latecomer = light_one_person("b", "臺南市東區大學路3號", "陳志明", "國曆1979-07-15")
+  latecomer = register(alone("陳志明"), ["light 1 光明燈"])
   expect latecomer.contains("household 3.") and latecomer.contains("點燈 光明燈第2號\n")
   reply = say("a", ["yes"])
   expect reply.starts_with("""
@@ -1511,9 +1352,7 @@ fn lose_both_old_numbers() {
 }
 
 fn get_a_number_back_from_a_relative() {
-  people: List<(Str, Str)> = [("陳金水", "農曆41年閏五月十三"), ("陳林美玉", "國曆1955-02-01")]
-  _ = enter_people("a", address, people)
-  expect reply_after("a", ["year 115", "light 1 文昌燈", "yes"]).contains("household 4.")
+  expect register(the_chens.first(2), ["year 115", "light 1 文昌燈"]).contains("household 4.")
   expect reply_after("a", ["open 4", "light 2 文昌燈", "yes"]).contains("點燈 文昌燈第1號\n")
   expect lamp_lines(reply_after("a", ["open 4", "again"]))[..2]
     == ["1. 陳金水", "點燈 文昌燈待配(原第1號已有人)"]
@@ -1531,11 +1370,15 @@ fn duplicate_lines(reply: Str) -> List<Text> {
 }
 
 fn retype_people_who_are_saved() {
-  read_back = enter_people("a", "台南市安平區安北路2號", [
-    ("王阿好", "國曆1950-06-06"),
-    ("林大川", "國曆1978-10-10"),
-    ("林淑芬", "農曆69年3月21日"),
-  ])
+  read_back = enter("a", Family {
+    home: "台南市安平區安北路2號",
+    people: [
+      ["王阿好", "國曆1950-06-06", "?"],
+      ["林大川", "國曆1978-10-10", "?"],
+      ["林淑芬", "農曆69年3月21日", "?"],
+    ],
+  })
+
   expect duplicate_lines(read_back) == ["可能重複 第1戶 林大川、林淑芬", "可能重複 第2戶 王阿好"]
   expect duplicate_lines(reply_after("a", ["birth 1", "國曆1950-06-07", "?"]))
     == ["可能重複 第1戶 林大川、林淑芬"]
@@ -1546,7 +1389,7 @@ fn retype_people_who_are_saved() {
 }
 
 fn give_lunar_words_as_solar() {
-  _ = say("a", ["new", address, "甲"])
+  _ = say("a", ["new", "府前路1號", "甲"])
   for date in ["國曆41年臘月初八", "國曆41年正月9日", "solar 41年冬月22日", "國曆41年3月初八"] {
     refusal = say("a", [date])
     expect refusal.starts_with("! lunar_words: ") and asked(refusal) == "birth"
@@ -1561,19 +1404,12 @@ fn give_lunar_words_as_solar() {
   expect asked(say("a", ["/cancel"])) == "counter"
 }
 
-// The sample's customs, with more lamps at 3600元.
-fn customs_with(names: [Str], places: Int = 1) -> List<u8> {
-  last = `"places": 2 }`
-  more = names.map(name => ", \{ \"name\": \"{name}\", \"price\": 3600, \"places\": {places} }")
-  customs_file.replace(last, last + more.join(""))
-}
-
 fn respell_a_lamp() {
-  restart_with_customs(customs_with(["Táu燈"]))
+  restart(customs: customs_with(["Táu燈"]))
   expect lamp_lines(reply_after("c", ["open 2", "light 1 TÁU燈", "yes"]))
     == ["燈金 合計4200元 本次應收3600元", "信眾 王阿好", "點燈 光明燈第1號 Táu燈第1號"]
 
-  restart_with_customs(customs_with(["TÁU燈"]))
+  restart(customs: customs_with(["TÁU燈"]))
   expect answer_to("roll táu燈").starts_with("民國116年 TÁU燈 已點1盞 尚餘0位 燈金3600元\n")
   expect lamp_lines(reply_after("d", ["open 2", "light 1 TÁU燈"]))
     == ["1. 王阿好", "點燈 光明燈第1號 Táu燈第1號", "燈金 合計4200元 本次應收0元"]
@@ -1620,14 +1456,14 @@ table Born          | answers: List<Text>           | day: Int {
 
 data Typed { spelling: Spelling, born: Born }
 
-type Family = List<Typed> where 1 <= it.size <= 4
-type Families = List<Family> where it.size <= 9
+type People = List<Typed> where 1 <= it.size <= 4
+type Families = List<People> where it.size <= 9
 
 fn Typed.is_same_as(self, other: Typed) -> Bool {
   @spelling.person == other.spelling.person and @born.day == other.born.day
 }
 
-fn expect_duplicates_named(families: [Family]) {
+fn expect_duplicates_named(families: [People]) {
   with_server(() => {
     for count, family in families {
       _ = say("a", ["new", "府前路{count}號"])
@@ -1658,7 +1494,7 @@ test "a new household is pointed to the first five that share a person" (familie
 
 test "a person is known again however their birth was given either time" {
   (saved, retyped) = (each(Born.all), each(Born.all))
-  expect_duplicates_named([saved, retyped].map(born => Family([Typed { spelling: :plain, born }])))
+  expect_duplicates_named([saved, retyped].map(born => People([Typed { spelling: :plain, born }])))
 }
 
 test "the five households are the lowest, whichever people they share" {
@@ -1678,8 +1514,8 @@ test "the five households are the lowest, whichever people they share" {
 
 test "each read-back goes by the register as it now stands, and warns after the bill" {
   with_server(() => {
-    expect not enter("a", "陳金水").contains("可能重複")
-    register_one("陳金水")
+    expect not enter("a", alone("陳金水")).contains("可能重複")
+    _ = register(alone("陳金水"))
     warned = say("a", ["light 1 斗燈"])
     expect warned.contains("本次應收3600元\n可能重複 第1戶 陳金水 (")
 
@@ -1691,11 +1527,11 @@ test "each read-back goes by the register as it now stands, and warns after the 
 
 test "a saved person's day of birth is worked out by today's table" {
   with_server(() => {
-    register_three(["lunar 1987-8-7", "午"])
-    restart_with_table(table_with_leap_seventh())
-    expect duplicate_lines(enter_people("a", address, [("乙", "solar 1987-9-28")]))
-      == ["可能重複 第1戶 乙"]
-    expect duplicate_lines(enter_people("b", address, [("乙", "solar 1987-9-29")])).is_empty()
+    _ = register(three_around(["lunar 1987-8-7", "午"]))
+    restart(months: table_with_leap_seventh())
+    same_day = Family { home: "民生路2號", people: [["乙", "solar 1987-9-28", "?"]] }
+    expect duplicate_lines(enter("a", same_day)) == ["可能重複 第1戶 乙"]
+    expect duplicate_lines(reply_after("a", ["birth 1", "solar 1987-9-29", "?"])).is_empty()
   })
 }
 
@@ -1707,8 +1543,7 @@ const capitals_register: [(Str, [u8])] = embed "../test/capitals_register/"
 test "a lamp that an earlier build confirmed keeps its place and price, however it's spelled now" {
   name = each("Táu燈", "TÁU燈")
   with_server(() => {
-    restart_with_register(capitals_register)
-    restart_with_customs(customs_with([name]))
+    restart(data: capitals_register, customs: customs_with([name]))
     expect answer_to("roll {name}")
       == "民國116年 {name} 已點1盞 尚餘0位 燈金3600元\n第1號 王阿好 第1戶\n"
     expect lamp_lines(reply_after("a", ["open 1", "light 1 {name}", "yes"]))
@@ -1724,8 +1559,7 @@ const two_spellings_register: [(Str, [u8])] = embed "../test/two_spellings_regis
 fn with_two_spellings(scenario: fn()) {
   name = each("Táu燈", "TÁU燈")
   with_server(() => {
-    restart_with_register(two_spellings_register)
-    restart_with_customs(customs_with([name], places: 4))
+    restart(data: two_spellings_register, customs: customs_with([name], places: 4))
     scenario()
   })
 }
@@ -1746,7 +1580,7 @@ test "a register with both spellings loses no lamp, and sells none of their plac
 
     // 丁 gives up 第2號, which 乙 still has.
     expect reply_after("a", ["open 3", "unlight 1 TÁU燈", "yes"]).contains("本次應退3000元")
-    _ = enter_people("a", address, [("戊", "solar 1952-3-8"), ("己", "solar 1952-3-8")])
+    _ = enter("a", the_lins)
     expect reply_after("a", ["light all táu燈", "yes"]).contains(" 尚餘1位，")
     expect reply_after("a", ["unlight 2 táu燈", "yes"]).contains("燈第4號\n")
   })
@@ -1778,7 +1612,7 @@ test "next year, a lamp of either spelling is repeated once, and its number has 
 
 test "a lamp of either spelling that the temple drops is still rolled and given up" {
   with_server(() => {
-    restart_with_register(each(capitals_register, two_spellings_register))
+    restart(data: each(capitals_register, two_spellings_register))
     expect answer_to("roll Táu燈").contains("\n第1號 ")
     expect reply_after("a", ["open 1", "unlight 1 Táu燈", "yes"]).contains("合計0元 本次應退")
     expect not answer_to("roll Táu燈").contains("\n第1號 ")
@@ -1797,7 +1631,7 @@ test "the greeting warns just when the next family would be given 第1戶" (even
       match event {
         :visit(ending) => {
           is_warned = is_greeted_as_empty()
-          _ = enter("counter-{step}", "陳{step}")
+          _ = enter("counter-{step}", alone("陳{step}"))
           if ending is :disk_full { scenarios.set_disk_fault(:full) }
           reply = say("counter-{step}", [if ending is :canceled { "/cancel" } else { "yes" }])
           scenarios.set_disk_fault(:ok)
@@ -1823,7 +1657,7 @@ test "the greeting warns just when the next family would be given 第1戶" (even
 
 test "the daily start refuses a folder that has no register, and opens one that has" {
   with_server(() => {
-    register_one("陳金水")
+    _ = register(alone("陳金水"))
     start(["DATA_THERE=1"])
     expect answer_to("find 陳金水").contains("Found 1 household.")
 
@@ -2107,7 +1941,7 @@ fn Ledger.roll(self, year: Int, kind: Kind) -> Text {
 // be changed, and the first has more for 116.
 fn first_ledger() -> Ledger {
   var ledger = Ledger { houses: [], entered: [] }
-  restart_with_customs(ledger.customs())
+  restart(customs: ledger.customs())
   set_clock(solar(2026, 1, 9).start_of_day())
   twin: List<Str> = ["甲", "solar 1952-3-8", "辰"]
   for house in 0..2 {
@@ -2170,7 +2004,7 @@ fn play_with_ledger(before: [Turn], after: [Turn]) {
     for day, turns in [before, after] {
       if day == 1 {
         ledger.is_cut = true
-        restart_with_customs(ledger.customs())
+        restart(customs: ledger.customs())
       }
 
       // Both counters begin with the first household, so that their changes often collide.

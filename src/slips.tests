@@ -1,5 +1,5 @@
 import ./household { Household, Member, Name }
-import ./samples { leap, sample_temple, solar }
+import ./samples { leap, printed_names, sample_temple, solar }
 
 fn slips_for(members: [Member], names_per_slip: customs.NamesPerSlip) -> Text {
   site = sample_temple()
@@ -8,10 +8,6 @@ fn slips_for(members: [Member], names_per_slip: customs.NamesPerSlip) -> Text {
 }
 
 fn named(name: Name) -> Member { Member { name, born: :solar(solar(1952, 3, 8)), hour: none } }
-
-fn printed_names(slips: Str) -> List<Str> {
-  slips.lines().filter_map(line => line.strip_prefix("信眾 "))
-}
 
 test "a household that doesn't fit goes on to a second slip" {
   members = [
@@ -62,5 +58,5 @@ test "every slip but the last is full, and none is empty" {
 test "any names are printed as they are" (names: List<Name>, room: customs.NamesPerSlip) {
   family = names.first_items(household.max_members)
   slips = slips_for(family.map(name => named(name)), room)
-  expect printed_names(slips).map(name => "{name}") == family.map(name => "{name}")
+  expect printed_names(slips) == family.map(name => "{name}")
 }
