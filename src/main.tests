@@ -1302,8 +1302,6 @@ test "whatever fails, trying again gets last year's number, and is charged once"
 }
 
 // ## What the counter mustn't pass over in silence
-//
-// These scenes also go on from each other.
 
 // Whether a new connection is told that the register is empty.
 fn is_greeted_as_empty() -> Bool {
@@ -1313,54 +1311,60 @@ fn is_greeted_as_empty() -> Bool {
   greeting.lines().any(line => line.starts_with("登記簿是空的"))
 }
 
-fn begin_an_empty_register() {
-  expect is_greeted_as_empty()
-  expect not enter("first", the_lins).contains("可能重複")
-  expect lamp_lines(reply_after("first", ["year 115", "light all 光明燈", "yes"]))[1..]
-    == ["信眾 林淑芬", "點燈 光明燈第1號", "信眾 林大川", "點燈 光明燈第2號"]
-  expect not is_greeted_as_empty()
+test "the greeting says that the register is empty until a family is saved, and not after a restart" {
+  with_server(() => {
+    expect is_greeted_as_empty()
+    expect not enter("first", the_lins).contains("可能重複")
+    expect lamp_lines(reply_after("first", ["year 115", "light all 光明燈", "yes"]))[1..]
+      == ["信眾 林淑芬", "點燈 光明燈第1號", "信眾 林大川", "點燈 光明燈第2號"]
+    expect not is_greeted_as_empty()
 
-  restart()
-  scenarios.close("first")
-  expect not is_greeted_as_empty()
+    restart()
+    expect not is_greeted_as_empty()
+  })
 }
 
-fn lose_both_old_numbers() {
-  newcomer = register(mrs_wang, ["light 1 光明燈"])
-  expect newcomer.contains("household 2.") and newcomer.contains("點燈 光明燈第1號\n")
-  expect lamp_lines(reply_after("a", ["open 1", "again"]))[..4]
-    == ["1. 林淑芬", "點燈 光明燈待配(原第1號已有人)", "2. 林大川", "點燈 光明燈續第2號"]
+test "a family is told of an old number that went before its read-back, and of one that went after" {
+  with_server(() => {
+    _ = register(the_lins, ["year 115", "light all 光明燈"])
+    newcomer = register(mrs_wang, ["light 1 光明燈"])
+    expect newcomer.contains("household 2.") and newcomer.contains("點燈 光明燈第1號\n")
+    expect lamp_lines(reply_after("a", ["open 1", "again"]))[..4]
+      == ["1. 林淑芬", "點燈 光明燈待配(原第1號已有人)", "2. 林大川", "點燈 光明燈續第2號"]
 
-  latecomer = register(alone("陳志明"), ["light 1 光明燈"])
-  expect latecomer.contains("household 3.") and latecomer.contains("點燈 光明燈第2號\n")
-  reply = say("a", ["yes"])
-  expect reply.starts_with("""
-    已登記 Registered as household 1.
-    燈金 合計1200元 本次應收1200元
-    改號 林淑芬 光明燈 原第1號 改第3號
-    改號 林大川 光明燈 原第2號 改第4號
+    latecomer = register(alone("陳志明"), ["light 1 光明燈"])
+    expect latecomer.contains("household 3.") and latecomer.contains("點燈 光明燈第2號\n")
+    reply = say("a", ["yes"])
+    expect reply.starts_with("""
+      已登記 Registered as household 1.
+      燈金 合計1200元 本次應收1200元
+      改號 林淑芬 光明燈 原第1號 改第3號
+      改號 林大川 光明燈 原第2號 改第4號
 
-    ====
-    """)
+      ====
+      """)
 
-  slip: List<Text> = ["信眾 林淑芬", "點燈 光明燈第3號", "信眾 林大川", "點燈 光明燈第4號"]
-  expect lamp_lines(reply)[3..] == slip
-  repeated = reply_after("a", ["open 1", "again", "yes"])
-  expect lamp_lines(repeated) == ["燈金 合計1200元 本次應收0元"] + slip
-  expect not repeated.contains("改號")
+    slip: List<Text> = ["信眾 林淑芬", "點燈 光明燈第3號", "信眾 林大川", "點燈 光明燈第4號"]
+    expect lamp_lines(reply)[3..] == slip
+    repeated = reply_after("a", ["open 1", "again", "yes"])
+    expect lamp_lines(repeated) == ["燈金 合計1200元 本次應收0元"] + slip
+    expect not repeated.contains("改號")
+  })
 }
 
-fn get_a_number_back_from_a_relative() {
-  expect register(the_chens.first(2), ["year 115", "light 1 文昌燈"]).contains("household 4.")
-  expect reply_after("a", ["open 4", "light 2 文昌燈", "yes"]).contains("點燈 文昌燈第1號\n")
-  expect lamp_lines(reply_after("a", ["open 4", "again"]))[..2]
-    == ["1. 陳金水", "點燈 文昌燈待配(原第1號已有人)"]
-  expect lamp_lines(say("a", ["unlight 2 文昌燈"]))
-    == ["1. 陳金水", "點燈 文昌燈續第1號", "2. 陳林美玉", "燈金 合計800元 本次應收0元"]
+test "a relative's hold on an old number is read back, until the same read-back gives it up" {
+  with_server(() => {
+    expect register(the_chens.first(2), ["year 115", "light 1 文昌燈"]).contains("household 1.")
+    expect reply_after("a", ["open 1", "light 2 文昌燈", "yes"]).contains("點燈 文昌燈第1號\n")
+    expect lamp_lines(reply_after("a", ["open 1", "again"]))[..2]
+      == ["1. 陳金水", "點燈 文昌燈待配(原第1號已有人)"]
+    expect lamp_lines(say("a", ["unlight 2 文昌燈"]))
+      == ["1. 陳金水", "點燈 文昌燈續第1號", "2. 陳林美玉", "燈金 合計800元 本次應收0元"]
 
-  reply = say("a", ["yes"])
-  expect lamp_lines(reply)[1..] == ["信眾 陳金水", "點燈 文昌燈第1號", "信眾 陳林美玉"]
-  expect not reply.contains("改號")
+    reply = say("a", ["yes"])
+    expect lamp_lines(reply)[1..] == ["信眾 陳金水", "點燈 文昌燈第1號", "信眾 陳林美玉"]
+    expect not reply.contains("改號")
+  })
 }
 
 // What each line about a possible duplicate says, before its advice.
@@ -1368,65 +1372,63 @@ fn duplicate_lines(reply: Str) -> List<Text> {
   reply.lines().filter(line => line.starts_with("可能重複")).map(line => "{line.cut_text(" (").0}")
 }
 
-fn retype_people_who_are_saved() {
-  read_back = enter("a", Family {
-    home: "台南市安平區安北路2號",
-    people: [
-      ["王阿好", "國曆1950-06-06", "?"],
-      ["林大川", "國曆1978-10-10", "?"],
-      ["林淑芬", "農曆69年3月21日", "?"],
-    ],
-  })
-
-  expect duplicate_lines(read_back) == ["可能重複 第1戶 林大川、林淑芬", "可能重複 第2戶 王阿好"]
-  expect duplicate_lines(reply_after("a", ["birth 1", "國曆1950-06-07", "?"]))
-    == ["可能重複 第1戶 林大川、林淑芬"]
-
-  reply = say("a", ["yes", "open 5", "/cancel"])
-  expect reply.contains("household 5.") and reply.contains("\n第5戶 已登記")
-  expect not reply.contains("可能重複")
-}
-
-fn give_lunar_words_as_solar() {
-  _ = say("a", ["new", "府前路1號", "甲"])
-  for date in ["國曆41年臘月初八", "國曆41年正月9日", "solar 41年冬月22日", "國曆41年3月初八"] {
-    refusal = say("a", [date])
-    expect refusal.starts_with("! lunar_words: ") and asked(refusal) == "birth"
-  }
-
-  expect asked(say("a", ["41年臘月初八"])) == "calendar"
-  refusal = say("a", ["solar"])
-  expect refusal.starts_with("! lunar_words: ") and asked(refusal) == "calendar"
-  expect say("a", ["lunar"]).starts_with("國曆1953-01-22 = 農曆民國41年十二月初八\n")
-  expect reply_after("a", ["?", "乙", "國曆41年元月廿二日"])
-    .starts_with("國曆1952-01-22 = 農曆民國40年十二月廿六\n")
-  expect asked(say("a", ["/cancel"])) == "counter"
-}
-
-fn respell_a_lamp() {
-  restart(customs: customs_with(["Táu燈"]))
-  expect lamp_lines(reply_after("c", ["open 2", "light 1 TÁU燈", "yes"]))
-    == ["燈金 合計4200元 本次應收3600元", "信眾 王阿好", "點燈 光明燈第1號 Táu燈第1號"]
-
-  restart(customs: customs_with(["TÁU燈"]))
-  expect answer_to("roll táu燈").starts_with("民國116年 TÁU燈 已點1盞 尚餘0位 燈金3600元\n")
-  expect lamp_lines(reply_after("d", ["open 2", "light 1 TÁU燈"]))
-    == ["1. 王阿好", "點燈 光明燈第1號 Táu燈第1號", "燈金 合計4200元 本次應收0元"]
-
-  send_sigterm()
-  scenarios.write_file("temple/customs.json", customs_with(["Táu燈", "TÁU燈"]))
-  ended = scenarios.run_command(listen.join(" "))
-  expect ended.exit_code == 2 and ended.stderr.contains("a lamp's name twice")
-}
-
-test "the volunteer is told of each thing that could go wrong unseen" {
+test "a read-back names the saved households that share its people, and a yes still saves it" {
   with_server(() => {
-    begin_an_empty_register()
-    lose_both_old_numbers()
-    get_a_number_back_from_a_relative()
-    retype_people_who_are_saved()
-    give_lunar_words_as_solar()
-    respell_a_lamp()
+    _ = register(the_lins, ["year 115", "light all 光明燈"])
+    _ = register(mrs_wang, ["light 1 光明燈"])
+    read_back = enter("a", Family {
+      home: "台南市安平區安北路2號",
+      people: [
+        ["王阿好", "國曆1950-06-06", "?"],
+        ["林大川", "國曆1978-10-10", "?"],
+        ["林淑芬", "農曆69年3月21日", "?"],
+      ],
+    })
+
+    expect duplicate_lines(read_back) == ["可能重複 第1戶 林大川、林淑芬", "可能重複 第2戶 王阿好"]
+    expect duplicate_lines(reply_after("a", ["birth 1", "國曆1950-06-07", "?"]))
+      == ["可能重複 第1戶 林大川、林淑芬"]
+
+    reply = say("a", ["yes", "open 3", "/cancel"])
+    expect reply.contains("household 3.") and reply.contains("\n第3戶 已登記")
+    expect not reply.contains("可能重複")
+  })
+}
+
+test "a date that's worded as lunar is refused as solar, and the same question is asked again" {
+  with_server(() => {
+    _ = say("a", ["new", "府前路1號", "甲"])
+    for date in ["國曆41年臘月初八", "國曆41年正月9日", "solar 41年冬月22日", "國曆41年3月初八"] {
+      refusal = say("a", [date])
+      expect refusal.starts_with("! lunar_words: ") and asked(refusal) == "birth"
+    }
+
+    expect asked(say("a", ["41年臘月初八"])) == "calendar"
+    refusal = say("a", ["solar"])
+    expect refusal.starts_with("! lunar_words: ") and asked(refusal) == "calendar"
+    expect say("a", ["lunar"]).starts_with("國曆1953-01-22 = 農曆民國41年十二月初八\n")
+    expect reply_after("a", ["?", "乙", "國曆41年元月廿二日"])
+      .starts_with("國曆1952-01-22 = 農曆民國40年十二月廿六\n")
+    expect asked(say("a", ["/cancel"])) == "counter"
+  })
+}
+
+test "respelling Táu燈 frees no place and charges nobody, and customs can't list both spellings" {
+  with_server(() => {
+    _ = register(mrs_wang, ["light 1 光明燈"])
+    restart(customs: customs_with(["Táu燈"]))
+    expect lamp_lines(reply_after("c", ["open 1", "light 1 TÁU燈", "yes"]))
+      == ["燈金 合計4200元 本次應收3600元", "信眾 王阿好", "點燈 光明燈第1號 Táu燈第1號"]
+
+    restart(customs: customs_with(["TÁU燈"]))
+    expect answer_to("roll táu燈").starts_with("民國116年 TÁU燈 已點1盞 尚餘0位 燈金3600元\n")
+    expect lamp_lines(reply_after("d", ["open 1", "light 1 TÁU燈"]))
+      == ["1. 王阿好", "點燈 光明燈第1號 Táu燈第1號", "燈金 合計4200元 本次應收0元"]
+
+    send_sigterm()
+    scenarios.write_file("temple/customs.json", customs_with(["Táu燈", "TÁU燈"]))
+    ended = scenarios.run_command(listen.join(" "))
+    expect ended.exit_code == 2 and ended.stderr.contains("a lamp's name twice")
   })
 }
 
