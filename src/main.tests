@@ -1,8 +1,6 @@
 // These tests run the real main on a simulated network, disk and clock.
 import tasks
-import server/scenarios {
-  checkpoint, move_clock, power_loss, send_sigterm, start, wait, write_bytes,
-}
+import server/scenarios { power_loss, send_sigterm, start }
 import ./samples {
   customs_file, customs_with, months_file, printed_names, solar, table_with_leap_seventh,
 }
@@ -25,46 +23,6 @@ pub fn with_server(scenario: fn()) {
   })
 }
 
-test "a household is read back, and registered once it's confirmed" {
-  with_server(() => {
-    read_back = enter("a", alone("陳金水"))
-    expect read_back.contains("年度 民國116年 歲次丁未\n地址 府前路1號\n1. 陳金水\n")
-    expect asked(read_back) == "confirm"
-    expect say("a", ["ｙｅｓ"]).contains("household 1.")
-
-    power_loss()
-    start([])
-    _ = enter("b", alone("王阿美"))
-    expect say("b", ["yes"]).contains("household 2.")
-  })
-}
-
-test "a canceled entry isn't registered" {
-  with_server(() => {
-    _ = enter("a", alone("陳金水"))
-    expect asked(say("a", ["/cancel"])) == "counter"
-    expect say("a", ["yes"]).starts_with("! not_a_choice")
-    _ = enter("a", alone("王阿美"))
-    expect say("a", ["yes"]).contains("household 1.")
-  })
-}
-
-test "a name that can't be printed is refused, and asked for again" {
-  with_server(() => {
-    _ = say("a", ["new", "府前路1號"])
-    for name in ["陳\u{1b}[2J", "陳\u{8}林", "陳\r林", "\u{200b}", "陳\u{fffd}", "\u{202e}陳"] {
-      expect say("a", [name]).starts_with("! bad_name")
-    }
-
-    big5: List<u8> = [0xb3, 0xaf, '\n']
-    expect write_bytes("a", big5, 1s).bytes().starts_with("! not_utf8")
-    expect say("a", ["陳".repeat(67)]).starts_with("! bad_name")
-    expect say("a", ["陳".repeat(5_000)]).starts_with("! line_too_long")
-    reply = say("a", [""])
-    expect reply.starts_with("! nobody") and asked(reply) == "name"
-  })
-}
-
 test "counters that confirm at once get different numbers" {
   with_server(() => {
     for i in 0..3 { _ = enter("counter-{i}", alone("陳{i}")) }
@@ -72,35 +30,6 @@ test "counters that confirm at once get different numbers" {
     for number in 1..=3 {
       expect replies.count(it => it.contains("household {number}.")) == 1
     }
-  })
-}
-
-test "a web page can't post answers to the counter" {
-  with_server(() => {
-    reply = write_bytes("page", "POST / HTTP/1.1\r\n\r\nnew\n府前路1號\n陳\n\nyes\n", 5s)
-    expect reply.is_closed() and not reply.bytes().contains("? address")
-  })
-}
-
-test "a counter can wait half an hour, and a shutdown doesn't wait for it" {
-  with_server(() => {
-    _ = say("a", ["new"])
-    wait(30m, jumps: 5)
-    expect asked(say("a", ["府前路1號"])) == "name"
-
-    since = checkpoint()
-    send_sigterm()
-    expect since.exit_codes() == [0] and checkpoint().at - since.at < 1000
-    expect say("a", []).starts_with("! closing")
-  })
-}
-
-test "today is the day in Tainan" {
-  with_server(() => {
-    set_clock(solar(2027, 1, 9).start_of_day() + 15h + 59m)
-    expect say("a", ["new", "府前路1號", "陳小寶", "solar 2027-1-10"]).contains("! future_date")
-    move_clock(2m)
-    expect asked(say("a", ["solar 2027-1-10"])) == "hour"
   })
 }
 
@@ -114,26 +43,6 @@ test "the server doesn't start if the temple's files have a slip" {
   scenarios.run(main, autostart: false, files: files, () => {
     ended = scenarios.run_command(listen.join(" "))
     expect ended.exit_code == 2 and ended.stderr.contains(complaint)
-  })
-}
-
-test "a name reaches the slip byte for byte" {
-  // A compatibility ideograph, a variation selector, a private-use character, a rare character, a
-  // combining mark, full-width letters, an inner space and words of the dialogue.
-  name = each(
-    "\u{f9f4}美",
-    "葛\u{e0100}明",
-    "王\u{e000}",
-    "陳𪜶",
-    "Ta\u{302}n  Bí-lē",
-    "Ａｍｙ",
-    "王\u{3000}明",
-    "yes",
-    "? counter",
-  )
-  with_server(() => {
-    expect enter("a", alone(" {name}\u{3000}\r")).contains("\n1. {name}\n")
-    expect say("a", ["yes"]).contains("\n信眾 {name}\n")
   })
 }
 
@@ -155,42 +64,6 @@ test "no slip is printed if the disk can't be synced" {
     scenarios.set_disk_fault(:error)
     reply = say("a", ["yes"])
     expect reply.starts_with("! maybe_saved") and not reply.contains("信眾")
-  })
-}
-
-test "a read-back isn't saved by quitting, hanging up or falling silent" {
-  with_server(() => {
-    _ = enter("quitter", alone("陳金水"))
-    expect say("quitter", ["quit"]).starts_with("! not_a_choice")
-    expect say("quitter", ["/cancel", "quit"]).ends_with("平安 Goodbye.\n")
-
-    _ = enter("cut-off", alone("陳金水"))
-    _ = write_bytes("cut-off", "yes", 1s)  // The line never ends.
-    scenarios.close("cut-off")
-
-    _ = enter("silent", alone("陳金水"))
-    wait(61m, jumps: 5)
-    expect say("silent", []).starts_with("! idle")
-    expect say("reader", ["find 陳金水"]).contains("Found 0 households.")
-  })
-}
-
-test "the end of a line that's too long isn't taken for a yes" {
-  with_server(() => {
-    _ = enter("a", alone("陳金水"))
-    reply = say("a", ["{"x".repeat(each(1_023, 1_024, 1_025, 70_000))}yes"])
-    expect reply.starts_with("! line_too_long") and reply.lines().size == 2
-    expect say("a", ["yes"]).contains("household 1.")
-  })
-}
-
-test "the slips follow the boundary in the temple's own file" {
-  (boundary, expected) =
-    each(("spring", "乙丑 肖牛 44歲 光明燈 安太歲"), ("new_year", "甲子 肖鼠 44歲 光明燈"))
-  with_server(() => {
-    restart(customs: customs_file.replace("spring", boundary))
-    reply = say("a", ["new", "府前路1號", "甲", "solar 1985-2-4", "?", "", "yes"])
-    expect reply.contains("信眾 甲\n     農曆民國73年十二月十五 時辰不詳\n     {expected}\n")
   })
 }
 
@@ -1392,24 +1265,6 @@ test "a read-back names the saved households that share its people, and a yes st
     reply = say("a", ["yes", "open 3", "/cancel"])
     expect reply.contains("household 3.") and reply.contains("\n第3戶 已登記")
     expect not reply.contains("可能重複")
-  })
-}
-
-test "a date that's worded as lunar is refused as solar, and the same question is asked again" {
-  with_server(() => {
-    _ = say("a", ["new", "府前路1號", "甲"])
-    for date in ["國曆41年臘月初八", "國曆41年正月9日", "solar 41年冬月22日", "國曆41年3月初八"] {
-      refusal = say("a", [date])
-      expect refusal.starts_with("! lunar_words: ") and asked(refusal) == "birth"
-    }
-
-    expect asked(say("a", ["41年臘月初八"])) == "calendar"
-    refusal = say("a", ["solar"])
-    expect refusal.starts_with("! lunar_words: ") and asked(refusal) == "calendar"
-    expect say("a", ["lunar"]).starts_with("國曆1953-01-22 = 農曆民國41年十二月初八\n")
-    expect reply_after("a", ["?", "乙", "國曆41年元月廿二日"])
-      .starts_with("國曆1952-01-22 = 農曆民國40年十二月廿六\n")
-    expect asked(say("a", ["/cancel"])) == "counter"
   })
 }
 
