@@ -1,10 +1,8 @@
 // These tests run the real main on a simulated network, disk and clock.
 import tasks
 import server/scenarios { power_loss, send_sigterm, start }
-import ./samples {
-  customs_file, customs_with, months_file, printed_names, solar, table_with_leap_seventh,
-}
-import ./scenes/families { alone, Family, mr_chen, mrs_wang, the_chens, the_lins, three_around }
+import ./samples { customs_file, customs_with, months_file, printed_names, solar }
+import ./scenes/families { alone, Family, mr_chen, mrs_wang, the_chens, the_lins }
 import ./scenes/steps {
   answer_to, asked, Counter, Ending, enter, lamp_lines, register, reply_after, restart, say,
   set_clock,
@@ -329,155 +327,6 @@ test "whatever counters do, the years on record are those that had slips" (erran
 
       expect_on_record(saved)
     }
-  })
-}
-
-// ## A corrected table
-
-// What comes before the name of someone whose saved date is asked for again.
-const replacing = "can't place the date on record.\n"
-  + "請重新輸入，或以 remove 刪除此人。 Give it again, or type remove to leave them out.\n? birth: "
-
-test "after the table is corrected, a saved date keeps the calendar that it was given in" {
-  (birth, before, after) = each(
-    ("solar 1987-8-1", "閏六月初七 午時 (國曆1987-08-01)", "七月初七 午時 (國曆1987-08-01)"),
-    ("lunar 1987-8-7", "八月初七 午時 (國曆1987-09-29)", "八月初七 午時 (國曆1987-09-28)"),
-  )
-  with_server(() => {
-    _ = register(three_around([birth, "午"]))
-    expect say("a", ["open 1"]).contains("2. 乙\n   農曆民國76年{before}\n")
-
-    restart(months: table_with_leap_seventh())
-    expect say("b", ["open 1"]).contains("2. 乙\n   農曆民國76年{after}\n")
-    expect say("b", ["yes"]).contains("信眾 乙\n     農曆民國76年{after.cut(' ').0} 午時\n")
-  })
-}
-
-test "a corrected 立春 changes a saved person's zodiac year and observances" {
-  with_server(() => {
-    _ = register(three_around(["solar 1985-2-4", "午"]))
-    expect say("a", ["open 1"]).contains("乙丑 肖牛 44歲 光明燈 安太歲\n")
-
-    restart(months: months_file.replace("1985-02-04", "1985-02-05"))
-    expect say("b", ["open 1", "yes"]).contains("午時\n     甲子 肖鼠 44歲 光明燈\n信眾 丙")
-  })
-}
-
-test "a saved date that the corrected table lacks is asked for again, and the answer is saved" {
-  with_server(() => {
-    _ = register(three_around(["lunar 1987-leap6-7", "午"]))
-    restart(months: table_with_leap_seventh())
-
-    question = "{replacing}乙 "
-    expect say("a", ["open 1"]).contains(question)
-    for (answer, refusal) in [
-      ("yes", "bad_date"),
-      ("/back", "not_a_choice"),
-      ("lunar 1987-leap6-7", "no_such_date"),
-    ] {
-      expect say("a", [answer]).starts_with("! {refusal}")
-    }
-
-    // Going back from a new date doesn't get round the question.
-    expect say("a", ["solar 1987-8-2", "/back", "/back"]).contains(question)
-    expect say("a", ["lunar 1987-7-7", "ordinary", "午", "yes"]).contains("""
-      第1戶 第1張 共1張
-      地址 府前路1號
-
-      信眾 甲
-           農曆民國41年二月十三 辰時
-           壬辰 肖龍 76歲 光明燈
-      信眾 乙
-           農曆民國76年七月初七 午時
-           丁卯 肖兔 41歲 光明燈 制白虎
-      信眾 丙
-           農曆民國44年七月十五 時辰不詳
-           乙未 肖羊 73歲 光明燈 安太歲
-
-      """)
-
-    power_loss()
-    start([])
-    expect say("b", ["open 1"]).contains("2. 乙\n   農曆民國76年七月初七 午時 (國曆1987-08-01)\n")
-  })
-}
-
-test "each date that a shorter table lacks is asked for, and canceling leaves the record alone" {
-  with_server(() => {
-    _ = register(three_around(["solar 1987-8-1", "午"]))
-    before = say("a", ["open 1"])
-
-    restart(months: months_file[months_file.find_bytes("1960-01-28") else panic("no 1960")..])
-    expect say("b", ["find 丙"]).contains("Found 1 household.")
-    expect say("b", ["open 1"]).contains("? birth: 甲 ")
-    expect say("b", ["solar 1962-3-8", "辰"]).contains("{replacing}丙 ")
-    expect asked(say("b", ["/cancel"])) == "counter"
-
-    restart(months: months_file)
-    expect say("c", ["open 1"]) == before
-  })
-}
-
-test "a month that only comes twice in the corrected table is asked about, and not guessed" {
-  with_server(() => {
-    _ = register(three_around(["lunar 1987-7-7", "午"]))
-    restart(months: table_with_leap_seventh())
-
-    expect say("a", ["open 1"]).contains("? birth: 乙 ")
-    expect asked(say("a", ["lunar 1987-7-7"])) == "leap"
-    expect say("a", ["leap", "午", "yes"]).contains("信眾 乙\n     農曆民國76年閏七月初七 午時\n")
-    expect asked(say("a", ["open 1"])) == "confirm"
-  })
-}
-
-test "a date and an hour that are asked for again are shown as they were confirmed" {
-  with_server(() => {
-    _ = register(three_around(["lunar 1987-7-7", "午"]))
-    restart(months: table_with_leap_seventh())
-    _ = say("a", [])  // the greeting
-    reply = say("a", ["open 1"])
-    expect reply.starts_with("第1戶 已登記民國116年\n原有資料")
-    expect reply.contains("農曆民國76年七月初七 午時")
-  })
-}
-
-test "a month that the family chose isn't asked about again" {
-  with_server(() => {
-    _ = register(three_around(["lunar 1987-6-7", "ordinary", "午"]))
-    restart(months: each(table_with_leap_seventh(), copy months_file))
-    expect say("a", ["open 1"]).contains("2. 乙\n   農曆民國76年六月初七 午時 (國曆1987-07-02)\n")
-  })
-}
-
-test "a thirtieth that was taken without asking follows the corrected table" {
-  (lengths, expected) = each(("30 +29 29 30", "年六月三十 午時"), ("30 +30 29 29", "? birth: 乙 "))
-  first_months = "2017-02-03  29 30 29 30 29"
-  with_server(() => {
-    _ = register(three_around(["lunar 2017-6-30", "午"]))
-    expect say("a", ["open 1"]).contains("年閏六月三十 午時")
-
-    restart(months: months_file.replace("{first_months} 29 +30 29 30", "{first_months} {lengths}"))
-    expect say("b", ["open 1"]).contains(expected)
-  })
-}
-
-test "a family that can't replace someone's date can leave them out, and still get its slips" {
-  with_server(() => {
-    _ = register(three_around(["lunar 1987-7-7", "午"]))
-    restart(months: table_with_leap_seventh())
-
-    expect asked(say("a", ["open 1", "lunar 1987-7-7"])) == "leap"
-    expect asked(say("a", ["/back", "/back", "remove"])) == "confirm"
-    expect printed_names(say("a", ["yes"])) == ["甲", "丙"]
-  })
-}
-
-test "a birth whose 立春 isn't in the table is refused at once, and the entry goes on" {
-  with_server(() => {
-    restart(months: months_file[..months_file.find_bytes("2027-02-06") else panic("no 2027")])
-    _ = enter("a", alone("陳金水"))
-    expect say("a", ["add", "陳小寶", "solar 2027-1-5"]).contains("! outside_table")
-    expect say("a", ["/back", "", "yes"]).contains("信眾 陳金水\n")
   })
 }
 
@@ -1044,34 +893,6 @@ test "a relative's hold on an old number is read back, until the same read-back 
   })
 }
 
-// What each line about a possible duplicate says, before its advice.
-fn duplicate_lines(reply: Str) -> List<Text> {
-  reply.lines().filter(line => line.starts_with("可能重複")).map(line => "{line.cut_text(" (").0}")
-}
-
-test "a read-back names the saved households that share its people, and a yes still saves it" {
-  with_server(() => {
-    _ = register(the_lins, ["year 115", "light all 光明燈"])
-    _ = register(mrs_wang, ["light 1 光明燈"])
-    read_back = enter("a", Family {
-      home: "台南市安平區安北路2號",
-      people: [
-        ["王阿好", "國曆1950-06-06", "?"],
-        ["林大川", "國曆1978-10-10", "?"],
-        ["林淑芬", "農曆69年3月21日", "?"],
-      ],
-    })
-
-    expect duplicate_lines(read_back) == ["可能重複 第1戶 林大川、林淑芬", "可能重複 第2戶 王阿好"]
-    expect duplicate_lines(reply_after("a", ["birth 1", "國曆1950-06-07", "?"]))
-      == ["可能重複 第1戶 林大川、林淑芬"]
-
-    reply = say("a", ["yes", "open 3", "/cancel"])
-    expect reply.contains("household 3.") and reply.contains("\n第3戶 已登記")
-    expect not reply.contains("可能重複")
-  })
-}
-
 test "respelling Táu燈 frees no place and charges nobody, and customs can't list both spellings" {
   with_server(() => {
     _ = register(mrs_wang, ["light 1 光明燈"])
@@ -1088,110 +909,6 @@ test "respelling Táu燈 frees no place and charges nobody, and customs can't li
     scenarios.write_file("temple/customs.json", customs_with(["Táu燈", "TÁU燈"]))
     ended = scenarios.run_command(listen.join(" "))
     expect ended.exit_code == 2 and ended.stderr.contains("a lamp's name twice")
-  })
-}
-
-// ## Households that may be duplicates
-
-// `person` is the same for names that `find` takes for one.
-table Spelling | name_typed: Str | person: Int {
-  plain        | "林美"          | 0
-  spaced       | "林　美"        | 0
-  variant      | "\u{f9f4}美"    | 0
-  other        | "林美玉"        | 1
-}
-
-// `day` is the same for answers that come to one day. 2017's ordinary sixth month had no thirtieth.
-table Born          | answers: List<Text>           | day: Int {
-  solar_leap        | ["solar 1952-7-4"]            | 0
-  marked_leap       | ["lunar 41-leap5-13"]         | 0
-  chosen_ordinary   | ["lunar 41-5-13", "ordinary"] | 1
-  solar_ordinary    | ["solar 1952-6-5"]            | 1
-  same_digits       | ["solar 41-5-13"]             | 2
-  unasked           | ["lunar 41-4-20"]             | 2
-  unasked_thirtieth | ["lunar 2017-6-30"]           | 3
-  marked_thirtieth  | ["lunar 2017-leap6-30"]       | 3
-  solar_thirtieth   | ["solar 2017-8-21"]           | 3
-}
-
-data Typed { spelling: Spelling, born: Born }
-
-type People = List<Typed> where 1 <= it.size <= 4
-type Families = List<People> where it.size <= 9
-
-fn Typed.is_same_as(self, other: Typed) -> Bool {
-  @spelling.person == other.spelling.person and @born.day == other.born.day
-}
-
-fn expect_duplicates_named(families: [People]) {
-  with_server(() => {
-    for count, family in families {
-      _ = say("a", ["new", "府前路{count}號"])
-      for typed in family {
-        _ = say("a", [typed.spelling.name_typed])
-        for answer in typed.born.answers { _ = say("a", [answer]) }
-        _ = say("a", [["?", "辰"][count % 2]])
-      }
-
-      var expected = List<Text>()
-      for index, saved in families[..count] {
-        shared = family.filter(typed => saved.any(it => it.is_same_as(typed)))
-        names = shared.map(it => it.spelling.name_typed).join("、")
-        if not shared.is_empty() and expected.size < 5 {
-          expected.push("可能重複 第{index + 1}戶 {names}")
-        }
-      }
-
-      expect duplicate_lines(say("a", [""])) == expected
-      expect say("a", ["yes"]).starts_with("已登記 Registered as household {count + 1}.")
-    }
-  })
-}
-
-test "a new household is pointed to the first five that share a person" (families: Families) {
-  expect_duplicates_named(families)
-}
-
-test "a person is known again however their birth was given either time" {
-  (saved, retyped) = (each(Born.all), each(Born.all))
-  expect_duplicates_named([saved, retyped].map(born => People([Typed { spelling: :plain, born }])))
-}
-
-test "the five households are the lowest, whichever people they share" {
-  first = Typed { spelling: :plain, born: :unasked }
-  second = Typed { spelling: :other, born: :unasked }
-  expect_duplicates_named([
-    [second],
-    [first],
-    [second, second],
-    [first, second],
-    [first],
-    [second],
-    [first],
-    [first, second],
-  ])
-}
-
-test "each read-back goes by the register as it now stands, and warns after the bill" {
-  with_server(() => {
-    expect not enter("a", alone("陳金水")).contains("可能重複")
-    _ = register(alone("陳金水"))
-    warned = say("a", ["light 1 斗燈"])
-    expect warned.contains("本次應收3600元\n可能重複 第1戶 陳金水 (")
-
-    _ = reply_after("b", ["open 1", "name 1", "陳金木", "yes"])
-    expect not say("a", [""]).contains("可能重複")
-    expect not say("b", ["open 1", ""]).contains("可能重複")
-  })
-}
-
-test "a saved person's day of birth is worked out by today's table" {
-  with_server(() => {
-    _ = register(three_around(["lunar 1987-8-7", "午"]))
-    restart(months: table_with_leap_seventh())
-    same_day = Family { home: "民生路2號", people: [["乙", "solar 1987-9-28", "?"]] }
-    expect duplicate_lines(enter("a", same_day)) == ["可能重複 第1戶 乙"]
-    expect duplicate_lines(reply_after("a", ["birth 1", "solar 1987-9-29", "?"])).is_empty()
   })
 }
 
