@@ -10,7 +10,7 @@ with scenarios
 
 // ## Older records
 
-// The build that kept one year wrote this, when README.md's household was confirmed for 116.
+// The build that kept one year wrote this, when `mr_chen` was confirmed for 116.
 const one_year_register: [(Str, [u8])] = embed "../../test/one_year_register/"
 
 test "a register that kept just one year for each household opens with that year" {
@@ -29,8 +29,8 @@ test "a register that kept just one year for each household opens with that year
   })
 }
 
-// The last build without lamps wrote this, when that household was confirmed for 115 and 116, and
-// its slips were as below.
+// The last build without lamps wrote this, when he and his wife were confirmed for 115 and 116, and
+// their slips were as below.
 const lampless_register: [(Str, [u8])] = embed "../../test/lampless_register/"
 
 const lampless_slip = """
