@@ -9,6 +9,15 @@ import tasks
 const months_file: [u8] = embed "../temple/months.txt"
 const customs_file: [u8] = embed "../temple/customs.json"
 
+// Households are numbered as they're saved, and `main` saves them in three batches, in this order.
+const small_households = 50
+const largest_households = 101  // one more than `find` lists
+const wall_households = 500     // At 100 lamps each, they fill the largest wall.
+
+const last_of_largest = small_households + largest_households
+const first_on_wall = last_of_largest + 1
+const last_on_wall = last_of_largest + wall_households
+
 // Sends the answers and then `quit`, and returns all that the server said.
 fn visit(port: net.Port, answers: [Text]) -> Text {
   counter = net.connect("127.0.0.1", port)
@@ -44,19 +53,20 @@ fn register_largest(port: net.Port, house: Int) {
   }
 }
 
-// Fills 光明燈's 50,000 places from ten counters at once, with the longest names, and rolls it.
+// Fills 光明燈's 50,000 places from ten counters at once, with the longest names, and rolls it. One
+// household too many tries.
 fn fill_the_wall(port: net.Port) {
   var people = List<Text>()
   for index in 0..100 { people += [longest_name(index), "solar 1952-3-8", "?"] }
 
-  replies = tasks.map_index(501, max_tasks: 10, house => {
+  replies = tasks.map_index(wall_households + 1, max_tasks: 10, house => {
     reply =
       visit(port, ["new", "民生路{house}號"] + people + ["", "light all 光明燈", "yes", "/cancel"])
     reply.contains("! lamps_full: 光明燈 尚餘0位")
   })
 
   if replies.count(is_refused => is_refused) != 1 {
-    panic("the wall didn't take just 500 households")
+    panic("the wall didn't take just {wall_households} households")
   }
 
   roll = visit(port, ["roll 光明燈"])
@@ -74,8 +84,8 @@ fn fill_the_wall(port: net.Port) {
 fn repeat_the_wall(port: net.Port) {
   before = visit(port, ["roll 光明燈"])
   year = before.cut_text("民國").1?.cut_text("年").0.to_int() else panic("no year")
-  _ = tasks.map_index(500, max_tasks: 10, i => visit(port, [
-    "open {651 - i}",
+  _ = tasks.map_index(wall_households, max_tasks: 10, i => visit(port, [
+    "open {last_on_wall - i}",
     "year {year + 1}",
     "again",
     "yes",
@@ -88,7 +98,7 @@ fn repeat_the_wall(port: net.Port) {
   if visit(port, ["roll 光明燈"]) != before { panic("last year's roll changed") }
 }
 
-// Hundreds of saved households have all of these people, and the first five are named.
+// Every household on the wall has all of these people, and the first five are named.
 fn retype_the_largest(port: net.Port) {
   names = List.filled_by(100, index => longest_name(index))
   var answers: List<Text> = ["new", "民權路1號"]
@@ -98,7 +108,7 @@ fn retype_the_largest(port: net.Port) {
     .lines()
     .filter(line => line.starts_with("可能重複"))
     .map(line => "{line.cut_text(" (").0}")
-  if warnings != List.filled_by(5, i => "可能重複 第{152 + i}戶 {names.join("、")}") {
+  if warnings != List.filled_by(5, i => "可能重複 第{first_on_wall + i}戶 {names.join("、")}") {
     panic("the first five households weren't named")
   }
 }
@@ -144,7 +154,7 @@ fn main() {
     else panic("the server didn't start")
   if Exec.stream(server, :output)?.next() is none { panic("the server didn't start") }
 
-  replies = tasks.map_index(50, i => visit(port, [
+  replies = tasks.map_index(small_households, i => visit(port, [
     "new",
     "府前路{i}號",
     "陳金水",
@@ -153,15 +163,16 @@ fn main() {
     "",
     "yes",
   ]))
-  for number in 1..=50 {
+  for number in 1..=small_households {
     if replies.count(reply => reply.contains("household {number}.")) != 1 {
       panic("household {number} wasn't given out exactly once")
     }
   }
 
-  _ = tasks.map_index(101, house => register_largest(port, house))
-  reply = visit(port, ["find {longest_name(0)}", "open 151", "remove 100", "yes"])
-  if not (reply.contains("Found 101 households") and reply.contains("第151戶 第17張 共17張")) {
+  _ = tasks.map_index(largest_households, house => register_largest(port, house))
+  reply = visit(port, ["find {longest_name(0)}", "open {last_of_largest}", "remove 100", "yes"])
+  last_slip = "第{last_of_largest}戶 第17張 共17張"  // for 99 people, at six to a slip
+  if not (reply.contains("Found {largest_households} households") and reply.contains(last_slip)) {
     panic("the largest households weren't found and reopened")
   }
 
