@@ -3,7 +3,7 @@ import tasks
 import server/scenarios { power_loss, start }
 import ../main { with_server }
 import ../samples { customs_file }
-import ./families { alone, mrs_wang, the_chens, the_lins }
+import ./families { alone, mrs_wang, the_chens, the_lins, the_twins }
 import ./steps { answer_to, asked, enter, lamp_lines, register, reply_after, restart, say }
 
 with scenarios
@@ -158,6 +158,29 @@ test "a family is told of an old number that went before its read-back, and of o
     repeated = reply_after("a", ["open 1", "again", "yes"])
     expect lamp_lines(repeated) == ["燈金 合計1200元 本次應收0元"] + slip
     expect not repeated.contains("改號")
+  })
+}
+
+test "one person's changed numbers are in the temple's order, and follow them through a reordering" {
+  with_server(() => {
+    _ = register(the_twins, ["year 115", "light all 文昌燈", "light all 光明燈"])
+    _ = register(mrs_wang, ["light 1 光明燈", "light 1 文昌燈"])
+    expect lamp_lines(reply_after("a", ["open 1", "again", "order 2 1", "unlight 1 文昌燈"])) == [
+      "1. 林秀月",
+      "點燈 光明燈續第2號",
+      "2. 林文峯",
+      "點燈 光明燈待配(原第1號已有人) 文昌燈待配(原第1號已有人)",
+      "燈金 合計2000元 本次應收2000元",
+    ]
+    expect lamp_lines(say("a", ["yes"])) == [
+      "燈金 合計2000元 本次應收2000元",
+      "改號 林文峯 光明燈 原第1號 改第3號",
+      "改號 林文峯 文昌燈 原第1號 改第2號",
+      "信眾 林秀月",
+      "點燈 光明燈第2號",
+      "信眾 林文峯",
+      "點燈 光明燈第3號 文昌燈第2號",
+    ]
   })
 }
 

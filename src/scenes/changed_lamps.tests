@@ -58,3 +58,12 @@ test "respelling Táu燈 frees no place and charges nobody, and customs can't li
     expect ended.exit_code == 2 and ended.stderr.contains("a lamp's name twice")
   })
 }
+
+test "a dotted İ makes another lamp than i, and a dotless ı doesn't" {
+  with_server(() => {
+    restart(customs: customs_with(["İz燈", "iz燈"]))
+    for (typed, listed) in [("IZ燈", "iz燈"), ("ız燈", "iz燈"), ("İZ燈", "İz燈")] {
+      expect answer_to("roll {typed}").starts_with("民國116年 {listed} ")
+    }
+  })
+}

@@ -2,8 +2,8 @@
 import server/scenarios { power_loss, start }
 import ../main { with_server }
 import ../samples { months_file, printed_names, table_with_leap_seventh }
-import ./families { alone, three_around }
-import ./steps { asked, enter, register, restart, say }
+import ./families { alone, mrs_wang, the_twins, three_around }
+import ./steps { answer_to, asked, enter, register, restart, say }
 
 with scenarios
 
@@ -151,5 +151,21 @@ test "a birth whose 立春 isn't in the table is refused at once, and the entry 
     _ = enter("a", alone("陳金水"))
     expect say("a", ["add", "陳小寶", "solar 2027-1-5"]).contains("! outside_table")
     expect say("a", ["/back", "", "yes"]).contains("信眾 陳金水\n")
+  })
+}
+
+test "a table that has ended refuses what needs today's date, and still finds and rolls" {
+  with_server(() => {
+    _ = register(the_twins, ["year 115", "light all 文昌燈", "light all 光明燈"])
+    _ = register(mrs_wang, ["light 1 光明燈", "light 1 文昌燈"])
+    restart(months: months_file[..months_file.find_bytes("2026-02-17") else panic("no 2026")])
+
+    for command in ["new", "open 1", "roll 光明燈"] {
+      expect answer_to(command).starts_with("! table_ended: ")
+    }
+
+    expect answer_to("find 王阿好").contains("\n第2戶 王阿好 ")
+    expect answer_to("roll 光明燈 115")
+      .starts_with("民國115年 光明燈 已點2盞 尚餘2998位 燈金1200元\n")
   })
 }

@@ -2,7 +2,7 @@
 import server/scenarios
 import ../main { with_server }
 import ../samples { table_with_leap_seventh }
-import ./families { alone, Family, mrs_wang, the_lins, three_around }
+import ./families { alone, Family, mrs_wang, the_lins, the_twins, three_around }
 import ./steps { enter, register, reply_after, restart, say }
 
 with scenarios
@@ -55,6 +55,19 @@ test "a saved person's day of birth is worked out by today's table" {
     same_day = Family { home: "民生路2號", people: [["乙", "solar 1987-9-28", "?"]] }
     expect duplicate_lines(enter("a", same_day)) == ["可能重複 第1戶 乙"]
     expect duplicate_lines(reply_after("a", ["birth 1", "solar 1987-9-29", "?"])).is_empty()
+  })
+}
+
+test "a saved date that today's table can't place matches nobody" {
+  with_server(() => {
+    _ = register(the_twins)
+    restart(months: table_with_leap_seventh())
+    read_back = enter("a", Family {
+      home: "臺南市南區金華路2號",
+      people: [["林秀月", "國曆1987-08-01", "?"], ["林文峯", "國曆1987-08-01", "?"]],
+    })
+
+    expect duplicate_lines(read_back) == ["可能重複 第1戶 林文峯"]
   })
 }
 

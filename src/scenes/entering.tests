@@ -2,7 +2,7 @@
 import server/scenarios { move_clock, power_loss, start, write_bytes }
 import ../main { with_server }
 import ../samples { customs_file, solar }
-import ./families { alone }
+import ./families { alone, the_twins }
 import ./steps { asked, enter, reply_after, restart, say, set_clock }
 
 with scenarios
@@ -28,6 +28,15 @@ test "a canceled entry isn't registered" {
     expect say("a", ["yes"]).starts_with("! not_a_choice")
     _ = enter("a", alone("王阿美"))
     expect say("a", ["yes"]).contains("household 1.")
+  })
+}
+
+test "/back is refused at the read-back, which still stands" {
+  with_server(() => {
+    _ = enter("a", the_twins)
+    expect say("a", ["/back"]).starts_with("! not_a_choice: ")
+    expect reply_after("a", ["year 115", "light all 文昌燈", "light all 光明燈", "yes"])
+      .contains("household 1.\n燈金 合計2800元 本次應收2800元\n")
   })
 }
 

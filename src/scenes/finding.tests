@@ -2,8 +2,8 @@
 import server/scenarios { power_loss, start }
 import ../main { with_server }
 import ../samples { solar }
-import ./families { alone }
-import ./steps { asked, enter, register, say, set_clock }
+import ./families { alone, Family, mrs_wang, the_twins }
+import ./steps { answer_to, asked, enter, register, say, set_clock }
 
 with scenarios
 
@@ -45,5 +45,30 @@ test "a household is found by any member's present name" {
     _ = say("a", ["open 1", "name 1", "陳金木", "yes"])
     expect say("a", ["find 陳金水"]).contains("Found 1 household.\n第2戶")
     expect say("a", ["find 陳"]).contains("Found 0 households.")
+  })
+}
+
+test "find tells 峯 from 峰, and gives a household's first name, size, address and last year" {
+  with_server(() => {
+    _ = register(the_twins, ["year 115", "light all 文昌燈", "light all 光明燈"])
+    expect answer_to("find 林文峯")
+      == "找到1戶 Found 1 household.\n第1戶 林文峯 共2人 臺南市南區金華路1號 上次登記民國115年\n"
+    expect answer_to("find 林文峰") == "找到0戶 Found 0 households.\n"
+  })
+}
+
+test "find lists the first hundred households, and says that there are more" {
+  with_server(() => {
+    for family in [the_twins, mrs_wang] { _ = register(family) }
+    for number in 3..=103 {
+      _ = register(Family { home: "民生路{number}號", people: [["陳怡君", "國曆1990-01-01", "?"]] })
+    }
+
+    listed =
+      List.filled_by(100, i => "第{i + 3}戶 陳怡君 共1人 民生路{i + 3}號 上次登記民國116年\n")
+    expect answer_to("find 陳怡君")
+      == "找到101戶 Found 101 households.\n"
+        + listed.join("")
+        + "未全部列出，請改查其他家人。 Not all are listed. Try another relative's name.\n"
   })
 }

@@ -3,7 +3,7 @@ import tasks
 import server/scenarios { power_loss, start }
 import ../main { with_server }
 import ../samples { customs_file }
-import ./families { alone, Family, mr_chen, the_chens, the_lins }
+import ./families { alone, Family, mr_chen, the_chens, the_lins, the_twins }
 import ./steps { answer_to, enter, lamp_lines, register, reply_after, restart, say }
 
 with scenarios
@@ -42,6 +42,18 @@ test "a roll is for the usual year unless another is given, however it's written
     expect answer_to("roll 斗燈 去年").starts_with("! bad_year")
     expect answer_to("roll").starts_with("! not_a_choice")
     expect say("a", [""]).contains("roll LAMP")
+  })
+}
+
+test "a roll can be for any year, so its bad_year isn't worded as the read-back's is" {
+  with_server(() => {
+    _ = register(the_twins, ["year 115", "light all 文昌燈", "light all 光明燈"])
+    expect answer_to("roll 光明燈 1900") == "西元1900年 光明燈 已點0盞 尚餘3000位 燈金0元\n"
+    expect answer_to("roll 光明燈 民國115年")
+      == "! bad_year: 請輸入年份，如 115。 Give a year, such as 115.\n"
+    expect reply_after("a", ["open 1", "year 117"]).starts_with(
+      "! bad_year: 只能登記今年或明年。 Slips are for this lunar year or the next.\n? "
+    )
   })
 }
 
