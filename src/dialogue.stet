@@ -9,7 +9,7 @@ import ./dates { CalendarKind, TypedDate }
 import ./hours
 import ./household { Address, Household, Member, Name }
 import ./lamps { Bill, Holder, Lamp, Offer }
-import ./mistake { LampMistake, Mistake }
+import ./mistake { Mistake }
 import ./register { HouseholdNumber, Opened }
 import ./sheet { Sheet, UnusableDate }
 import ./temple { Temple }
@@ -152,7 +152,7 @@ fn hear_at_counter(desk: Desk, answer: Answer) -> Step {
     ["find", _, ..] => :find(words[1..].join(" "))
     ["roll", lamp] => :roll(lamps.key_of(lamp), desk.usual_year())
     ["roll", lamp, year] =>
-      :roll(lamps.key_of(lamp), dates.read_year(year) else fail LampMistake.bad_roll_year)
+      :roll(lamps.key_of(lamp), dates.read_year(year) else fail Mistake.bad_year(:roll))
     ["quit"] => :quit
     else => fail Mistake.not_a_choice
   }
@@ -274,8 +274,8 @@ fn hear_correction(desk: Desk, draft: Draft, shown: Sheet, answer: Answer) -> St
       read_back(desk, Draft { ..draft, family, holders: order.map(index => draft.holders[index]) })
     }
     ["year", word] => {
-      year = dates.read_year(word) else fail Mistake.bad_year
-      if not (0 <= year - desk.lunar_today().month.year <= 1) { fail Mistake.bad_year }
+      year = dates.read_year(word) else fail Mistake.bad_year(:slips)
+      if not (0 <= year - desk.lunar_today().month.year <= 1) { fail Mistake.bad_year(:slips) }
       read_back(desk, if year == draft.year { draft } else { draft.starting(desk.offers(), year) })
     }
     ["again" | "照去年"] => read_back(desk, draft.with_last_years_lamps(desk.offers()))

@@ -156,7 +156,7 @@ expect corrected(["year {each(115, 2026)}"]).entries.map(it => it.age) == [75, 7
 
 expect summary([each("order", "order 1 2", "order 1 1 2", "order 1 2 3 3")]) fails :bad_order
 expect summary([each("order 1 2 4", "name 0", "hour 4", "remove -1", "birth x")]) fails :bad_number
-expect summary([each("year 114", "year 2028", "year next")]) fails :bad_year
+expect summary([each("year 114", "year 2028", "year next")]) fails :bad_year(:slips)
 expect summary(["remove 1", "remove 1", "remove 1"]) fails :nobody
 
 // A volunteer answers by these words, so a slip in them would get a wrong answer past every proof.

@@ -10,7 +10,7 @@ import ./births { BirthDate }
 import ./calendar { Calendar }
 import ./household { Household, Name }
 import ./lamps { Holder, Lamp, Offer, Price }
-import ./mistake { LampMistake, Mistake }
+import ./mistake { Mistake }
 import ./sheet { Entry }
 import ./wall { Light, PersonId, Request, Roll, Spot, Wall }
 
@@ -310,13 +310,13 @@ pub fn Register.confirm(
   // A counter that's up to date is only refused for want of places. So is a new household while
   // there's room, unless it matches one that has lamps.
   claim if opened is some(seen) and (old self).is_up_to_date(seen, year) {
-    succeeds or (fails LampMistake.lamps_full(_, _) and lamps.wants_any(holders))
+    succeeds or (fails Mistake.lamps_full(_, _) and lamps.wants_any(holders))
   }
 
   claim if opened is none and (old @households).size() < max_households {
     succeeds
-      or (fails LampMistake.lamps_full(_, _) and lamps.wants_any(holders))
-      or (fails LampMistake.has_lamps(number)
+      or (fails Mistake.lamps_full(_, _) and lamps.wants_any(holders))
+      or (fails Mistake.has_lamps(number)
         and (old self).open(number) returns alike
         and alike.family == family
         and alike.has_lamps(year))
@@ -528,7 +528,7 @@ pub spec fn Register.adds_only(
 fn Register.match_for(self, family: Household, year: Int) -> Opened? {
   claim if succeeds and result is some(alike) { @households.row(alike.number)?.family == family }
   claim if fails {
-    fails LampMistake.has_lamps(number)
+    fails Mistake.has_lamps(number)
       and @open(number) returns alike
       and alike.family == family
       and alike.has_lamps(year)
@@ -538,7 +538,7 @@ fn Register.match_for(self, family: Household, year: Int) -> Opened? {
   for row in @households.all_with_key(it => it.fingerprint, fingerprint(family)) {
     saved = @open(row.key())
     if saved.family != family { continue }
-    if saved.has_lamps(year) { fail LampMistake.has_lamps(saved.number) }
+    if saved.has_lamps(year) { fail Mistake.has_lamps(saved.number) }
     if first is none { first = saved }
   }
 

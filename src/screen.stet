@@ -1,11 +1,14 @@
 // What the volunteer sees. Every reply ends with a question, which is a line that begins with "? "
 // and a word for what's being asked. What a client typed never begins a line.
+part refusals
+
+import server/listener
 import ./dates
 import ./dialogue { Draft, Question, Stage }
 import ./hours
 import ./household { Member }
 import ./lamps { Offer }
-import ./mistake { LampMistake, Mistake }
+import ./mistake { Mistake }
 import ./register { Duplicate, HouseholdNumber, Matches, Opened }
 import ./sheet { Entry, Renumbering, Sheet }
 import ./wall { Roll }
@@ -19,6 +22,8 @@ pub fn greeting(temple_name: Str, is_register_empty: Bool) -> Text {
 // A server that's started on the wrong data folder would sell the wall again.
 const empty_register = "登記簿是空的。若先前已有登記，請先停下，檢查資料夾。"
   + " The register is empty. If it shouldn't be, stop and check the data folder.\n"
+
+pub const goodbye = "平安 Goodbye.\n"
 
 // What's shown once, on reaching a stage.
 pub fn introduction(stage: Stage, duplicates: [Duplicate] = []) -> Text {
@@ -111,19 +116,6 @@ pub fn roll(listed: Roll) -> Text {
   }
 
   text
-}
-
-pub fn refusal(mistake: Mistake) -> Text {
-  "! {mistake.name}: {mistake.chinese} {mistake.english}\n"
-}
-
-pub fn lamp_refusal(mistake: LampMistake) -> Text {
-  match mistake {
-    :lamps_full(lamp, free) => "! lamps_full: {lamp} 尚餘{free}位，請更正。 {lamp} has {free.with_noun("place", "places")} free.\n"
-    :has_lamps(number) => "! has_lamps: 第{number}戶該年已有燈，請 /cancel 後 open {number}。"
-      + " It matches household {number}, which has lamps that year. /cancel and open {number}.\n"
-    :bad_roll_year => "! bad_year: 請輸入年份，如 115。 Give a year, such as 115.\n"
-  }
 }
 
 fn read_back(sheet: Sheet, duplicates: [Duplicate]) -> Text {

@@ -6,7 +6,7 @@ import server/rules
 import server/saved_state
 import ./dialogue { Desk, Draft, Stage }
 import ./lamps { Offer }
-import ./mistake { LampMistake, Mistake }
+import ./mistake { Mistake }
 import ./register { database, Duplicate, Opened, Register }
 import ./screen
 import ./sheet
@@ -51,14 +51,13 @@ pub fn handle_connection(edit connection: listener.Connection, site: Temple) {
     reply = respond(site, stage, read_answer(edit connection)) catch failure {
       connection.send(match failure {
         Mistake(mistake) => screen.refusal(mistake)
-        LampMistake(mistake) => screen.lamp_refusal(mistake)
         listener.EndReason(reason) => fail reason
       })
 
       continue
     }
 
-    :next(text, next_stage) = reply else return connection.send("平安 Goodbye.\n")
+    :next(text, next_stage) = reply else return connection.send(screen.goodbye)
     connection.send(text)
     stage = next_stage
   }
@@ -246,14 +245,5 @@ fn save(draft: Draft, offers: [Offer]) -> Opened {
 }
 
 pub fn send_goodbye(socket: net.Conn, reason: listener.EndReason) {
-  message = match reason {
-    :full => "! full: 櫃檯已滿。 Too many counters are open.\n"
-    :idle =>
-      "! idle: 閒置太久，未確認的資料不保留。 Idle too long. Anything unconfirmed is dropped.\n"
-    :draining =>
-      "! closing: 系統關閉，未確認的資料不保留。 Closing. Anything unconfirmed is dropped.\n"
-    :too_long | :stopped(_) | :closed | :aborted => return
-  }
-
-  _ = Net.write(socket, message)
+  if screen.closing(reason) is some(line) { _ = Net.write(socket, line) }
 }

@@ -2,7 +2,7 @@
 import server/store
 import ./household { Name }
 import ./lamps { Lamp, Offer, Place, Price }
-import ./mistake { LampMistake, Mistake }
+import ./mistake { Mistake }
 import ./register { HouseholdNumber }
 
 // Tells one household's people apart, whatever their names, details and order.
@@ -96,7 +96,7 @@ pub fn Wall.roll(self, offers: [Offer], key: Str, year: Int) -> Roll {
 
 // Refuses the `wanted` lamps unless each will find a place, once `given_up` has been freed.
 pub fn Wall.check_room(self, offers: [Offer], year: Int, wanted: [Lamp], given_up: [Spot]) {
-  claim if fails { fails LampMistake.lamps_full(_, _) and not wanted.is_empty() }
+  claim if fails { fails Mistake.lamps_full(_, _) and not wanted.is_empty() }
 
   leaving = Set.of(given_up)
   emptied = Set.of(given_up.map(spot => spot.current()))
@@ -108,7 +108,7 @@ pub fn Wall.check_room(self, offers: [Offer], year: Int, wanted: [Lamp], given_u
 
     freed = emptied.count(spot => spot.lamp == key and spot.place <= offer.places)
     free = @free_count(offer, year) + freed
-    if count > free { fail LampMistake.lamps_full(offer.name, free) }
+    if count > free { fail Mistake.lamps_full(offer.name, free) }
   }
 }
 
