@@ -11,51 +11,13 @@ import ./calendar { Calendar }
 import ./household { Household, Name }
 import ./lamps { Holder, Lamp, Offer, Price }
 import ./mistake { Mistake }
+import ./records { HouseholdNumber, Record, Years }
 import ./sheet { Entry }
 import ./wall { Light, PersonId, Request, Roll, Spot, Wall }
 
 const max_households = 200_000
 const max_matches = 100
 const max_duplicates = 5
-
-// Families quote this number at the counter, so it's short. It counts from 1.
-pub type HouseholdNumber = Int
-
-// At least one year, each once, from the earliest.
-pub type Years = List<Int> where it.size > 0 and every i in 1..it.size { it[i - 1] < it[i] }
-
-// A household as it was last confirmed, and every year that it has been confirmed for. `people` has
-// each member's id, which isn't one of the details that households are compared by.
-pub data Record { family: Household, years: Years, people: List<PersonId> }
-  where people.size == family.members.size
-
-pub Record is store.Row {
-  version = 3
-  fn upgrade(take old: RecordV2) -> Record {
-    Record { people: first_ids(old.family), family: old.family, years: old.years }
-  }
-}
-
-fn first_ids(family: Household) -> List<PersonId> { List.filled_by(family.members.size, i => i) }
-
-// Registers from before there were lamps have no ids.
-data RecordV2 { family: Household, years: Years }
-
-pub RecordV2 is store.Row {
-  version = 2
-  fn upgrade(take old: RecordV1) -> RecordV2 { RecordV2 { family: old.family, years: [old.year] } }
-}
-
-// Older registers have just the year of the latest slips.
-data RecordV1 { family: Household, year: Int }
-
-pub RecordV1 is store.Row
-
-pub fn Record.greatest_year(self) -> Int {
-  claim @years.has(result) and every year in @years { year <= result }
-
-  @years[@years.size - 1]
-}
 
 // What a counter saw when it opened a household.
 pub data Opened {
@@ -392,7 +354,7 @@ fn Register.plan(self, opened: Opened?, family: Household, year: Int, holders: [
 
   seen = opened else {
     alike = @match_for(family, year)
-    return Plan { standing: alike, people: alike?.people else first_ids(family) }
+    return Plan { standing: alike, people: alike?.people else records.first_ids(family) }
   }
 
   standing = @open(seen.number)
@@ -420,7 +382,12 @@ fn Register.put_household(
   number = standing?.number else return @add(Record { family, years: [year], people })
 
   // The years come from the register as it stands, since another counter may have added one.
-  @households.put(number, Record { family, years: with_year(@open(number).years, year), people })
+  @households.put(number, Record {
+    family,
+    years: records.with_year(@open(number).years, year),
+    people,
+  })
+
   number
 }
 
@@ -473,14 +440,6 @@ fn new_lights(
   }
 
   wanted
-}
-
-fn with_year(years: Years, year: Int) -> Years {
-  claim every it: Int { result.has(it) == (years.has(it) or it == year) }
-
-  var all = (years + [year]).sorted()
-  all.dedup()
-  all
 }
 
 pub spec fn Register.holds(self, number: HouseholdNumber, family: Household, year: Int) -> Bool {

@@ -9,7 +9,8 @@ import ./hours
 import ./household { Member }
 import ./lamps { Offer }
 import ./mistake { Mistake }
-import ./register { Duplicate, HouseholdNumber, Matches, Opened }
+import ./records { HouseholdNumber }
+import ./register { Duplicate, Matches, Opened }
 import ./sheet { Entry, Renumbering, Sheet }
 import ./wall { Roll }
 

@@ -1,6 +1,6 @@
 // Lays out a confirmed sheet as the temple's slips. A large household goes on to further slips.
 import ./customs { Customs }
-import ./register { HouseholdNumber }
+import ./records { HouseholdNumber }
 import ./sheet { Entry, Sheet }
 
 // People stay apart from the wording around them until the last moment, so that claims can follow

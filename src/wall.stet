@@ -3,7 +3,7 @@ import server/store
 import ./household { Name }
 import ./lamps { Lamp, Offer, Place, Price }
 import ./mistake { Mistake }
-import ./register { HouseholdNumber }
+import ./records { HouseholdNumber }
 
 // Tells one household's people apart, whatever their names, details and order.
 pub type PersonId = Int
