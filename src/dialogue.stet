@@ -10,8 +10,8 @@ import ./hours
 import ./household { Address, Household, Member, Name }
 import ./lamps { Bill, Holder, Lamp, Offer }
 import ./mistake { Mistake }
+import ./opening { Opened }
 import ./records { HouseholdNumber }
-import ./register { Opened }
 import ./sheet { Sheet, UnusableDate }
 import ./temple { Temple }
 import ./typing { fold }

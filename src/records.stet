@@ -1,7 +1,7 @@
 // A household's row in the register, and the rows that earlier builds saved.
 import server/store
 import ./household { Household }
-import ./wall { PersonId }
+import ./person_ids { PersonId }
 
 // Families quote this number at the counter, so it's short. It counts from 1.
 pub type HouseholdNumber = Int
@@ -28,16 +28,12 @@ pub fn with_year(years: Years, year: Int) -> Years {
   all
 }
 
-pub fn first_ids(family: Household) -> List<PersonId> {
-  List.filled_by(family.members.size, i => i)
-}
-
 // ## Earlier builds' rows
 
 pub Record is store.Row {
   version = 3
   fn upgrade(take old: RecordV2) -> Record {
-    Record { people: first_ids(old.family), family: old.family, years: old.years }
+    Record { people: person_ids.first_ids(old.family), family: old.family, years: old.years }
   }
 }
 

@@ -9,142 +9,17 @@ import server/store
 import ./births { BirthDate }
 import ./calendar { Calendar }
 import ./household { Household, Name }
-import ./lamps { Holder, Lamp, Offer, Price }
+import ./lamps { Holder, Offer }
 import ./mistake { Mistake }
-import ./records { HouseholdNumber, Record, Years }
+import ./opening { Opened }
+import ./person_ids { PersonId }
+import ./records { HouseholdNumber, Record }
 import ./sheet { Entry }
-import ./wall { Light, PersonId, Request, Roll, Spot, Wall }
+import ./wall { Light, Request, Roll, Spot, Wall }
 
 const max_households = 200_000
 const max_matches = 100
 const max_duplicates = 5
-
-// What a counter saw when it opened a household.
-pub data Opened {
-  number: HouseholdNumber,
-  family: Household,
-  years: Years,
-  people: List<PersonId>,
-  lights: List<(Spot, Light)> = [],  // for every year
-  lost: List<Spot> = [],  // its numbers from one year that other households have for the next
-}
-
-pub fn Opened.has_lamps(self, year: Int) -> Bool {
-  claim result == any (spot, _) in @lights { spot.year == year }
-
-  @lights.any(((spot, _)) => spot.year == year)
-}
-
-// The confirmed lamps of the member at this index.
-pub fn Opened.lamps_of(self, index: Size, year: Int) -> List<Lamp> {
-  claim every lamp: Lamp { result.has(lamp) == @has_lamp(index, year, lamp) }
-
-  @lights
-    .filter(((spot, light)) => spot.year == year and light.person == @people[index])
-    .map(((spot, light)) => Lamp {
-      key: spot.current().lamp,
-      name: light.lamp_name,
-      price: light.price,
-      place: spot.place,
-      saved_key: spot.lamp,
-    })
-}
-
-// Each member, with their confirmed lamps in the temple's order.
-pub fn Opened.holders(self, offers: [Offer], year: Int) -> List<Holder> {
-  claim result.size == @family.members.size and every i in 0..result.size {
-    result[i].origin == i
-      and every lamp: Lamp { result[i].lamps.has(lamp) == @has_lamp(i, year, lamp) }
-  }
-
-  List.filled_by(@family.members.size, i => Holder {
-    origin: i,
-    lamps: lamps.in_order(offers, @lamps_of(i, year)),
-  })
-}
-
-// What the members' lamps for this year came to.
-pub fn Opened.charged(self, year: Int) -> Int {
-  claim result == @paid_for(year)
-
-  @lights
-    .filter(((spot, light)) => spot.year == year and @people.has(light.person))
-    .sum(((_, light)) => light.price)
-}
-
-// The numbers that a lamp would ask for in vain, if `holders` were saved for this year.
-pub fn Opened.taken(self, year: Int, holders: [Holder]) -> Set<Spot> {
-  freed = Set.of(@given_up(self, year, holders))
-  kept = @lights.map(((spot, _)) => spot).filter(spot => spot.year == year and not freed.has(spot))
-  Set.of(@lost + kept.map(spot => spot.current()))
-}
-
-// The lamps for this year that a counter saw a member with, and that `holders` no longer have.
-// Someone who had been removed already keeps theirs, since the family wasn't shown them.
-fn Opened.given_up(self, seen: Opened, year: Int, holders: [Holder]) -> List<Spot> {
-  claim every spot: Spot {
-    result.has(spot) == any (held, light) in @lights {
-      held == spot and seen.gives_up(year, holders, spot, light.person)
-    }
-  }
-
-  @lights
-    .filter(
-      ((spot, light)) => spot.year == year
-        and seen.people.has(light.person)
-        and not holders.any(holder => seen.is_kept(holder, light.person, spot))
-    )
-    .map(((spot, _)) => spot)
-}
-
-fn Opened.is_kept(self, holder: Holder, person: PersonId, spot: Spot) -> Bool {
-  @id_of(holder) == person
-    and holder.lamps.any(lamp => lamp.saved_key == spot.lamp and lamp.place == spot.place)
-}
-
-fn Opened.id_of(self, holder: Holder) -> PersonId? { @people[try holder.origin] }
-
-// Who has which place in this year, and at what price. A corrected name doesn't change it.
-fn Opened.holdings(self, year: Int) -> List<(Spot, PersonId, Price)> {
-  claim every spot: Spot, person: PersonId, price: Price {
-    result.has((spot, person, price))
-      == (spot.year == year and any (held, light) in @lights {
-        held == spot and light.person == person and light.price == price
-      })
-  }
-
-  @lights
-    .filter(((spot, _)) => spot.year == year)
-    .map(((spot, light)) => (spot, light.person, light.price))
-}
-
-// The ids of the people that a counter is saving, now that the household stands like this. It fails
-// if another counter has changed the household, unless it made the very same change.
-fn Opened.ids_for(self, seen: Opened, family: Household, holders: [Holder]) -> List<PersonId> {
-  // Only lamps make it matter which of two people who are alike in every detail is which.
-  has_no_lamps = @lights.is_empty()
-  if @family == seen.family and (has_no_lamps or @people == seen.people) {
-    unused = @unused_id()
-    return List.filled_by(holders.size, i => @id_of(holders[i]) else (unused + i))
-  }
-
-  if @family == family and (has_no_lamps or seen.has_become(@people, holders)) { return @people }
-  fail Mistake.changed_elsewhere
-}
-
-// Whether these are the ids that saving `holders` would have led to.
-fn Opened.has_become(self, people: [PersonId], holders: [Holder]) -> Bool {
-  for index, person in people {
-    if @people.find(person) != holders[index].origin { return false }
-  }
-
-  true
-}
-
-// Neither this id nor a greater one is a member's, or on a lamp that a removed person still has.
-fn Opened.unused_id(self) -> PersonId {
-  ((@people + @lights.map(((_, light)) => light.person)).max() else 0) + 1
-}
 
 data RecordIndexes {
   fingerprint: store.Index<[u8; 32]>,
@@ -354,14 +229,14 @@ fn Register.plan(self, opened: Opened?, family: Household, year: Int, holders: [
 
   seen = opened else {
     alike = @match_for(family, year)
-    return Plan { standing: alike, people: alike?.people else records.first_ids(family) }
+    return Plan { standing: alike, people: alike?.people else person_ids.first_ids(family) }
   }
 
   standing = @open(seen.number)
   if standing.holdings(year) != seen.holdings(year) { fail Mistake.changed_elsewhere }
   Plan {
     standing,
-    people: standing.ids_for(seen, family, holders),
+    people: person_ids.for_save(standing, seen, family, holders),
     given_up: standing.given_up(seen, year, holders),
   }
 }

@@ -1,5 +1,6 @@
 import ./hours { Hour }
 import ./household { Address, Member, Name }
+import ./lamps { Lamp }
 import ./samples { solar }
 
 fn family_of(address: Address, names: [Name]) -> Household {

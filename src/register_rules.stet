@@ -8,37 +8,6 @@ pub spec fn Register.has_just_lights_of(self, opened: Opened) -> Bool {
   }
 }
 
-pub spec fn Opened.has_lamp(self, index: Int, year: Int, lamp: Lamp) -> Bool {
-  any (spot, light) in @lights {
-    spot.year == year
-      and @people.get(index) == light.person
-      and lamp == Lamp {
-        key: lamps.key_of(spot.lamp),
-        name: light.lamp_name,
-        price: light.price,
-        place: spot.place,
-        saved_key: spot.lamp,
-      }
-  }
-}
-
-pub spec fn Opened.paid_for(self, year: Int) -> Int {
-  @lights.sum(((spot, light)) => if spot.year == year and @people.has(light.person) {
-    light.price
-  } else {
-    0
-  })
-}
-
-// The counter saw this person in the household, and they no longer have the lamp in this spot.
-spec fn Opened.gives_up(self, year: Int, holders: [Holder], spot: Spot, person: PersonId) -> Bool {
-  spot.year == year and @people.has(person) and every holder in holders {
-    if holder.origin is some(origin) and @people.get(origin) == person {
-      every lamp in holder.lamps { lamp.saved_key != spot.lamp or lamp.place != spot.place }
-    }
-  }
-}
-
 spec fn is_given_up(
   opened: Opened?,
   year: Int,

@@ -9,8 +9,9 @@ import ./hours
 import ./household { Member }
 import ./lamps { Offer }
 import ./mistake { Mistake }
+import ./opening { Opened }
 import ./records { HouseholdNumber }
-import ./register { Duplicate, Matches, Opened }
+import ./register { Duplicate, Matches }
 import ./sheet { Entry, Renumbering, Sheet }
 import ./wall { Roll }
 

@@ -7,7 +7,8 @@ import server/saved_state
 import ./dialogue { Desk, Draft, Stage }
 import ./lamps { Offer }
 import ./mistake { Mistake }
-import ./register { database, Duplicate, Opened, Register }
+import ./opening { Opened }
+import ./register { database, Duplicate, Register }
 import ./screen
 import ./sheet
 import ./slips

@@ -3,10 +3,8 @@ import server/store
 import ./household { Name }
 import ./lamps { Lamp, Offer, Place, Price }
 import ./mistake { Mistake }
+import ./person_ids { PersonId }
 import ./records { HouseholdNumber }
-
-// Tells one household's people apart, whatever their names, details and order.
-pub type PersonId = Int
 
 // One place of one lamp in one year. `lamp` is the lamp's key.
 pub data Spot is Ordered { lamp: Text, year: Int, place: Place }
