@@ -1,5 +1,61 @@
-// What the register's claims about lamps mean. None of this runs.
+// What the register's claims mean. None of this runs.
 part of register
+
+// ## Households and their years
+
+pub spec fn Register.holds(self, number: HouseholdNumber, family: Household, year: Int) -> Bool {
+  @households.row(number)?.family == family and @has_year(number, year)
+}
+
+// No household is gone, and none has other details than before, unless it was opened as it stood.
+pub spec fn Register.overwrites_only(self, earlier: Register, opened: Opened?) -> Bool {
+  every number: HouseholdNumber {
+    if earlier.households.row(number) is some(before) {
+      @households.row(number) is some(after)
+        and (after.family == before.family
+          or (opened?.number == number and opened?.family == before.family))
+    }
+  }
+}
+
+spec fn Register.has_year(self, number: HouseholdNumber, year: Int) -> Bool {
+  @households.row(number) is some(record) and record.years.has(year)
+}
+
+// Every household still has every year that it had.
+pub spec fn Register.keeps_years(self, earlier: Register) -> Bool {
+  every number: HouseholdNumber, year: Int {
+    if earlier.has_year(number, year) { @has_year(number, year) }
+  }
+}
+
+// No household has a year that it lacked, apart from this one year of this one household.
+pub spec fn Register.adds_only(
+  self,
+  earlier: Register,
+  confirmed: HouseholdNumber,
+  added: Int,
+) -> Bool {
+  every number: HouseholdNumber, year: Int {
+    if @has_year(number, year) {
+      earlier.has_year(number, year) or (number == confirmed and year == added)
+    }
+  }
+}
+
+spec fn Register.id_at(self, number: HouseholdNumber, index: Int) -> PersonId? {
+  (try @households.row(number)).people.get(index)
+}
+
+// Other years' lamps may have changed. It only matters who is who if there are any lamps.
+spec fn Register.is_up_to_date(self, seen: Opened, year: Int) -> Bool {
+  @open(seen.number) returns standing
+    and standing.family == seen.family
+    and standing.holdings(year) == seen.holdings(year)
+    and (standing.lights.is_empty() or standing.people == seen.people)
+}
+
+// ## Lamps
 
 pub spec fn Register.has_just_lights_of(self, opened: Opened) -> Bool {
   every spot: Spot, light: Light {
@@ -133,18 +189,6 @@ spec fn wants(holder: Holder, key: Str, price: Int) -> Bool {
   }
 }
 
-spec fn Register.id_at(self, number: HouseholdNumber, index: Int) -> PersonId? {
-  (try @households.row(number)).people.get(index)
-}
-
 spec fn Register.has_any_light(self, number: HouseholdNumber) -> Bool {
   any spot: Spot { @wall.at(spot)?.household == number }
-}
-
-// Other years' lamps may have changed. It only matters who is who if there are any lamps.
-spec fn Register.is_up_to_date(self, seen: Opened, year: Int) -> Bool {
-  @open(seen.number) returns standing
-    and standing.family == seen.family
-    and standing.holdings(year) == seen.holdings(year)
-    and (standing.lights.is_empty() or standing.people == seen.people)
 }
