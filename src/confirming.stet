@@ -38,20 +38,24 @@ pub fn Register.confirm(
 
   // No year is ever forgotten, and the only one that's added is the one that was confirmed.
   claim @keeps_years(old self)
-  claim if succeeds { @adds_only(old self, result, year) } else { (old self).keeps_years(self) }
+  claim if succeeds {
+    @adds_just_year(old self, result, year)
+  } else {
+    (old self).keeps_years(self)
+  }
 
   // A lamp keeps its place, its person and its price until its own family gives it up.
   claim @keeps_places(old self, opened, year, holders)
 
   // No other year's place or price changes, whoever's it is.
   claim every spot: Spot {
-    if spot.year != year { wall.is_same_holding(@wall.at(spot), (old @wall).at(spot)) }
+    if spot.year != year { wall.is_same_sale(@wall.at(spot), (old @wall).at(spot)) }
   }
 
   // The bill was worked out from the lamps that the counter saw, so those have to be the present
   // ones.
   claim if succeeds and opened is some(seen) {
-    (old self).open(seen.number) returns before and before.holdings(year) == seen.holdings(year)
+    (old self).open(seen.number) returns before and before.sales(year) == seen.sales(year)
   }
 
   // Each lamp that was chosen gets a place, at the price that was read back, and no other does.
@@ -107,7 +111,7 @@ fn Register.plan(self, opened: Opened?, family: Household, year: Int, holders: [
   }
 
   standing = @open(seen.number)
-  if standing.holdings(year) != seen.holdings(year) { fail Mistake.changed_elsewhere }
+  if standing.sales(year) != seen.sales(year) { fail Mistake.changed_elsewhere }
   Plan {
     standing,
     people: person_ids.for_save(standing, seen, family, holders),
@@ -123,7 +127,7 @@ fn Register.put_household(
   people: List<PersonId>,
 ) -> HouseholdNumber {
   claim @keeps_years(old self)
-  claim if succeeds { @adds_only(old self, result, year) }
+  claim if succeeds { @adds_just_year(old self, result, year) }
   claim if succeeds {
     every i: Int { @id_at(result, i) == people.get(i) }
   }

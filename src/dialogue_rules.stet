@@ -151,7 +151,7 @@ spec fn is_bill_for(draft: Draft, bill: Bill?) -> Bool {
 
 // The register had this lamp, at this place and price, for the person who was opened at `origin`.
 spec fn was_confirmed(opened: Opened?, origin: Size?, year: Int, lamp: Lamp) -> Bool {
-  opened is some(seen) and origin is some(index) and seen.has_lamp(index, year, lamp)
+  opened is some(seen) and origin is some(index) and seen.is_lamp_of(index, year, lamp)
 }
 
 // Everyone has all the lamps that were confirmed for them, and no others.

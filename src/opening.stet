@@ -23,7 +23,7 @@ pub fn Opened.has_lamps(self, year: Int) -> Bool {
 
 // The confirmed lamps of the member at this index.
 pub fn Opened.lamps_of(self, index: Size, year: Int) -> List<Lamp> {
-  claim every lamp: Lamp { result.has(lamp) == @has_lamp(index, year, lamp) }
+  claim every lamp: Lamp { result.has(lamp) == @is_lamp_of(index, year, lamp) }
 
   @lights
     .filter(((spot, light)) => spot.year == year and light.person == @people[index])
@@ -40,7 +40,7 @@ pub fn Opened.lamps_of(self, index: Size, year: Int) -> List<Lamp> {
 pub fn Opened.holders(self, offers: [Offer], year: Int) -> List<Holder> {
   claim result.size == @family.members.size and every i in 0..result.size {
     result[i].origin == i
-      and every lamp: Lamp { result[i].lamps.has(lamp) == @has_lamp(i, year, lamp) }
+      and every lamp: Lamp { result[i].lamps.has(lamp) == @is_lamp_of(i, year, lamp) }
   }
 
   List.filled_by(@family.members.size, i => Holder {
@@ -91,7 +91,7 @@ fn Opened.is_kept(self, holder: Holder, person: PersonId, spot: Spot) -> Bool {
 pub fn Opened.id_of(self, holder: Holder) -> PersonId? { @people[try holder.origin] }
 
 // Who has which place in this year, and at what price. A corrected name doesn't change it.
-pub fn Opened.holdings(self, year: Int) -> List<(Spot, PersonId, Price)> {
+pub fn Opened.sales(self, year: Int) -> List<(Spot, PersonId, Price)> {
   claim every spot: Spot, person: PersonId, price: Price {
     result.has((spot, person, price))
       == (spot.year == year and any (held, light) in @lights {
@@ -106,7 +106,7 @@ pub fn Opened.holdings(self, year: Int) -> List<(Spot, PersonId, Price)> {
 
 // ## What the claims mean
 
-pub spec fn Opened.has_lamp(self, index: Int, year: Int, lamp: Lamp) -> Bool {
+pub spec fn Opened.is_lamp_of(self, index: Int, year: Int, lamp: Lamp) -> Bool {
   any (spot, light) in @lights {
     spot.year == year
       and @people.get(index) == light.person

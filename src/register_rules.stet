@@ -30,7 +30,7 @@ pub spec fn Register.keeps_years(self, earlier: Register) -> Bool {
 }
 
 // No household has a year that it lacked, apart from this one year of this one household.
-pub spec fn Register.adds_only(
+pub spec fn Register.adds_just_year(
   self,
   earlier: Register,
   confirmed: HouseholdNumber,
@@ -51,7 +51,7 @@ spec fn Register.id_at(self, number: HouseholdNumber, index: Int) -> PersonId? {
 spec fn Register.is_up_to_date(self, seen: Opened, year: Int) -> Bool {
   @open(seen.number) returns standing
     and standing.family == seen.family
-    and standing.holdings(year) == seen.holdings(year)
+    and standing.sales(year) == seen.sales(year)
     and (standing.lights.is_empty() or standing.people == seen.people)
 }
 
@@ -86,7 +86,7 @@ pub spec fn Register.keeps_places(
   every spot: Spot {
     if earlier.wall.at(spot) is some(light)
         and not is_given_up(opened, year, holders, spot, light) {
-      wall.is_same_holding(@wall.at(spot), light)
+      wall.is_same_sale(@wall.at(spot), light)
     }
   }
 }
@@ -102,7 +102,7 @@ pub spec fn Register.lights_as_chosen(
 ) -> Bool {
   (every spot: Spot {
     if @wall.at(spot) is some(light) {
-      (wall.is_same_holding(earlier.wall.at(spot), light)
+      (wall.is_same_sale(earlier.wall.at(spot), light)
           and not is_given_up(opened, year, holders, spot, light))
         or (light.household == number and spot.year == year and any i in 0..holders.size {
           @id_at(number, i) == light.person and wants(holders[i], spot.lamp, light.price)
@@ -155,7 +155,7 @@ pub spec fn Register.resells_nothing(
 ) -> Bool {
   every spot: Spot {
     if @wall.at(spot) is some(light) {
-      wall.is_same_holding(earlier.wall.at(spot), light)
+      wall.is_same_sale(earlier.wall.at(spot), light)
         or earlier.is_left_free(opened, year, holders, spot)
     }
   }

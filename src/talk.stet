@@ -225,7 +225,7 @@ fn save(draft: Draft, offers: [Offer]) -> Opened {
     claim if succeeds { state.holds(result.number, draft.family, draft.year) }
     claim state.overwrites_only(old state, draft.opened)
     claim state.keeps_years(old state)
-    claim if succeeds { state.adds_only(old state, result.number, draft.year) }
+    claim if succeeds { state.adds_just_year(old state, result.number, draft.year) }
     claim if succeeds { state.has_just_lights_of(result) }
     claim state.keeps_places(old state, draft.opened, draft.year, draft.holders)
     claim state.resells_nothing(old state, draft.opened, draft.year, draft.holders)

@@ -126,7 +126,7 @@ pub fn Wall.light_all(edit self, year: Int, wanted: [Request]) {
   // They take one spot each, and only spots that were free.
   claim @lights.size() == (old @lights).size() + wanted.size
   claim every request in wanted { @has_placed(old self, year, request) }
-  claim @adds_only(old self, year, wanted)
+  claim @adds_just_lights(old self, year, wanted)
 
   // A number that's asked for, and free, goes to a light that asked for it.
   claim every request in wanted {
@@ -139,7 +139,7 @@ pub fn Wall.light_all(edit self, year: Int, wanted: [Request]) {
   var waiting = List<Request>()
   for done, request in wanted {
     invariant @lights.size() + waiting.size == (old @lights).size() + done
-    invariant @adds_only(old self, year, wanted)
+    invariant @adds_just_lights(old self, year, wanted)
     invariant every it in waiting { wanted.has(it) }
     invariant every it in wanted[..done] { waiting.has(it) or @has_placed(old self, year, it) }
     invariant every it in wanted[..done] {
@@ -161,7 +161,7 @@ pub fn Wall.light_all(edit self, year: Int, wanted: [Request]) {
   spec granted = self
   for done, request in waiting {
     invariant @lights.size() == granted.lights.size() + done
-    invariant @adds_only(granted, year, waiting)
+    invariant @adds_just_lights(granted, year, waiting)
     invariant every it in waiting[..done] { @has_placed(granted, year, it) }
 
     @light(request.key, year, request.light)
@@ -182,7 +182,7 @@ fn Wall.light(edit self, key: Str, year: Int, take light: Light) {
 
 // Gives a household's lights, for every year, the names of those who are still in it.
 pub fn Wall.rename(edit self, number: HouseholdNumber, people: [PersonId], names: [Name]) {
-  claim every spot: Spot { is_same_holding(@at(spot), (old self).at(spot)) }
+  claim every spot: Spot { is_same_sale(@at(spot), (old self).at(spot)) }
 
   for (spot, light) in @lights_of(number) {
     index = people.find(light.person) else continue
@@ -260,7 +260,7 @@ spec fn Wall.has_placed(self, earlier: Wall, year: Int, request: Request) -> Boo
 }
 
 // Every spot is as it was, or else was free and now has one of these lights.
-spec fn Wall.adds_only(self, earlier: Wall, year: Int, wanted: [Request]) -> Bool {
+spec fn Wall.adds_just_lights(self, earlier: Wall, year: Int, wanted: [Request]) -> Bool {
   every spot: Spot {
     @at(spot) == earlier.at(spot)
       or (earlier.at(spot) is none
@@ -272,6 +272,6 @@ spec fn Wall.adds_only(self, earlier: Wall, year: Int, wanted: [Request]) -> Boo
 }
 
 // They're the same person's at the same price, or else neither is there.
-pub spec fn is_same_holding(a: Light?, b: Light?) -> Bool {
+pub spec fn is_same_sale(a: Light?, b: Light?) -> Bool {
   a?.household == b?.household and a?.person == b?.person and a?.price == b?.price
 }
