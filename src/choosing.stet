@@ -160,6 +160,9 @@ fn Draft.bill(self) -> Bill? {
   Bill { total, due: total - (@opened?.charged(@year) else 0) }
 }
 
+// The old numbers that the read-back marks as someone else's.
+pub fn Draft.occupied(self) -> Occupied { @opened?.occupied(@year, @holders) else Set() }
+
 fn Draft.confirmed_lamps(self, origin: Size?, year: Int) -> List<Lamp> {
   claim every lamp: Lamp {
     result.has(lamp) == was_confirmed(@opened, origin, year, lamp)

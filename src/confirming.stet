@@ -115,7 +115,7 @@ fn Register.plan(self, opened: Opened?, family: Household, year: Int, holders: [
   Plan {
     standing,
     people: person_ids.for_save(standing, seen, family, holders),
-    given_up: standing.given_up(seen, year, holders),
+    given_up: seen.given_up(year, holders),
   }
 }
 

@@ -8,7 +8,7 @@ import ./calendar { LunarDate }
 import ./dates { CalendarKind, TypedDate }
 import ./hours
 import ./household { Address, Household, Member, Name }
-import ./lamps { Bill, Holder, Lamp, Offer }
+import ./lamps { Bill, Holder, Lamp, Occupied, Offer }
 import ./mistake { Mistake }
 import ./opening { Opened }
 import ./records { HouseholdNumber }
@@ -362,8 +362,7 @@ fn read_back(desk: Desk, draft: Draft) -> Stage {
     return :entering(draft, :replacement_date(draft.person(index)))
   }
 
-  taken = draft.opened?.taken(draft.year, draft.holders) else Set()
-  :entering(draft, :read_back(prepared.with_lamps(draft.holders, draft.bill()).with_taken(taken)))
+  :entering(draft, :read_back(prepared.with_lamps(draft.holders, draft.bill())))
 }
 
 // The read-back numbers people from 1.

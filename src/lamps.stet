@@ -27,6 +27,9 @@ pub data Lamp {
   saved_key: Text? = none,  // This tells apart two that an earlier build gave the same place.
 }
 
+// The old numbers that someone else has for one year, each as its lamp's key and its place.
+pub type Occupied = Set<(Text, Place)>
+
 // One member of a household that's being entered, and their lamps for its year. `origin` is the
 // index that they had when it was opened, and is none for a newcomer.
 pub data Holder { origin: Size? = none, lamps: List<Lamp> = [] }

@@ -1,6 +1,6 @@
 // A saved household as a counter saw it, which its read-backs and its save go by.
 import ./household { Household }
-import ./lamps { Holder, Lamp, Offer, Price }
+import ./lamps { Holder, Lamp, Occupied, Offer, Price }
 import ./person_ids { PersonId }
 import ./records { HouseholdNumber, Years }
 import ./wall { Light, Spot }
@@ -11,8 +11,8 @@ pub data Opened {
   family: Household,
   years: Years,
   people: List<PersonId>,
-  lights: List<(Spot, Light)> = [],  // for every year
-  lost: List<Spot> = [],  // its numbers from one year that other households have for the next
+  lights: List<(Spot, Light)> = [],     // for every year
+  occupied_by_others: List<Spot> = [],  // See `occupied`.
 }
 
 pub fn Opened.has_lamps(self, year: Int) -> Bool {
@@ -58,27 +58,30 @@ pub fn Opened.charged(self, year: Int) -> Int {
     .sum(((_, light)) => light.price)
 }
 
-// The numbers that a lamp would ask for in vain, if `holders` were saved for this year.
-pub fn Opened.taken(self, year: Int, holders: [Holder]) -> Set<Spot> {
-  freed = Set.of(@given_up(self, year, holders))
+// An old number is occupied if someone else has it for the year in which `again` would ask for it.
+// That's another household, as `Register.open` found, or one of this household's people who would
+// keep it if `holders` were saved.
+pub fn Opened.occupied(self, year: Int, holders: [Holder]) -> Occupied {
+  freed = Set.of(@given_up(year, holders))
   kept = @lights.map(((spot, _)) => spot).filter(spot => spot.year == year and not freed.has(spot))
-  Set.of(@lost + kept.map(spot => spot.current()))
+  spots = @occupied_by_others.filter(spot => spot.year == year) + kept.map(spot => spot.current())
+  Set.of(spots.map(spot => (spot.lamp, spot.place)))
 }
 
-// The lamps for this year that a counter saw a member with, and that `holders` no longer have.
+// The lamps for this year that a member was seen with, and that `holders` no longer have.
 // Someone who had been removed already keeps theirs, since the family wasn't shown them.
-pub fn Opened.given_up(self, seen: Opened, year: Int, holders: [Holder]) -> List<Spot> {
+pub fn Opened.given_up(self, year: Int, holders: [Holder]) -> List<Spot> {
   claim every spot: Spot {
     result.has(spot) == any (held, light) in @lights {
-      held == spot and seen.gives_up(year, holders, spot, light.person)
+      held == spot and @gives_up(year, holders, spot, light.person)
     }
   }
 
   @lights
     .filter(
       ((spot, light)) => spot.year == year
-        and seen.people.has(light.person)
-        and not holders.any(holder => seen.is_kept(holder, light.person, spot))
+        and @people.has(light.person)
+        and not holders.any(holder => @is_kept(holder, light.person, spot))
     )
     .map(((spot, _)) => spot)
 }

@@ -48,10 +48,26 @@ pub fn Register.open(self, number: HouseholdNumber) -> Opened {
 
   record = @households.get(number) else fail Mistake.no_such_household
   lights = @wall.lights_of(number)
-  lost = lights
+  Opened {
+    number,
+    family: record.family,
+    years: record.years,
+    people: record.people,
+    lights,
+    occupied_by_others: @occupied_by_others(number, lights),
+  }
+}
+
+// The places that another household has in the year after this one had them. It covers every year,
+// since the counter may choose another once it has opened the household.
+fn Register.occupied_by_others(
+  self,
+  number: HouseholdNumber,
+  lights: [(Spot, Light)],
+) -> List<Spot> {
+  lights
     .map(((spot, _)) => Spot { ..spot.current(), year: spot.year + 1 })
     .filter(spot => @wall.is_anothers(spot, number))
-  Opened { number, family: record.family, years: record.years, people: record.people, lights, lost }
 }
 
 pub fn Register.roll(self, offers: [Offer], key: Str, year: Int) -> Roll {

@@ -7,7 +7,7 @@ import ./dates
 import ./dialogue { Draft, Question, Stage }
 import ./hours
 import ./household { Member }
-import ./lamps { Offer }
+import ./lamps { Occupied, Offer }
 import ./mistake { Mistake }
 import ./opening { Opened }
 import ./records { HouseholdNumber }
@@ -29,10 +29,12 @@ pub const goodbye = "平安 Goodbye.\n"
 
 // What's shown once, on reaching a stage.
 pub fn introduction(stage: Stage, duplicates: [Duplicate] = []) -> Text {
-  claim if stage is :entering(_, :read_back(sheet)) { result == read_back_words(sheet, duplicates) }
+  claim if stage is :entering(draft, :read_back(sheet)) {
+    result == read_back_words(sheet, draft.occupied(), duplicates)
+  }
 
   match stage {
-    :entering(_, :read_back(sheet)) => read_back(sheet, duplicates)
+    :entering(draft, :read_back(sheet)) => read_back(sheet, draft.occupied(), duplicates)
     :entering(_, :birth_hour(_, _, day)) =>
       "{dates.solar_text(day.solar)} = {dates.lunar_text(day.lunar)}\n"
     :entering(draft, :replacement_date(person)) => on_record(draft.family.members[person.index])
@@ -110,29 +112,29 @@ pub fn matches(found: Matches) -> Text {
 }
 
 pub fn roll(listed: Roll) -> Text {
-  Roll { lamp_name, year, free, taken } = listed
-  money = taken.sum(((_, light)) => light.price)
-  var text = "{dates.year_text(year)} {lamp_name} 已點{taken.size}盞 尚餘{free}位 燈金{money}元\n"
-  for (spot, light) in taken {
+  Roll { lamp_name, year, free, lights } = listed
+  money = lights.sum(((_, light)) => light.price)
+  var text = "{dates.year_text(year)} {lamp_name} 已點{lights.size}盞 尚餘{free}位 燈金{money}元\n"
+  for (spot, light) in lights {
     text.add("第{spot.place}號 {light.person_name} 第{light.household}戶\n")
   }
 
   text
 }
 
-fn read_back(sheet: Sheet, duplicates: [Duplicate]) -> Text {
-  claim result == read_back_words(sheet, duplicates)
+fn read_back(sheet: Sheet, occupied: Occupied, duplicates: [Duplicate]) -> Text {
+  claim result == read_back_words(sheet, occupied, duplicates)
 
   var text = "請向家屬覆誦 Read this back to the family:\n"
   text.add("年度 {sheet.year_text()}\n地址 {sheet.address}\n")
   spec start = text.bytes
   for index, entry in sheet.entries {
-    invariant text == start + numbered(sheet.entries[..index])
+    invariant text == start + numbered(sheet.entries[..index], occupied)
 
     text.add("{index + 1}. {entry.name}\n")
     text.add("   {entry.birth_text()} ({dates.solar_text(entry.born.solar)})\n")
     text.add("   {entry.standing_text()}\n")
-    text.add(entry.lamps_line("   "))
+    text.add(entry.lamps_line("   ", occupied))
   }
 
   text + sheet.bill_line() + duplicate_lines(duplicates) + corrections
@@ -157,27 +159,27 @@ const corrections = """
 // ## What the claims mean
 
 // The family hears the same year, address, names and details that its slips will have.
-pub spec fn read_back_words(sheet: Sheet, duplicates: [Duplicate]) -> [u8] {
+pub spec fn read_back_words(sheet: Sheet, occupied: Occupied, duplicates: [Duplicate]) -> [u8] {
   "請向家屬覆誦 Read this back to the family:\n年度 ".bytes
     + sheet.year_words()
     + "\n地址 {sheet.address}\n".bytes
-    + numbered(sheet.entries)
+    + numbered(sheet.entries, occupied)
     + sheet.bill_line().bytes
     + duplicate_lines(duplicates).bytes
     + corrections.bytes
 }
 
-spec fn numbered(entries: [Entry]) -> [u8] {
+spec fn numbered(entries: [Entry], occupied: Occupied) -> [u8] {
   last = entries.last() else return []
-  numbered(entries[..entries.size - 1]) + entry_words(entries.size, last)
+  numbered(entries[..entries.size - 1], occupied) + entry_words(entries.size, last, occupied)
 }
 
-spec fn entry_words(number: Int, entry: Entry) -> [u8] {
+spec fn entry_words(number: Int, entry: Entry, occupied: Occupied) -> [u8] {
   signed_decimal(number)
     + ". {entry.name}\n   ".bytes
     + entry.birth_words()
     + " ({dates.solar_text(entry.born.solar)})\n   ".bytes
     + entry.standing_words()
     + "\n".bytes
-    + entry.lamps_line("   ").bytes
+    + entry.lamps_line("   ", occupied).bytes
 }

@@ -4,9 +4,8 @@ import ./births { BirthDate, Birthday }
 import ./dates
 import ./hours { Hour }
 import ./household { Address, Household, Member, Name }
-import ./lamps { Bill, Holder, Lamp, Place }
+import ./lamps { Bill, Holder, Lamp, Occupied, Place }
 import ./temple { Temple }
-import ./wall { Spot }
 import ./zodiac
 
 pub data Entry {
@@ -17,7 +16,6 @@ pub data Entry {
   age: Int,
   observances: List<Text>,
   lamps: List<Lamp> = [],
-  thwarted: List<Lamp> = [],  // those of them that ask for a number that someone else has
 }
 
 pub data Sheet { year: Int, address: Address, entries: List<Entry>, bill: Bill? = none }
@@ -50,23 +48,6 @@ pub fn Sheet.with_lamps(self, holders: [Holder], bill: Bill?) -> Sheet {
 
   entries = List.filled_by(@entries.size, i => Entry { ..@entries[i], lamps: holders[i].lamps })
   Sheet { ..self, entries, bill }
-}
-
-// Marks the lamps that ask for one of these numbers.
-pub fn Sheet.with_taken(self, taken: Set<Spot>) -> Sheet {
-  claim result.year == @year and result.address == @address and result.bill == @bill
-  claim result.entries.size == @entries.size and every i in 0..@entries.size {
-    result.entries[i] == Entry { ..@entries[i], thwarted: result.entries[i].thwarted }
-  }
-
-  entries = @entries.map(entry => Entry {
-    ..entry,
-    thwarted: entry.lamps.filter(
-      lamp => lamp.wish is some(place) and taken.has(Spot { lamp: lamp.key, year: @year, place })
-    ),
-  })
-
-  Sheet { ..self, entries }
 }
 
 // A lamp that asked for its old number, and was given another.
@@ -169,20 +150,21 @@ pub fn Entry.standing_text(self) -> Text {
   text
 }
 
-// This is a whole line, or nothing for someone who has no lamps.
-pub fn Entry.lamps_line(self, indent: Str) -> Text {
+// This is a whole line, or nothing for someone who has no lamps. `occupied` only matters to a lamp
+// that has no place yet, so a slip needs none.
+pub fn Entry.lamps_line(self, indent: Str, occupied: Occupied) -> Text {
   if @lamps.is_empty() { return "" }
 
   var text = "{indent}點燈"
-  for lamp in @lamps { text.add(" {lamp.name}{@place_text(lamp)}") }
+  for lamp in @lamps { text.add(" {lamp.name}{place_text(lamp, occupied)}") }
 
   text + "\n"
 }
 
-fn Entry.place_text(self, lamp: Lamp) -> Text {
+fn place_text(lamp: Lamp, occupied: Occupied) -> Text {
   if lamp.place is some(place) { return "第{place}號" }
   wish = lamp.wish else return "待配"
-  if @thwarted.has(lamp) { "待配(原第{wish}號已有人)" } else { "續第{wish}號" }
+  if occupied.has((lamp.key, wish)) { "待配(原第{wish}號已有人)" } else { "續第{wish}號" }
 }
 
 // This is a whole line, or nothing if there's no bill.

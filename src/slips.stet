@@ -28,7 +28,7 @@ fn Line.text(self) -> Text {
 
   match self {
     :person(entry) => "信眾 {entry.name}\n     {entry.birth_text()}\n     {entry.standing_text()}\n"
-      + entry.lamps_line("     ")
+      + entry.lamps_line("     ", Set())
     :wording(words) => "{words}\n"
   }
 }
@@ -97,7 +97,7 @@ spec fn person_lines(entry: Entry) -> [u8] {
     + "\n     ".bytes
     + entry.standing_words()
     + "\n".bytes
-    + entry.lamps_line("     ").bytes
+    + entry.lamps_line("     ", Set()).bytes
 }
 
 spec fn heading_words(customs: Customs, number: HouseholdNumber, sheet: Sheet, page: Int) -> [u8] {

@@ -103,12 +103,12 @@ fn respond(site: Temple, stage: Stage, line: Str) -> Reply {
   // No sheet is put up for a "yes" without being shown. Only `open` has anything before it.
   claim if succeeds
       and result is :next(text, reached)
-      and reached is :entering(_, :read_back(shown)) {
+      and reached is :entering(draft, :read_back(shown)) {
     if last screen.years_on_record(_) returned heading {
-      text == heading.bytes + screen.read_back_words(shown, [])
+      text == heading.bytes + screen.read_back_words(shown, draft.occupied(), [])
     } else {
       last duplicates_at(site, reached) returned found
-        and text == screen.read_back_words(shown, found)
+        and text == screen.read_back_words(shown, draft.occupied(), found)
     }
   }
 

@@ -66,18 +66,21 @@ fn Wall.holding(self, spot: Spot) -> List<Spot> {
   if @lights.has(spot) { older + [spot] } else { older }
 }
 
-// One lamp's taken places in one year, from the lowest.
-pub data Roll { lamp_name: Text, year: Int, free: Int, taken: List<(Spot, Light)> }
+// One lamp's lights in one year, from the lowest place.
+pub data Roll { lamp_name: Text, year: Int, free: Int, lights: List<(Spot, Light)> }
 
 // A lamp that the temple has dropped has a roll for as long as anyone has it, in any year.
 pub fn Wall.roll(self, offers: [Offer], key: Str, year: Int) -> Roll {
   first = Spot { lamp: key, year, place: 1 }
   last = Spot { ..first, place: lamps.max_places }
   older = @lights.all_by(it => it.older).from(first).through(last).to_list()
-  var taken = @lights.all().from(first).through(last).to_list()
-  if not older.is_empty() { taken = (older + taken).sorted_by(((spot, _)) => spot.place) }
+  var lights = @lights.all().from(first).through(last).to_list()
+  if not older.is_empty() {
+    lights = (older + lights).sorted_by(((spot, _)) => spot.place)
+  }
+
   if lamps.find(offers, key) is some(offer) {
-    return Roll { lamp_name: offer.name, year, free: @free_count(offer, year), taken }
+    return Roll { lamp_name: offer.name, year, free: @free_count(offer, year), lights }
   }
 
   earliest = Spot { ..first, year: Int.min_value() }
@@ -85,7 +88,7 @@ pub fn Wall.roll(self, offers: [Offer], key: Str, year: Int) -> Roll {
     + @lights.all_by(it => it.older).from(earliest).limit(1).to_list()
   for (spot, light) in next {
     if spot.current().lamp == key {
-      return Roll { lamp_name: light.lamp_name, year, free: 0, taken }
+      return Roll { lamp_name: light.lamp_name, year, free: 0, lights }
     }
   }
 

@@ -97,11 +97,11 @@ test "a place is taken as long as anyone has it under any spelling" (
 
   all_places = List.filled_by(10, i => i + 1)
   listed = wall.roll([offer], offer.key(), 2027)
-  expect listed.taken.map(it => it.0.place) == rows.keys().map(it => it.place).sorted()
+  expect listed.lights.map(it => it.0.place) == rows.keys().map(it => it.place).sorted()
   expect listed.free
     == all_places[..6].count(place => not rows.any((held, _) => held.place == place))
   if not rows.is_empty() {
-    expect wall.roll([], offer.key(), 2027).taken == listed.taken
+    expect wall.roll([], offer.key(), 2027).lights == listed.lights
   }
 
   given_up = rows.filter_map((held, is_given_up) => if is_given_up { held } else { none })
