@@ -43,7 +43,7 @@ fn Draft.without_lamp(self, offers: [Offer], who: Str, key: Str) -> Draft {
 
   // The temple may have dropped a lamp that the family still has.
   is_held = @opened is some(seen)
-    and seen.lights.any(((spot, _)) => spot.year == @year and spot.current().lamp == key)
+    and seen.lights.any(((id, _)) => id.year == @year and id.spot().lamp == key)
   if not is_held and lamps.find(offers, key) is none { fail Mistake.no_such_lamp }
 
   holders = List.filled_by(@holders.size, i => {

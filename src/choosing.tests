@@ -1,7 +1,7 @@
 // Choosing lamps at the read-back. `after` and the other helpers are in dialogue.tests.
 import ./samples { sample_temple, solar }
 import ./screen
-import ./wall { Light, Spot }
+import ./wall { Light, LightId, Spot }
 
 // ## Who is who
 
@@ -24,9 +24,9 @@ fn lit(
   year: Int,
   price: lamps.Price,
   place: lamps.Place = 9,
-) -> (Spot, Light) {
+) -> (LightId, Light) {
   (
-    Spot { lamp, year, place },
+    Spot { lamp, year, place }.new_id(),
     Light { household: 1, person, person_name: "甲", lamp_name: lamp, price },
   )
 }
@@ -118,7 +118,7 @@ test "the question names the commands, the lamps and their prices" {
 // ## The same as last year
 
 // The triplets have just these lights.
-fn chosen_with(lights: List<(Spot, Light)>, answers: [Str]) -> Text {
+fn chosen_with(lights: List<(LightId, Light)>, answers: [Str]) -> Text {
   chosen(answers, Opened { ..triplets(), lights })
 }
 

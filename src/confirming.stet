@@ -48,8 +48,8 @@ pub fn Register.confirm(
   claim @keeps_places(old self, opened, year, holders)
 
   // No other year's place or price changes, whoever's it is.
-  claim every spot: Spot {
-    if spot.year != year { wall.is_same_sale(@wall.at(spot), (old @wall).at(spot)) }
+  claim every id: LightId {
+    if id.year != year { wall.is_same_sale(@wall.at(id), (old @wall).at(id)) }
   }
 
   // The bill was worked out from the lamps that the counter saw, so those have to be the present
@@ -63,7 +63,7 @@ pub fn Register.confirm(
   claim if succeeds { @grants_wishes(old self, opened, result, year, holders) }
   claim @resells_nothing(old self, opened, year, holders)
   claim if fails {
-    every spot: Spot { @wall.at(spot) == (old @wall).at(spot) }
+    every id: LightId { @wall.at(id) == (old @wall).at(id) }
   }
 
   // Once a household has lamps, its members keep their ids, and so their lamps for every year.
@@ -79,9 +79,9 @@ pub fn Register.confirm(
   number = @put_household(standing, family, year, people)
   @wall.give_up(given_up)
   @wall.rename(number, people, family.members.map(member => member.name))
-  prove every spot: Spot {
-    (@wall.at(spot) is none)
-      == if (old @wall).at(spot) is some(light) { is_given_up(opened, year, holders, spot, light) }
+  prove every id: LightId {
+    (@wall.at(id) is none)
+      == if (old @wall).at(id) is some(light) { is_given_up(opened, year, holders, id, light) }
   }
 
   prove every spot: Spot {
@@ -93,7 +93,7 @@ pub fn Register.confirm(
 }
 
 // `standing` is the household as the register has it, and is none if it's not there yet.
-data Plan { standing: Opened?, people: List<PersonId>, given_up: List<Spot> = [] }
+data Plan { standing: Opened?, people: List<PersonId>, given_up: List<LightId> = [] }
 
 fn Register.plan(self, opened: Opened?, family: Household, year: Int, holders: [Holder]) -> Plan {
   claim if succeeds

@@ -61,14 +61,12 @@ fn Register.save_as(edit self, opened: Opened?, names: [Name], year: Int, holder
 // Household 1's lights, each as its year, its place, its person's name and their present number.
 fn Register.summary(self) -> Text {
   opened = @open(1)
-  opened.lights
-    .map(
-      ((
-        spot,
-        light,
-      )) => "{spot.year}#{spot.place}{light.person_name}{(opened.people.find(light.person) else -1) + 1}"
-    )
-    .join(" ")
+  lights = opened.lights.map(((id, light)) => {
+    number = (opened.people.find(light.person) else -1) + 1
+    "{id.year}#{id.place}{light.person_name}{number}"
+  })
+
+  lights.join(" ")
 }
 
 // Household 1 has two people who are alike in every detail. The first has a lamp for 2026.

@@ -2,6 +2,7 @@
 import unicode
 import ./household
 import ./typing { fold }
+import ./wall { LightId }
 
 pub const max_places = 50_000
 
@@ -16,15 +17,15 @@ pub data Offer { name: OneWord, price: Price, places: Place }
 // They're in the temple's order.
 pub type Offers = List<Offer> where has_distinct_keys(it), "can't list a lamp's name twice"
 
-// One person's lamp for one year. It has no place until it's confirmed, and until then `wish` is
-// the number that it asks for, if any.
+// One person's lamp for one year. It has no place and no id until it's confirmed, and until then
+// `wish` is the number that it asks for, if any.
 pub data Lamp {
   key: Text,
   name: Text,
   price: Price,
   place: Place?,
   wish: Place? = none,
-  saved_key: Text? = none,  // This tells apart two that an earlier build gave the same place.
+  id: LightId? = none,
 }
 
 // The old numbers that someone else has for one year, each as its lamp's key and its place.

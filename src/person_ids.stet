@@ -24,7 +24,7 @@ pub fn for_save(
   has_no_lamps = standing.lights.is_empty()
   if standing.family == seen.family and (has_no_lamps or standing.people == seen.people) {
     unused = first_unused(standing)
-    return List.filled_by(holders.size, i => standing.id_of(holders[i]) else (unused + i))
+    return List.filled_by(holders.size, i => standing.person_of(holders[i]) else (unused + i))
   }
 
   if standing.family == family and (has_no_lamps or has_become(seen, standing.people, holders)) {

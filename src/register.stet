@@ -16,7 +16,7 @@ import ./opening { Opened }
 import ./person_ids { PersonId }
 import ./records { HouseholdNumber, Record }
 import ./sheet { Entry }
-import ./wall { Light, Request, Roll, Spot, Wall }
+import ./wall { Light, LightId, Request, Roll, Spot, Wall }
 
 const max_households = 200_000
 
@@ -63,10 +63,10 @@ pub fn Register.open(self, number: HouseholdNumber) -> Opened {
 fn Register.occupied_by_others(
   self,
   number: HouseholdNumber,
-  lights: [(Spot, Light)],
+  lights: [(LightId, Light)],
 ) -> List<Spot> {
   lights
-    .map(((spot, _)) => Spot { ..spot.current(), year: spot.year + 1 })
+    .map(((id, _)) => Spot { ..id.spot(), year: id.year + 1 })
     .filter(spot => @wall.is_anothers(spot, number))
 }
 

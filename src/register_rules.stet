@@ -58,9 +58,8 @@ spec fn Register.is_up_to_date(self, seen: Opened, year: Int) -> Bool {
 // ## Lamps
 
 pub spec fn Register.has_just_lights_of(self, opened: Opened) -> Bool {
-  every spot: Spot, light: Light {
-    opened.lights.has((spot, light))
-      == (@wall.at(spot) == light and light.household == opened.number)
+  every id: LightId, light: Light {
+    opened.lights.has((id, light)) == (@wall.at(id) == light and light.household == opened.number)
   }
 }
 
@@ -68,12 +67,12 @@ spec fn is_given_up(
   opened: Opened?,
   year: Int,
   holders: [Holder],
-  spot: Spot,
+  id: LightId,
   light: Light,
 ) -> Bool {
   opened is some(seen)
     and light.household == seen.number
-    and seen.gives_up(year, holders, spot, light.person)
+    and seen.gives_up(year, holders, id, light.person)
 }
 
 pub spec fn Register.keeps_places(
@@ -83,10 +82,9 @@ pub spec fn Register.keeps_places(
   year: Int,
   holders: [Holder],
 ) -> Bool {
-  every spot: Spot {
-    if earlier.wall.at(spot) is some(light)
-        and not is_given_up(opened, year, holders, spot, light) {
-      wall.is_same_sale(@wall.at(spot), light)
+  every id: LightId {
+    if earlier.wall.at(id) is some(light) and not is_given_up(opened, year, holders, id, light) {
+      wall.is_same_sale(@wall.at(id), light)
     }
   }
 }
@@ -100,12 +98,12 @@ pub spec fn Register.lights_as_chosen(
   year: Int,
   holders: [Holder],
 ) -> Bool {
-  (every spot: Spot {
-    if @wall.at(spot) is some(light) {
-      (wall.is_same_sale(earlier.wall.at(spot), light)
-          and not is_given_up(opened, year, holders, spot, light))
-        or (light.household == number and spot.year == year and any i in 0..holders.size {
-          @id_at(number, i) == light.person and wants(holders[i], spot.lamp, light.price)
+  (every id: LightId {
+    if @wall.at(id) is some(light) {
+      (wall.is_same_sale(earlier.wall.at(id), light)
+          and not is_given_up(opened, year, holders, id, light))
+        or (light.household == number and id.year == year and any i in 0..holders.size {
+          @id_at(number, i) == light.person and wants(holders[i], id.spot().lamp, light.price)
         })
     }
   })
@@ -115,7 +113,7 @@ pub spec fn Register.lights_as_chosen(
           any spot: Spot {
             spot.lamp == lamp.key
               and spot.year == year
-              and @wall.at(spot) is some(light)
+              and @wall.at(spot.new_id()) is some(light)
               and light.household == number
               and @id_at(number, i) == light.person
               and light.price == lamp.price
@@ -138,14 +136,16 @@ pub spec fn Register.grants_wishes(
     if spot.year == year
         and (any holder in holders { wishes_for(holder, spot) })
         and earlier.is_left_free(opened, year, holders, spot) {
-      @wall.at(spot) is some(light) and light.household == number and any i in 0..holders.size {
-        @id_at(number, i) == light.person and wishes_for(holders[i], spot)
-      }
+      @wall.at(spot.new_id()) is some(light)
+        and light.household == number
+        and any i in 0..holders.size {
+          @id_at(number, i) == light.person and wishes_for(holders[i], spot)
+        }
     }
   }
 }
 
-// A place that someone keeps, under any spelling of its lamp, gets no new holder.
+// A place that someone keeps gets no new holder.
 pub spec fn Register.resells_nothing(
   self,
   earlier: Register,
@@ -153,15 +153,15 @@ pub spec fn Register.resells_nothing(
   year: Int,
   holders: [Holder],
 ) -> Bool {
-  every spot: Spot {
-    if @wall.at(spot) is some(light) {
-      wall.is_same_sale(earlier.wall.at(spot), light)
-        or earlier.is_left_free(opened, year, holders, spot)
+  every id: LightId {
+    if @wall.at(id) is some(light) {
+      wall.is_same_sale(earlier.wall.at(id), light)
+        or earlier.is_left_free(opened, year, holders, id.spot())
     }
   }
 }
 
-// Anyone who has this place, under any spelling, is giving it up.
+// Anyone who has this place is giving it up.
 spec fn Register.is_left_free(
   self,
   opened: Opened?,
@@ -170,9 +170,9 @@ spec fn Register.is_left_free(
   spot: Spot,
 ) -> Bool {
   opaque
-  every held: Spot {
-    if held.stands_for(spot) and @wall.at(held) is some(light) {
-      is_given_up(opened, year, holders, held, light)
+  every id: LightId {
+    if id.is_at(spot) and @wall.at(id) is some(light) {
+      is_given_up(opened, year, holders, id, light)
     }
   }
 }
@@ -190,5 +190,5 @@ spec fn wants(holder: Holder, key: Str, price: Int) -> Bool {
 }
 
 spec fn Register.has_any_light(self, number: HouseholdNumber) -> Bool {
-  any spot: Spot { @wall.at(spot)?.household == number }
+  any id: LightId { @wall.at(id)?.household == number }
 }

@@ -115,8 +115,8 @@ pub fn roll(listed: Roll) -> Text {
   Roll { lamp_name, year, free, lights } = listed
   money = lights.sum(((_, light)) => light.price)
   var text = "{dates.year_text(year)} {lamp_name} 已點{lights.size}盞 尚餘{free}位 燈金{money}元\n"
-  for (spot, light) in lights {
-    text.add("第{spot.place}號 {light.person_name} 第{light.household}戶\n")
+  for (id, light) in lights {
+    text.add("第{id.place}號 {light.person_name} 第{light.household}戶\n")
   }
 
   text
