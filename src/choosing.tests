@@ -44,7 +44,7 @@ expect origins(["remove 3", "add", "甲", "solar 1952-3-8", "?", "", "order 3 1 
 
 // The read-back's lines about lamps and money, and the number of each person.
 fn chosen(answers: [Str], opened: Opened = triplets()) -> Text {
-  lines = screen.introduction(after(answers, opened)).lines()
+  lines = screen.introduction(after(answers, opened), []).lines()
   lines
     .filter(line => line.starts_with("   點燈 ") or line.starts_with("燈金 ") or line[0].is_digit())
     .map(line => line.trim().trim_suffix(" 甲"))

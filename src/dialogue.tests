@@ -15,7 +15,7 @@ fn after(answers: [Str], opened: Opened? = none) -> Stage {
   stage
 }
 
-fn shown(stage: Stage) -> Text { screen.introduction(stage) + screen.question([], stage) }
+fn shown(stage: Stage) -> Text { screen.introduction(stage, []) + screen.question([], stage) }
 
 // What's on the screen after these answers about a household's first member.
 fn after_name(answers: [Str]) -> Text { shown(after(["new", "府前路1號", "陳金水"] + answers)) }

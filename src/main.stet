@@ -9,17 +9,23 @@ import system
 import tasks
 import server/listener
 import server/saved_state
+import ./dialogue
 import ./register { database }
+import ./screen
 import ./slips
 import ./talk
 import ./temple { Temple }
 
-// The claims on these functions cover every save and every slip, since there's no other way to
-// them.
+// The claims on these functions cover every save, every slip and every household that's opened,
+// since there's no other way to them.
 claim never uses saved_state.Database.change except [talk.save]
 claim never uses saved_state.Database.write
-claim never uses talk.save except [talk.respond]
-claim never uses slips.print except [talk.respond]
+claim never uses talk.save except [talk.confirm]
+claim never uses slips.print except [talk.confirm]
+claim never uses talk.confirm except [talk.respond]
+claim never uses dialogue.reopen except [talk.open_household]
+claim never uses screen.years_on_record except [talk.open_household]
+claim never uses talk.open_household except [talk.respond]
 
 data Options is cli.Cli {
   listen: net.Address,  // where the counters connect

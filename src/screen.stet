@@ -28,7 +28,7 @@ const empty_register = "登記簿是空的。若先前已有登記，請先停�
 pub const goodbye = "平安 Goodbye.\n"
 
 // What's shown once, on reaching a stage.
-pub fn introduction(stage: Stage, duplicates: [Duplicate] = []) -> Text {
+pub fn introduction(stage: Stage, duplicates: [Duplicate]) -> Text {
   claim if stage is :entering(draft, :read_back(sheet)) {
     result == read_back_words(sheet, draft.occupied(), duplicates)
   }
@@ -85,9 +85,17 @@ fn about_household(offers: [Offer], draft: Draft, asked: Question) -> Text {
   }
 }
 
-pub fn registered(number: HouseholdNumber) -> Text { "已登記 Registered as household {number}.\n" }
+// What comes before the slips in the reply to `yes`. `placed` is the sheet that was `confirmed`,
+// once its lamps have their places.
+pub fn receipt(number: HouseholdNumber, confirmed: Sheet, placed: Sheet) -> Text {
+  claim result == receipt_words(number, confirmed, placed)
 
-pub fn renumbered(changes: [Renumbering]) -> Text {
+  registered(number) + confirmed.bill_line() + renumbered(confirmed.renumberings(placed))
+}
+
+fn registered(number: HouseholdNumber) -> Text { "已登記 Registered as household {number}.\n" }
+
+fn renumbered(changes: [Renumbering]) -> Text {
   changes.map(it => "改號 {it.person} {it.lamp} 原第{it.asked}號 改第{it.given}號\n").join("")
 }
 
@@ -157,6 +165,13 @@ const corrections = """
   """
 
 // ## What the claims mean
+
+// The very bill that was read back, and each number that isn't the one that was asked for.
+pub spec fn receipt_words(number: HouseholdNumber, confirmed: Sheet, placed: Sheet) -> [u8] {
+  registered(number).bytes
+    + confirmed.bill_line().bytes
+    + renumbered(confirmed.renumberings(placed)).bytes
+}
 
 // The family hears the same year, address, names and details that its slips will have.
 pub spec fn read_back_words(sheet: Sheet, occupied: Occupied, duplicates: [Duplicate]) -> [u8] {

@@ -1,4 +1,5 @@
 // Handles one counter's connection: it reads each answer, and does what the dialogue calls for.
+// The rules that its claims keep are numbered as in NOTES.md.
 import error
 import net
 import server/listener
@@ -8,9 +9,10 @@ import ./dialogue { Desk, Draft, Stage }
 import ./lamps { Offer }
 import ./mistake { Mistake }
 import ./opening { Opened }
+import ./records { HouseholdNumber }
 import ./register { database, Duplicate, Register }
 import ./screen
-import ./sheet
+import ./sheet { Sheet }
 import ./slips
 import ./temple { Temple }
 
@@ -76,130 +78,120 @@ fn read_answer(edit connection: listener.Connection) -> Text {
 }
 
 fn respond(site: Temple, stage: Stage, line: Str) -> Reply {
+  // The question fits its household, before the answer and after it.
   proved require dialogue.is_sound(site, stage)
   claim if succeeds and result is :next(_, next) { dialogue.is_sound(site, next) }
 
-  // Every line reaches the dialogue. What it accepts isn't refused here, and a "yes" isn't dropped.
+  // The dialogue hears this line as the answer to this question, and hears nothing else.
   claim dialogue.hear(_, stage, line) called
-  claim if dialogue.hear(_, _, _) returned :ask(_) { succeeds }
-  claim after dialogue.hear(_, _, _) returned :confirm(draft, _) { save(draft, _) called }
-  claim if save(_, _) returned _ { succeeds }
-
-  // The counter goes on to just the stage that the dialogue called for.
-  claim if succeeds {
-    every dialogue.hear(_, _, _) returned step {
-      if step is :ask(next) { result is :next(_, reached) and reached == next }
-    }
-  }
-
-  claim if succeeds {
-    every dialogue.reopen(_, _) returned next { result is :next(_, reached) and reached == next }
-  }
-
   claim before dialogue.hear(desk, asked, answer) {
     identical(desk.temple, site) and asked == stage and answer == line
   }
 
-  // No sheet is put up for a "yes" without being shown. Only `open` has anything before it.
-  claim if succeeds
-      and result is :next(text, reached)
-      and reached is :entering(draft, :read_back(shown)) {
-    if last screen.years_on_record(_) returned heading {
-      text == heading.bytes + screen.read_back_words(shown, draft.occupied(), [])
-    } else {
-      last duplicates_at(site, reached) returned found
-        and text == screen.read_back_words(shown, draft.occupied(), found)
+  // Whatever it calls for is done, and gives the reply. No other step puts up a read-back.
+  claim after dialogue.hear(_, _, _) returned step {
+    match step {
+      :ask(next) =>
+        succeeds and last introduce(site, next) returned text and result == :next(text, next)
+      :open(number) => if succeeds { open_household(_, number) returned result }
+      :confirm(draft, confirmed) => confirm(site, draft, confirmed) called
+      :find(_) | :roll(_, _) | :quit => if succeeds { result is :next(_, :counter) | :goodbye }
     }
   }
 
-  // The reply to `open`, and no other, begins with the years that the register had for that number.
-  claim before screen.years_on_record(opened) {
-    dialogue.hear(_, stage, line) returned :open(opened.number)
-      and Register.open(_, opened.number) returned opened
-  }
+  claim every confirm(_, _, _) returned reply { succeeds and result == reply }
 
-  claim if succeeds {
-    after dialogue.hear(_, _, _) returned :open(_) {
-      result is :next(text, _)
-        and any screen.years_on_record(_) returned heading { text.starts_with(heading) }
-    }
-  }
-
-  // Nothing is saved without a "yes" to its read-back.
-  claim before save(draft, _) {
+  // Rules 6 and 7: a household is only saved on a "yes" to its read-back, and only opened on
+  // request.
+  claim before confirm(_, draft, confirmed) {
     dialogue.hear(_, stage, line) returned :confirm(_, _)
-      and stage is :entering(confirmed, :read_back(_))
-      and draft == confirmed
+      and stage == :entering(draft, :read_back(confirmed))
   }
 
-  // A slip is only printed for the sheet that was just confirmed, and once it's been saved. That
-  // sheet shows the very household and year that were saved.
-  claim before slips.print(customs, number, printed) {
-    stage is :entering(draft, :read_back(confirmed))
-      and last save(draft, _) returned saved
-      and printed
-        == confirmed.with_lamps(saved.holders(site.customs.lamps, draft.year), confirmed.bill)
-      and customs == site.customs
-      and sheet.shows(site, printed, draft.family, draft.year)
-      and dialogue.hear(_, stage, line) returned :confirm(_, _)
-      and saved.number == number
-  }
-
-  // A household that's been saved gets its slips.
-  claim if succeeds {
-    after save(_, _) returned _ {
-      result is :next(reply, :counter)
-        and any slips.print(_, _, _) returned text { reply.ends_with(text) }
-    }
-  }
-
-  // They come after the very bill that was read back, and each number on them that isn't the one
-  // that was asked for.
-  claim if succeeds and stage is :entering(_, :read_back(confirmed)) {
-    every slips.print(_, number, printed) returned text {
-      result is :next(reply, _)
-        and reply
-          == screen.registered(number).bytes
-            + confirmed.bill_line().bytes
-            + screen.renumbered(confirmed.renumberings(printed)).bytes
-            + text.bytes
-    }
-  }
-
-  // What a counter is taken to have seen is what the register had under the number that it gave.
-  claim before dialogue.reopen(_, opened) {
-    dialogue.hear(_, stage, line) returned :open(opened.number)
-      and Register.open(_, opened.number) returned opened
-  }
+  claim before open_household(_, number) { dialogue.hear(_, stage, line) returned :open(number) }
 
   desk = Desk { temple: site, today: temple.date_at(Clock.now()) }
   match dialogue.hear(desk, stage, line) {
-    :ask(next) => :next(screen.introduction(next, duplicates_at(site, next)), next)
-    :open(number) => {
-      opened = database.state().open(number)
-      next = dialogue.reopen(desk, opened)
-      :next(screen.years_on_record(opened) + screen.introduction(next), next)
-    }
+    :ask(next) => :next(introduce(site, next), next)
+    :open(number) => open_household(desk, number)
+    :confirm(draft, confirmed) => confirm(site, draft, confirmed)
     :find(name) => :next(screen.matches(database.state().find(name)), :counter)
     :roll(lamp, year) =>
       :next(screen.roll(database.state().roll(site.customs.lamps, lamp, year)), :counter)
-    :confirm(draft, confirmed) => {
-      saved = save(draft, site.customs.lamps)
-      placed = confirmed.with_lamps(saved.holders(site.customs.lamps, draft.year), confirmed.bill)
-      receipt = screen.registered(saved.number)
-        + confirmed.bill_line()
-        + screen.renumbered(confirmed.renumberings(placed))
-      :next(receipt + slips.print(site.customs, saved.number, placed), :counter)
-    }
     :quit => :goodbye
   }
 }
 
+// What's shown on reaching a stage.
+fn introduce(site: Temple, stage: Stage) -> Text {
+  // Rule 6: no sheet is put up for a "yes" without being read back.
+  claim if stage is :entering(draft, :read_back(shown)) {
+    last duplicates_at(site, stage) returned found
+      and result == screen.read_back_words(shown, draft.occupied(), found)
+  }
+
+  screen.introduction(stage, duplicates_at(site, stage))
+}
+
 // Each read-back of a new household asks the register afresh, since other counters add to it.
 fn duplicates_at(site: Temple, stage: Stage) -> List<Duplicate> {
+  // A household that was opened is never warned of itself, or of any other.
+  claim if stage is :entering(draft, _) and draft.opened is not none { result.is_empty() }
+
   :entering(draft, :read_back(shown)) = stage else return []
   if draft.opened is not none { return [] }
   database.state().duplicates(site.almanac.calendar, shown.entries)
+}
+
+fn open_household(desk: Desk, number: HouseholdNumber) -> Reply {
+  // Rule 7: what the counter is taken to have seen is what the register had under this number.
+  claim before dialogue.reopen(_, opened) { Register.open(_, number) returned opened }
+
+  // The reply is that household's years on record, and then its read-back.
+  claim if succeeds {
+    last dialogue.reopen(_, opened) returned next
+      and last introduce(desk.temple, next) returned shown
+      and result is :next(text, reached)
+      and reached == next
+      and text == screen.years_on_record(opened).bytes + shown.bytes
+  }
+
+  opened = database.state().open(number)
+  next = dialogue.reopen(desk, opened)
+  :next(screen.years_on_record(opened) + introduce(desk.temple, next), next)
+}
+
+// Saves a household whose read-back was `confirmed`, and prints its slips.
+fn confirm(site: Temple, draft: Draft, confirmed: Sheet) -> Reply {
+  proved require dialogue.is_sound(site, :entering(draft, :read_back(confirmed)))
+
+  // This household is saved, and no other. Once it has been, nothing is refused.
+  claim save(draft, _) called
+  claim before save(saving, _) { saving == draft }
+  claim if save(_, _) returned _ { succeeds }
+
+  // Rules 5 and 6: slips are only printed after the save. They show the sheet that was confirmed,
+  // with the number and the places that the register gave it.
+  claim before slips.print(customs, number, printed) {
+    last save(draft, _) returned saved
+      and customs == site.customs
+      and number == saved.number
+      and printed
+        == confirmed.with_lamps(saved.holders(site.customs.lamps, draft.year), confirmed.bill)
+      and sheet.shows(site, printed, draft.family, draft.year)
+  }
+
+  // Rules 11 and 13: the reply is the receipt for those slips, and then the slips.
+  claim if succeeds {
+    last slips.print(_, number, printed) returned text
+      and result is :next(reply, :counter)
+      and reply == screen.receipt_words(number, confirmed, printed) + text.bytes
+  }
+
+  saved = save(draft, site.customs.lamps)
+  placed = confirmed.with_lamps(saved.holders(site.customs.lamps, draft.year), confirmed.bill)
+  receipt = screen.receipt(saved.number, confirmed, placed)
+  :next(receipt + slips.print(site.customs, saved.number, placed), :counter)
 }
 
 // Returns the household as it was saved, once it's on disk.
@@ -221,11 +213,15 @@ fn save(draft: Draft, offers: [Offer]) -> Opened {
   }
 
   database.change(rules.no_caller(), (state, _) => {
-    // These are about the state that the store then writes.
+    // These are about the state that the store then writes. Rules 6 and 7:
     claim if succeeds { state.holds(result.number, draft.family, draft.year) }
     claim state.overwrites_only(old state, draft.opened)
+
+    // Rule 8:
     claim state.keeps_years(old state)
     claim if succeeds { state.adds_just_year(old state, result.number, draft.year) }
+
+    // Rules 9 to 11, and the places that the slips will show:
     claim if succeeds { state.has_just_lights_of(result) }
     claim state.keeps_places(old state, draft.opened, draft.year, draft.holders)
     claim state.resells_nothing(old state, draft.opened, draft.year, draft.holders)
