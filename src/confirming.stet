@@ -96,6 +96,14 @@ pub fn Register.confirm(
 data Plan { standing: Opened?, people: List<PersonId>, given_up: List<LightId> = [] }
 
 fn Register.plan(self, opened: Opened?, family: Household, year: Int, holders: [Holder]) -> Plan {
+  // The counter saw this year's sales as they stand, so what it gives up is what the wall has.
+  claim if succeeds {
+    every id: LightId {
+      result.given_up.has(id)
+        == (@wall.at(id) is some(light) and is_given_up(opened, year, holders, id, light))
+    }
+  }
+
   claim if succeeds
       and opened is some(seen)
       and @has_any_light(seen.number)
@@ -112,6 +120,27 @@ fn Register.plan(self, opened: Opened?, family: Household, year: Int, holders: [
 
   standing = @open(seen.number)
   if standing.sales(year) != seen.sales(year) { fail Mistake.changed_elsewhere }
+
+  prove every (id, light) in seen.lights {
+    if id.year == year { standing.sales(year).has((id, light.person, light.price)) }
+  }
+
+  prove every (id, light) in standing.lights {
+    if id.year == year { seen.sales(year).has((id, light.person, light.price)) }
+  }
+
+  prove every (id, light) in seen.lights {
+    if id.year == year {
+      @wall.at(id) is some(sold) and sold.household == seen.number and sold.person == light.person
+    }
+  }
+
+  prove every id: LightId {
+    if id.year == year and @wall.at(id) is some(sold) and sold.household == seen.number {
+      any (held, light) in seen.lights { held == id and light.person == sold.person }
+    }
+  }
+
   Plan {
     standing,
     people: person_ids.for_save(standing, seen, family, holders),

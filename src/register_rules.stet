@@ -103,7 +103,7 @@ pub spec fn Register.lights_as_chosen(
       (wall.is_same_sale(earlier.wall.at(id), light)
           and not is_given_up(opened, year, holders, id, light))
         or (light.household == number and id.year == year and any i in 0..holders.size {
-          @id_at(number, i) == light.person and wants(holders[i], id.spot().lamp, light.price)
+          @id_at(number, i) == light.person and wants(holders[i], id.new_spot().lamp, light.price)
         })
     }
   })
@@ -156,7 +156,7 @@ pub spec fn Register.resells_nothing(
   every id: LightId {
     if @wall.at(id) is some(light) {
       wall.is_same_sale(earlier.wall.at(id), light)
-        or earlier.is_left_free(opened, year, holders, id.spot())
+        or earlier.is_left_free(opened, year, holders, id.new_spot())
     }
   }
 }

@@ -41,10 +41,8 @@ pub fn Wall.lights_of(self, number: HouseholdNumber) -> List<(LightId, Light)> {
 
 // Whether some other household than this one has the place.
 pub fn Wall.is_anothers(self, spot: Spot, number: HouseholdNumber) -> Bool {
-  @lights_at(spot).any(((_, light)) => light.household != number)
+  @ids_at(spot).any(id => @lights.get(id)?.household != number)
 }
-
-fn Wall.lights_at(self, spot: Spot) -> List<(LightId, Light)> { @lights_in(spot, spot.place) }
 
 // One lamp's lights in one year, from the lowest place.
 pub data Roll { lamp_name: Text, year: Int, free: Int, lights: List<(LightId, Light)> }
@@ -65,8 +63,8 @@ pub fn Wall.check_room(self, offers: [Offer], year: Int, wanted: [Lamp], given_u
   claim if fails { fails Mistake.lamps_full(_, _) and not wanted.is_empty() }
 
   leaving = Set.of(given_up)
-  emptied = Set.of(given_up.map(id => id.spot()))
-    .filter(spot => @lights_at(spot).all(((id, _)) => leaving.has(id)))
+  emptied =
+    Set.of(given_up.map(id => id.spot())).filter(spot => @ids_at(spot).all(id => leaving.has(id)))
   for offer in offers {
     key = offer.key()
     count = wanted.count(lamp => lamp.key == key)
@@ -144,7 +142,7 @@ fn Wall.wished_spot(self, request: Request, year: Int) -> Spot? {
   claim result == if request.spot(year) is some(spot) and @is_free(spot) { spot } else { none }
 
   spot = Spot { lamp: request.key, year, place: try request.wish }
-  if @lights_at(spot).is_empty() { spot } else { none }
+  if @ids_at(spot).is_empty() { spot } else { none }
 }
 
 fn Wall.light(edit self, key: Str, year: Int, take light: Light) {
@@ -172,7 +170,7 @@ fn Wall.lowest_free(self, key: Str, year: Int) -> Spot {
   claim result.lamp == key and result.year == year and @is_free(result)
 
   var spot = Spot { lamp: key, year, place: 1 }
-  while @lights_at(spot).first() is some((id, _)) { spot.place = @next_gap(id) }
+  while @ids_at(spot).first() is some(id) { spot.place = @next_gap(id) }
   spot
 }
 
@@ -204,14 +202,10 @@ spec fn Wall.adds_just_lights(self, earlier: Wall, year: Int, wanted: [Request])
   every id: LightId {
     @at(id) == earlier.at(id)
       or (earlier.at(id) is none
+        and earlier.is_free(id.new_spot())
         and id.year == year
         and @at(id) is some(light)
-        and any request in wanted {
-          request.light == light
-            and id == id.spot().new_id()
-            and id.spot().lamp == request.key
-            and earlier.is_free(id.spot())
-        })
+        and any request in wanted { request.key == id.new_spot().lamp and request.light == light })
   }
 }
 
