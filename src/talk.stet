@@ -103,8 +103,9 @@ fn respond(site: Temple, stage: Stage, line: Str) -> Reply {
 
   // Rules 6 and 7: a household is only saved on a "yes" to its read-back, and only opened on
   // request.
-  claim before confirm(_, draft, confirmed) {
+  claim before confirm(served, draft, confirmed) {
     dialogue.hear(_, stage, line) returned :confirm(_, _)
+      and identical(served, site)
       and stage == :entering(draft, :read_back(confirmed))
   }
 
